@@ -1,0 +1,76 @@
+// A pod of food, and whether it rises or sinks at each depth.
+import ./sea { Depth, Sea, seabed }
+
+pub const shell_grams = 950
+pub const shell_milliliters = 1000
+pub const piece_grams = 80
+pub const most_pieces = 5
+pub const most_air = 400
+
+// Air shrinks by Boyle's law. A real pocket is halved at 10 meters, which leaves no room to play.
+pub const halving_depth = 300
+
+pub type Pieces = Int where 0 <= it <= most_pieces
+
+// In milliliters, as measured on deck.
+pub type Air = Int where 0 <= it <= most_air
+
+pub data Pod { ballast: Pieces, air: Air }
+
+pub fn Pod.grams(self) -> Int { shell_grams + @ballast * piece_grams }
+
+// The size of the air pocket, in microliters.
+pub fn Pod.squeezed_air(self, depth: Depth) -> Int {
+  claim 0 <= result <= @air * 1000
+  claim if depth == 0 { result == @air * 1000 }
+
+  @air * 1000 * halving_depth / (halving_depth + depth)
+}
+
+pub proof fn air_shrinks_with_depth(pod: Pod, upper: Depth, lower: Depth) {
+  require upper < lower and pod.air > 0
+  claim pod.squeezed_air(lower) <= pod.squeezed_air(upper)
+  claim pod.squeezed_air(lower) < pod.air * 1000
+}
+
+// The weight of the water that the pod pushes aside, in milligrams.
+pub fn Pod.displaced(self, sea: Sea, depth: Depth) -> Int {
+  claim 1_000_000 <= result <= 1_820_000
+
+  microliters = shell_milliliters * 1000 + @squeezed_air(depth)
+  sea.density_at(depth) * microliters / 1_000_000
+}
+
+// The upward push on the pod, in milligrams. It's negative where the pod sinks.
+pub fn Pod.lift(self, sea: Sea, depth: Depth) -> Int { @displaced(sea, depth) - @grams() * 1000 }
+
+// The depths that suit the pod, from the top down. It sinks just above each, and not at it.
+pub fn Pod.resting_depths(self, sea: Sea) -> List<Depth> {
+  claim every depth in 1..=seabed {
+    result.has(depth) == (@lift(sea, depth - 1) < 0 and @lift(sea, depth) >= 0)
+  }
+
+  var depths = List<Depth>()
+  for depth in 1..=seabed {
+    if @lift(sea, depth - 1) < 0 and @lift(sea, depth) >= 0 { depths.push(depth) }
+  }
+
+  depths
+}
+
+// The first depth from which no water, all the way down, can hold the pod up. It's 0 for a pod
+// that's too heavy from the start, and none for one that could rise from the seabed.
+pub fn Pod.point_of_no_return(self, sea: Sea) -> Depth? {
+  claim (result is none) == (@lift(sea, seabed) >= 0)
+  claim if result is some(point) {
+    (point == 0 or @lift(sea, point - 1) >= 0)
+      and every depth in point..=seabed { @lift(sea, depth) < 0 }
+  }
+
+  if @lift(sea, seabed) >= 0 { return none }
+  for depth in reverse 0..seabed {
+    if @lift(sea, depth) >= 0 { return depth + 1 }
+  }
+
+  0
+}

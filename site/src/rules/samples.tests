@@ -1,0 +1,21 @@
+// Seas that several files' tests share.
+import ./sea { Layer, Sea }
+
+pub fn two_layers() -> Sea {
+  Sea {
+    layers: [
+      Layer { top: 0, density: 1020, current: 10 },
+      Layer { top: 200, density: 1080, current: -20 },
+    ],
+  }
+}
+
+pub fn three_layers() -> Sea {
+  Sea {
+    layers: [
+      Layer { top: 0, density: 1020, current: 10 },
+      Layer { top: 180, density: 1070, current: -15 },
+      Layer { top: 420, density: 1130, current: 20 },
+    ],
+  }
+}
