@@ -1,0 +1,122 @@
+// How a thrown pod moves. It's all whole numbers, so a throw does the same thing every time.
+import ./pod { Pod }
+import ./sea { Across, Depth, Sea, sea_width, seabed }
+
+pub const ticks_per_second = 60
+
+// The food dissolves after this long in the water.
+pub const longest_dive = 25 * ticks_per_second
+
+// A Point is in millimeters, and speeds are in millimeters a second.
+pub const per_meter = 1000
+
+// The sea's own gravity would take an hour over a dive.
+const gravity = 4200 * per_meter
+
+// Drag takes 1 / 86 of a slow pod's speed at each tick, and twice that at `doubled_drag_speed`.
+const drag_ticks = 86
+const doubled_drag_speed = 455 * per_meter
+
+// A pod takes about this many ticks to pick up a new current.
+const drift_ticks = 20
+
+pub type Force = Int where 10 <= it <= 100
+
+pub data Throw { splash: Across, force: Force }
+
+pub data Point { x: Int, y: Int } where 0 <= y <= seabed * per_meter
+
+pub fn Point.depth(self) -> Depth { @y / per_meter }
+
+pub fn Point.is_in_view(self) -> Bool { 0 <= @x <= sea_width * per_meter }
+
+// Both speeds are signed: `sinking` is negative on the way up.
+data Motion { at: Point, drifting: Int, sinking: Int }
+
+fn dragged(speed: Int) -> Int {
+  claim if speed >= 0 { 0 <= result <= speed } else { speed <= result <= 0 }
+
+  free = drag_ticks * doubled_drag_speed
+  speed * free / (free + doubled_drag_speed + speed.abs())
+}
+
+// The speed that the pod gains in a tick. It's rounded away from zero, so no imbalance is too small
+// to move the pod.
+fn gain(sea: Sea, pod: Pod, depth: Depth) -> Int {
+  claim (result > 0) == (pod.grams() * 1000 > pod.displaced(sea, depth))
+  claim (result < 0) == (pod.grams() * 1000 < pod.displaced(sea, depth))
+
+  lift = pod.lift(sea, depth)
+  size = (lift.abs() * (gravity / ticks_per_second)).ceil_div(pod.grams() * 1000)
+  if lift > 0 { -size } else { size }
+}
+
+fn Motion.after_tick(self, sea: Sea, pod: Pod) -> Motion {
+  // Apart from drag, the pod is pulled down just when it outweighs the water that it displaces.
+  spec lift = pod.lift(sea, @at.depth())
+  spec coasted = if @at.depth() == seabed { 0 } else { dragged(@sinking) }
+  claim (result.sinking > coasted) == (lift < 0) and (result.sinking < coasted) == (lift > 0)
+  claim if result.sinking >= 0 { result.at.y >= @at.y } else { result.at.y <= @at.y }
+
+  depth = @at.depth()
+  drifting = @drifting + (sea.current_at(depth) * per_meter - @drifting) / drift_ticks
+
+  // The seabed stops a pod dead, but one that still has lift comes back up.
+  coasting = if depth == seabed { 0 } else { dragged(@sinking) }
+  sinking = coasting + gain(sea, pod, depth)
+  at = Point {
+    x: @at.x + drifting / ticks_per_second,
+    y: (@at.y + sinking / ticks_per_second).clamp(0, seabed * per_meter),
+  }
+
+  Motion { at, drifting, sinking }
+}
+
+// The ways that a dive ends if nothing eats the pod.
+pub type Loss = surfaced | sank | swept_away | dissolved
+
+fn loss_at(point: Point, sea: Sea, pod: Pod) -> Loss? {
+  if point.y == 0 { return :surfaced }
+  if point.depth() == seabed and pod.lift(sea, seabed) < 0 { return :sank }
+  if not point.is_in_view() { return :swept_away }
+  none
+}
+
+// The path has the pod's place at each tick, starting with the splash.
+pub data Plunge { path: List<Point>, loss: Loss }
+
+// Follows a pod through a sea that has no animals in it.
+pub fn plunge(sea: Sea, pod: Pod, throw: Throw) -> Plunge {
+  claim 1 <= result.path.size <= longest_dive + 1
+
+  // Once a pod has reached its point of no return, it never rises again.
+  claim if pod.point_of_no_return(sea) is some(point) { never_rises_from(result.path, point) }
+
+  // A pod is only said to have sunk if it did pass that point.
+  claim if result.loss == :sank {
+    pod.point_of_no_return(sea) is not none and result.path[result.path.size - 1].depth() == seabed
+  }
+
+  start = Point { x: throw.splash * per_meter, y: 0 }
+  var motion = Motion { at: start, drifting: 0, sinking: throw.force * 10 * per_meter }
+  var path: List<Point> = [start]
+  for _ in 0..longest_dive {
+    // The only way past the point of no return is downward, and nothing below it pushes back.
+    invariant path.last() == motion.at
+    invariant if pod.point_of_no_return(sea) is some(point) {
+      never_rises_from(path, point) and (motion.at.depth() < point or motion.sinking >= 0)
+    }
+
+    motion = motion.after_tick(sea, pod)
+    path.push(motion.at)
+    if loss_at(motion.at, sea, pod) is some(loss) { return Plunge { path, loss } }
+  }
+
+  Plunge { path, loss: :dissolved }
+}
+
+pub spec fn never_rises_from(path: [Point], depth: Depth) -> Bool {
+  every tick in 1..path.size {
+    if path[tick - 1].depth() >= depth { path[tick].y >= path[tick - 1].y }
+  }
+}

@@ -1,0 +1,58 @@
+import ./samples { three_layers, two_layers }
+
+const balanced = Pod { ballast: 3, air: 240 }  // It suits 240 m, and is lost below 406 m.
+
+fn thrown(force: Force) -> Plunge { plunge(two_layers(), balanced, Throw { splash: 900, force }) }
+
+fn depths(path: [Point]) -> List<Int> { path.map(point => Int(point.depth())) }
+
+test "a pod overshoots, rebounds and settles at the depth that suits it" {
+  dive = thrown(40)
+  trace = depths(dive.path)
+  deepest = trace.max() else 0
+  turn = trace.find(deepest) else 0
+  expect 300 < deepest < 406
+  expect (trace[turn..].min() else 0) < 220
+  expect dive.loss == :dissolved and trace[trace.size - 60..].all(depth => 238 <= depth <= 242)
+}
+
+test "the same pod floats back from a soft throw, and sinks from a hard one" {
+  expect thrown(15).loss == :surfaced
+  expect thrown(70).loss == :sank
+}
+
+test "a settled pod drifts at the speed of its layer's current" {
+  path = thrown(40).path
+  last_second = path[path.size - 1].x - path[path.size - 61].x
+  expect -20_000 <= last_second <= -19_900
+}
+
+test "a current can carry a pod out of view" {
+  dive = plunge(two_layers(), balanced, Throw { splash: 100, force: 40 })
+  expect dive.loss == :swept_away and dive.path[dive.path.size - 1].x < 0
+}
+
+test "the force of the throw picks between two depths that suit a pod" {
+  pod = Pod { ballast: 3, air: 240 }
+  ends = [35, 60].map(force => {
+    path = plunge(three_layers(), pod, Throw { splash: 500, force: Force.of(force) else 10 }).path
+    Int(path[path.size - 1].depth())
+  })
+
+  expect 218 <= ends[0] <= 224 and 437 <= ends[1] <= 443
+}
+
+test "a harder throw never turns back sooner" (pod: Pod, soft: Force, hard: Force) {
+  if soft > hard { return }
+  expect first_turn(pod, soft) <= first_turn(pod, hard) + 1
+}
+
+// The depth at which the pod first stops going down.
+fn first_turn(pod: Pod, force: Force) -> Int {
+  path = plunge(three_layers(), pod, Throw { splash: 500, force }).path
+  for tick in 1..path.size {
+    if path[tick].y < path[tick - 1].y { return path[tick - 1].depth() }
+  }
+
+  seabed
+}
