@@ -1,0 +1,86 @@
+// The animals, and which of them gets a pod.
+import ./plunge { Point, per_meter }
+import ./sea { Across, Depth }
+
+// An animal reaches this many meters to each side, and this many up or down.
+pub const reach_across = 90
+pub const reach_down = 40
+
+// `patience` is how many ticks in a row a pod has to stay within reach. A thief is never full.
+pub table Species | title: Str       | patience: Int | is_thief: Bool {
+  lanternfish     | "lanternfish"    | 120           | false
+  hatchetfish     | "hatchetfish"    | 150           | false
+  barreleye       | "barreleye"      | 150           | false
+  anglerfish      | "anglerfish"     | 120           | false
+  vampire_squid   | "vampire squid"  | 180           | false
+  gulper_eel      | "gulper eel"     | 90            | false
+  oarfish         | "oarfish"        | 150           | false
+  humboldt_squid  | "Humboldt squid" | 90            | true
+}
+
+pub data Animal { species: Species, x: Across, depth: Depth }
+
+pub fn Animal.is_guest(self) -> Bool { not @species.is_thief }
+
+// Whether the point is inside the ellipse that the animal can reach.
+pub fn Animal.is_beside(self, point: Point) -> Bool {
+  claim if result { (point.depth() - @depth).abs() <= reach_down }
+  claim if point.x == @x * per_meter and point.depth() == @depth { result }
+
+  (across, down) = (point.x / per_meter - @x, point.depth() - @depth)
+  if across.abs() > reach_across or down.abs() > reach_down { return false }
+  (wide, tall) = (across * reach_down, down * reach_across)
+  wide * wide + tall * tall <= (reach_across * reach_down).pow(2)
+}
+
+// Whether, at this tick, the pod has been beside the animal for long enough to be eaten.
+pub spec fn has_stayed(path: [Point], animal: Animal, tick: Int) -> Bool {
+  arrival = tick + 1 - animal.species.patience
+  0 <= arrival and tick < path.size and every at in arrival..=tick { animal.is_beside(path[at]) }
+}
+
+// The tick at which the animal would eat the pod, if it had the sea to itself.
+fn Animal.first_bite(self, path: [Point]) -> Int? {
+  claim if result is some(tick) { has_stayed(path, self, tick) }
+  claim every tick in 0..(result else path.size) { not has_stayed(path, self, tick) }
+
+  var stay = 0
+  for tick, point in path {
+    invariant 0 <= stay < @species.patience and stay <= tick
+    invariant every at in tick - stay..tick { @is_beside(path[at]) }
+    invariant stay == tick or not @is_beside(path[tick - stay - 1])
+    invariant every earlier in 0..tick { not has_stayed(path, self, earlier) }
+
+    stay = if @is_beside(point) { stay + 1 } else { 0 }
+    if stay == @species.patience { return tick }
+  }
+
+  none
+}
+
+pub data Meal { diner: Animal, tick: Int }
+
+// If two animals are ready at the same tick, the one that's listed first wins.
+pub fn first_meal(path: [Point], animals: [Animal]) -> Meal? {
+  claim if result is some(meal) {
+    animals.has(meal.diner) and has_stayed(path, meal.diner, meal.tick)
+  }
+
+  // Nobody was ready any sooner, and if the pod goes uneaten then nobody was ever ready.
+  claim every animal in animals {
+    every tick in 0..(result?.tick else path.size) { not has_stayed(path, animal, tick) }
+  }
+
+  var first: Meal? = none
+  for animal in animals {
+    tick = animal.first_bite(path) else continue
+    if tick < (first?.tick else path.size) { first = Meal { diner: animal, tick } }
+  }
+
+  first
+}
+
+// How many ticks in a row, ending with the path's last, the pod has been beside the animal.
+pub fn Animal.stay_so_far(self, path: [Point]) -> Int {
+  path.size - 1 - (path.find_last_where(point => not @is_beside(point)) else -1)
+}
