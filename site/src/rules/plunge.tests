@@ -1,6 +1,4 @@
-import ./samples { three_layers, two_layers }
-
-const balanced = Pod { ballast: 3, air: 240 }  // It suits 240 m, and is lost below 406 m.
+import ./samples { balanced, three_layers, two_layers }
 
 fn thrown(force: Force) -> Plunge { plunge(two_layers(), balanced, Throw { splash: 900, force }) }
 

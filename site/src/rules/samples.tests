@@ -1,4 +1,5 @@
-// Seas that several files' tests share.
+// Seas and pods that several files' tests share.
+import ./pod { Pod }
 import ./sea { Layer, Sea }
 
 pub fn two_layers() -> Sea {
@@ -19,3 +20,6 @@ pub fn three_layers() -> Sea {
     ],
   }
 }
+
+// It suits 240 m in `two_layers`. A force of 15 floats it, 40 settles it and 70 sinks it.
+pub const balanced = Pod { ballast: 3, air: 240 }

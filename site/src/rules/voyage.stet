@@ -1,0 +1,90 @@
+// A night in progress: what's left aboard, and who is still hungry.
+import ./animal { Animal }
+import ./chart { Chart, Plan, throwing_range }
+import ./dive { Dive }
+
+pub type Refusal = pod_in_the_water | night_is_over | short_of_ballast | out_of_range
+
+pub type Outcome = all_fed | out_of_pods
+
+pub type Voyage {
+  pub readonly chart: Chart,
+  pub readonly pods: Size,
+  pub readonly ballast: Size,
+  // The guests who are still hungry, and the thieves, who always are.
+  pub readonly waiting: List<Animal>,
+  pub readonly under_way: Dive? = none,
+  pub readonly finished: List<Dive> = [],
+}
+  // Every pod and every piece of ballast is either aboard or was thrown.
+  claim @pods + @finished.size + (if @under_way is none { 0 } else { 1 }) == @chart.pods
+  claim @ballast + @finished.sum(pieces) + (@under_way?.pod.ballast else 0) == @chart.ballast
+  // Each guest that has stopped waiting took a pod of its own.
+  claim @waiting.size + @finished.count(fed_a_guest) == @chart.animals.size
+  claim if @under_way?.guest() is some(guest) { @waiting.has(guest) }
+
+fn pieces(dive: Dive) -> Int { dive.pod.ballast }
+
+fn fed_a_guest(dive: Dive) -> Bool { dive.guest() is not none }
+
+pub fn Voyage.new(chart: Chart) -> Voyage {
+  Voyage { chart, pods: chart.pods, ballast: chart.ballast, waiting: chart.animals }
+}
+
+pub fn Voyage.hungry_guests(self) -> Int { @waiting.count(animal => animal.is_guest()) }
+
+// It's none while there's more to do.
+pub fn Voyage.outcome(self) -> Outcome? {
+  if @hungry_guests() == 0 { return :all_fed }
+  if @pods == 0 and @under_way is none { return :out_of_pods }
+  none
+}
+
+pub fn Voyage.refusal(self, plan: Plan) -> Refusal? {
+  if @under_way is not none { return :pod_in_the_water }
+  if @outcome() is not none { return :night_is_over }
+  if plan.pod.ballast > @ballast { return :short_of_ballast }
+  if (plan.throw.splash - @chart.boat).abs() > throwing_range { return :out_of_range }
+  none
+}
+
+pub fn Voyage.throw(edit self, plan: Plan) {
+  claim succeeds
+    == (old @under_way is none
+      and old @pods > 0
+      and old @hungry_guests() > 0
+      and plan.pod.ballast <= old @ballast
+      and (plan.throw.splash - @chart.boat).abs() <= throwing_range)
+  claim if fails { identical(self, old self) }
+  claim if succeeds {
+    @pods == old @pods - 1 and @ballast == old @ballast - plan.pod.ballast
+  }
+
+  claim @waiting == old @waiting and identical(@chart, old @chart)
+
+  if @refusal(plan) is some(reason) { fail reason }
+  @under_way = Dive(@chart.sea, @waiting, plan.pod, plan.throw)
+  @pods -= 1
+  @ballast -= plan.pod.ballast
+}
+
+// Ends the dive that's under way, if there is one.
+pub fn Voyage.land(edit self) {
+  claim @under_way is none and @pods == old @pods and @ballast == old @ballast
+
+  // The guest that ate the pod stops waiting, and nobody else does.
+  claim match old @under_way?.guest() {
+    some(guest) => is_permutation(@waiting + [guest], old @waiting)
+    none => @waiting == old @waiting
+  }
+
+  dive = @under_way.take() else return
+  if dive.guest() is some(guest) {
+    _ = @waiting.remove(@waiting.find(guest) else panic("only a waiting animal can eat"))
+  }
+
+  @finished.push(dive)
+}
+
+// The pods that fed no guest.
+pub fn Voyage.wasted(self) -> Int { @finished.count(dive => not fed_a_guest(dive)) }
