@@ -1,0 +1,40 @@
+import ./dive { Dive }
+import ./voyage { Voyage }
+
+test "every night can be won without wasting a pod" {
+  night = each(0..8)
+  var voyage = Voyage(nights[night])
+  for plan in nights[night].advice {
+    voyage.throw(plan)
+    voyage.land()
+  }
+
+  expect voyage.outcome() == :all_fed and voyage.wasted() == 0
+}
+
+test "on the third night, one pod floats, feeds or sinks by the force of the throw" {
+  chart = nights[2]
+  plan = chart.advice[0]
+  endings = [25, 55, 85].map(
+    force => Dive(chart.sea, chart.animals, plan.pod, Throw { ..plan.throw, force }).ending
+  )
+  expect endings == [:lost(:surfaced), :eaten(chart.animals[0]), :lost(:sank)]
+}
+
+test "on the fifth night, a gentle throw goes to the thief" {
+  chart = nights[4]
+  plan = chart.advice[0]
+  dive = Dive(chart.sea, chart.animals, plan.pod, Throw { ..plan.throw, force: 30 })
+  expect dive.ending == :eaten(chart.animals[1])
+}
+
+test "no pod can rest within reach of the gulper eel or the oarfish" {
+  night = each(5, 7)
+  chart = nights[night]
+  for ballast in 0..=5 {
+    for air in 0..=400 by 5 {
+      rests = Pod { ballast, air }.resting_depths(chart.sea)
+      expect rests.all(depth => (depth - chart.animals[0].depth).abs() > 40)
+    }
+  }
+}
