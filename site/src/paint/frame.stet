@@ -1,0 +1,32 @@
+// Where things go on a canvas. The sea is stretched to fill it, whatever its shape.
+import ../rules/plunge { Point, per_meter }
+import ../rules/sea { sea_width, seabed }
+
+// These are shares of the canvas's height.
+const sky_share = 0.15
+const water_share = 0.82
+
+// The size is in CSS pixels. `seconds` drives the waves, the fins and other scenery.
+pub data Frame { width: F64, height: F64, seconds: F64 = 0.0 }
+
+pub data Spot { x: F64, y: F64 }
+
+pub fn Frame.x(self, meters: F64) -> F64 { meters * @width / F64(sea_width) }
+
+pub fn Frame.y(self, depth: F64) -> F64 {
+  @height * (sky_share + water_share * depth / F64(seabed))
+}
+
+pub fn Frame.surface(self) -> F64 { @y(0.0) }
+
+pub fn Frame.spot(self, point: Point) -> Spot {
+  Spot { x: @x(F64(point.x) / F64(per_meter)), y: @y(F64(point.y) / F64(per_meter)) }
+}
+
+// How large to draw the boat, the pods and the animals, which are never stretched.
+pub fn Frame.scale(self) -> F64 { min(@width / 700.0, @height / 740.0).clamp(0.6, 1.5) }
+
+// A number from 0 to 1 that looks random, but is the same in every frame.
+pub fn scatter(index: Int, salt: Int) -> F64 {
+  ((F64(index) * 12.9898 + F64(salt) * 78.233).sin_full_range() * 43758.5453).floor_mod(1.0)
+}

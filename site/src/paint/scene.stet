@@ -1,0 +1,13 @@
+// The main picture, from back to front.
+import ../rules/voyage { Voyage }
+import ./frame { Frame }
+import ./strokes { Pen }
+import ./sky
+import ./water
+
+pub fn paint(pen: Pen, frame: Frame, voyage: Voyage) {
+  sky.paint(pen, frame)
+  water.paint(pen, frame, voyage.chart.sea)
+  sky.paint_boat(pen, frame, voyage.chart.boat)
+  sky.paint_waves(pen, frame)
+}
