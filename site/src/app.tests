@@ -1,17 +1,25 @@
-import test_tabs { css, open_tab, wait }
+import test_tabs { css, wait }
+import ./helpers { open_night, sea_color }
 
 with test_tabs
 
 test "picking a night shows its briefing and its layers" {
-  tab = open_tab("/")
+  tab = open_night(1)
   expect tab.texts(css("h2")) == ["First supper"]
-  wait(100ms)
 
   // At 230 m, the first night's sea is still in its top layer, and the second's is in its next.
-  y = tab.bounding_box(css("#sea")).height * (0.15 + 0.82 * 0.23)
-  lighter = tab.color_at(css("#sea"), 700.0, y)
+  lighter = sea_color(tab, 1180.0, 230.0)
   tab.click("Night 2")
-  wait(100ms)
+  wait(400ms)
   expect tab.texts(css("h2")) == ["Weigh it down"]
-  expect tab.color_at(css("#sea"), 700.0, y).g < lighter.g - 10
+  expect sea_color(tab, 1180.0, 230.0).g < lighter.g - 10
+}
+
+test "an animal is drawn, and described, where it waits" {
+  tab = open_night(2)
+  expect sea_color(tab, 675.0, 512.0).r > 150 and sea_color(tab, 475.0, 512.0).r < 100
+  expect tab.name_of(css("#sea"))
+    == "The sea. From 0 m it flows right at 14 m/s. "
+      + "From 200 m it flows left at 10 m/s. From 460 m it flows left at 26 m/s. "
+      + "The hatchetfish waits at 505 m, 40 m right."
 }

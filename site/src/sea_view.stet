@@ -2,6 +2,7 @@ import browser
 import ./game
 import ./paint/strokes { begin_frame }
 import ./paint/scene
+import ./words { describe }
 
 fn animate(canvas: HTMLCanvasElement) {
   pen = canvas.get_context("2d") else return
@@ -13,6 +14,11 @@ fn animate(canvas: HTMLCanvasElement) {
 
 pub view SeaView() {
   <div class="sea">
-    <canvas id="sea" role="img" aria-label="The sea" on.mount={await animate(element)}></canvas>
+    <canvas
+      id="sea"
+      role="img"
+      aria-label={describe(game.voyage)}
+      on.mount={await animate(element)}
+    ></canvas>
   </div>
 }

@@ -1,5 +1,6 @@
 // The main picture, from back to front.
 import ../rules/voyage { Voyage }
+import ./animals
 import ./frame { Frame }
 import ./strokes { Pen }
 import ./sky
@@ -8,6 +9,10 @@ import ./water
 pub fn paint(pen: Pen, frame: Frame, voyage: Voyage) {
   sky.paint(pen, frame)
   water.paint(pen, frame, voyage.chart.sea)
+  for animal in voyage.waiting {
+    animals.paint_waiting(pen, frame, animal, voyage.chart.sea.current_at(animal.depth))
+  }
+
   sky.paint_boat(pen, frame, voyage.chart.boat)
   sky.paint_waves(pen, frame)
 }

@@ -11,7 +11,9 @@ pub fn paint(pen: Pen, frame: Frame, sea: Sea) {
   paint_moonbeams(pen, frame)
   paint_marine_snow(pen, frame, sea)
   paint_seabed(pen, frame)
-  for layer in sea.layers { paint_legend(pen, frame, layer) }
+  for index, layer in sea.layers {
+    paint_legend(pen, frame, layer, sea.layers.get(index + 1)?.top else seabed)
+  }
 }
 
 // The water darkens slowly with depth, and quickly through each band where it grows denser.
@@ -87,13 +89,14 @@ fn paint_seabed(pen: Pen, frame: Frame) {
 }
 
 // A layer's density, and an arrowhead for each 12 meters a second of its current.
-fn paint_legend(pen: Pen, frame: Frame, layer: Layer) {
-  color = "rgb(205 235 255 / 0.7)"
-  y = frame.y(F64(layer.top)) + 14.0
+fn paint_legend(pen: Pen, frame: Frame, layer: Layer, bottom: Int) {
   if layer.top > 0 {
-    stroke(pen, "M0 {y - 14.0} h{frame.width}", "rgb(160 210 255 / 0.1)")
+    stroke(pen, "M0 {frame.y(F64(layer.top))} h{frame.width}", "rgb(160 210 255 / 0.1)")
   }
 
+  // It goes below the band where most animals live.
+  y = frame.y(F64(layer.top) + 0.7 * F64(bottom - layer.top))
+  color = "rgb(205 235 255 / 0.7)"
   label(pen, "{layer.density.with_commas()} g/L", Spot { x: 10.0, y }, color)
   point = 4.0 * F64(layer.current).sign()
   for arrow in 0..layer.current.abs().ceil_div(12) {

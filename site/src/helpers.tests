@@ -1,0 +1,22 @@
+// Steps that the page's tests share.
+import test_tabs { BrowserTab, TestColor, css, open_tab, wait }
+
+// Opens the page at a night, with few enough frames that a whole dive is quick to test.
+pub fn open_night(number: Int) -> BrowserTab {
+  tab = open_tab("/")
+  tab.set_frame_rate(5)
+  tab.click("Night {number}")
+  wait(400ms)
+  tab
+}
+
+// Where a place in the sea is on its canvas. The sky takes 15% of the height, and the water 82%.
+pub fn sea_pixel(tab: BrowserTab, across: F64, depth: F64) -> (F64, F64) {
+  box = tab.bounding_box(css("#sea"))
+  (box.width * across / 1200.0, box.height * (0.15 + 0.82 * depth / 1000.0))
+}
+
+pub fn sea_color(tab: BrowserTab, across: F64, depth: F64) -> TestColor {
+  (x, y) = sea_pixel(tab, across, depth)
+  tab.color_at(css("#sea"), x, y)
+}
