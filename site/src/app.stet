@@ -1,4 +1,5 @@
 // A game of throwing food pods into a layered sea, for animals that only feed at their own depths.
+import ./bench { Bench }
 import ./game
 import ./rules/nights { nights }
 import ./sea_view { SeaView }
@@ -16,6 +17,7 @@ view Page() {
         <p>{game.voyage.chart.briefing}</p>
       </section>
       <SeaView/>
+      <Bench/>
     </main>
   </div>
 }

@@ -7,12 +7,12 @@ test "picking a night shows its briefing and its layers" {
   tab = open_night(1)
   expect tab.texts(css("h2")) == ["First supper"]
 
-  // At 230 m, the first night's sea is still in its top layer, and the second's is in its next.
-  lighter = sea_color(tab, 1180.0, 230.0)
+  // At 250 m, the first night's sea is still in its top layer, and the second's is in its next.
+  lighter = sea_color(tab, 900.0, 250.0)
   tab.click("Night 2")
   wait(400ms)
   expect tab.texts(css("h2")) == ["Weigh it down"]
-  expect sea_color(tab, 1180.0, 230.0).g < lighter.g - 10
+  expect sea_color(tab, 900.0, 250.0).g < lighter.g - 10
 }
 
 test "an animal is drawn, and described, where it waits" {

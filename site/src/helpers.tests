@@ -20,3 +20,8 @@ pub fn sea_color(tab: BrowserTab, across: F64, depth: F64) -> TestColor {
   (x, y) = sea_pixel(tab, across, depth)
   tab.color_at(css("#sea"), x, y)
 }
+
+// The most red in a short stretch of water at this depth, which is enough to find a dashed line.
+pub fn reddest_along(tab: BrowserTab, depth: F64) -> Int {
+  [200.0, 206.0, 212.0, 218.0].map(across => sea_color(tab, across, depth).r).max() else 0
+}

@@ -8,7 +8,7 @@ fn animate(canvas: HTMLCanvasElement) {
   pen = canvas.get_context("2d") else return
   loop {
     now = await Window.next_frame()
-    scene.paint(pen, begin_frame(pen, now / 1000.0), game.voyage)
+    scene.paint(pen, begin_frame(pen, now / 1000.0), game.voyage, game.forecast)
   }
 }
 

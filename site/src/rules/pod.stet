@@ -74,3 +74,10 @@ pub fn Pod.point_of_no_return(self, sea: Sea) -> Depth? {
 
   0
 }
+
+// What a pod will do in a sea, however it's thrown.
+pub data Forecast { pod: Pod, resting_depths: List<Depth>, no_return: Depth? }
+
+pub fn Pod.forecast(self, sea: Sea) -> Forecast {
+  Forecast { pod: self, resting_depths: @resting_depths(sea), no_return: @point_of_no_return(sea) }
+}

@@ -1,0 +1,58 @@
+// Marks on the sea that show what a pod will do at each depth.
+import browser
+import ../rules/pod { Forecast }
+import ../rules/sea { Sea, seabed }
+import ./frame { Frame, Spot }
+import ./strokes { Pen, label, stroke }
+
+pub const resting_color = "#ffc857"
+pub const doomed_color = "#ff6b66"
+pub const rising_color = "#8fe3ff"
+pub const sinking_color = "#c9a7ff"
+
+pub fn paint(pen: Pen, frame: Frame, sea: Sea, forecast: Forecast) {
+  paint_lines(pen, frame, forecast)
+  paint_gauge(pen, frame, sea, forecast)
+  right = frame.width - 26.0
+  for depth in forecast.resting_depths {
+    above = Spot { x: right, y: frame.y(F64(depth)) - 10.0 }
+    label(pen, "settles at {depth} m", above, resting_color, align: :right)
+  }
+
+  if forecast.no_return is some(depth) {
+    below = Spot { x: right, y: frame.y(F64(depth)) + 12.0 }
+    text = if depth == 0 { "too heavy" } else { "no return from {depth} m" }
+    label(pen, text, below, doomed_color, align: :right)
+  }
+}
+
+pub fn paint_lines(pen: Pen, frame: Frame, forecast: Forecast) {
+  pen.set_line_dash([7.0, 7.0])
+  for depth in forecast.resting_depths {
+    stroke(pen, "M0 {frame.y(F64(depth))} h{frame.width}", resting_color, width: 1.5)
+  }
+
+  if forecast.no_return is some(depth) {
+    top = frame.y(F64(depth))
+    haze = pen.create_linear_gradient(0, top, 0, top + frame.height * 0.14)
+    haze.add_color_stop(0, "rgb(255 60 70 / 0.22)")
+    haze.add_color_stop(1, "rgb(255 60 70 / 0.04)")
+    pen.fill_style = haze
+    pen.fill_rect(0, top, frame.width, frame.height)
+    stroke(pen, "M0 {top} h{frame.width}", doomed_color, width: 1.5)
+  }
+
+  pen.set_line_dash(List<F64>())
+}
+
+// Arrowheads down the right edge point the way that the pod is pushed, more sharply where the push
+// is harder.
+fn paint_gauge(pen: Pen, frame: Frame, sea: Sea, forecast: Forecast) {
+  for depth in 20..seabed by 30 {
+    grams = F64(forecast.pod.lift(sea, depth)) / 1000.0
+    point = grams.sign() * min(1.0 + grams.abs().sqrt(), 8.0)
+    color = if grams > 0.0 { rising_color } else { sinking_color }
+    y = frame.y(F64(depth)) + point / 2.0
+    stroke(pen, "M{frame.width - 17.0} {y} l5 {-point} l5 {point}", color, width: 1.5)
+  }
+}
