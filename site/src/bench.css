@@ -19,12 +19,12 @@
 
 .controls { display: grid; gap: 0.55rem; padding: 0.7rem 0.8rem; border-radius: 10px; background: var(--plate) }
 
-.setting { display: grid; grid-template-columns: 1fr auto; gap: 0.25rem; font-size: 0.9rem; font-weight: 400 }
+.setting { display: flex; flex-wrap: wrap; justify-content: space-between; gap: 0.25rem; font-size: 0.9rem; font-weight: 400 }
 .setting b { font-weight: 600; font-variant-numeric: tabular-nums }
-.setting > :last-child { grid-column: 1 / -1; width: 100%; margin: 0 }
+.setting > :last-child { width: 100%; margin: 0 }
 
 .pieces { display: flex; gap: 0.25rem }
-.pieces label { position: relative; flex: 1; display: grid; place-items: center; height: 2.1rem; border-radius: 6px; background: var(--seam) }
+.pieces label { position: relative; flex: 1; display: flex; align-items: center; justify-content: center; height: 2.1rem; border-radius: 6px; background: var(--seam) }
 .pieces input { position: absolute; inset: 0; width: 100%; height: 100%; margin: 0; opacity: 0; cursor: pointer }
 .pieces label:has(:checked) { background: var(--gold); color: var(--hull); font-weight: 700 }
 .pieces label:has(:disabled) { opacity: 0.3 }
@@ -35,3 +35,6 @@
 #forecast span { display: block }
 .rest { color: var(--gold) }
 .limit { color: var(--coral) }
+
+.throw { flex: none; width: 100%; min-height: 2.8rem; font-size: 1.05rem; font-weight: 600 }
+.throw:not(.primary) { background: var(--seam) }

@@ -1,5 +1,7 @@
-// The controls for making a pod ready.
+// The controls for making a pod ready, and throwing it.
+import icons { Icon }
 import ./game
+import ./rules/chart { throwing_range }
 import ./rules/pod { most_air, most_pieces }
 import ./words
 
@@ -7,6 +9,8 @@ pub view Bench() {
   <section class="bench" aria-label="On deck">
     <Stores/>
     <PodControls/>
+    <ThrowControls/>
+    <ThrowButton/>
   </section>
 }
 
@@ -72,4 +76,57 @@ view PodControls() {
       <span class="limit">{words.where_it_is_lost(game.forecast)}</span>
     </p>
   </div>
+}
+
+view ThrowControls() {
+  boat = game.voyage.chart.boat
+
+  <div class="controls">
+    <label class="setting">
+      <span>"Splash"</span>
+      <b id="splash">{words.offset(game.throw.splash - boat)}</b>
+      <input
+        type="range"
+        aria-label="Splash"
+        min={-throwing_range}
+        max={throwing_range}
+        step="10"
+        value={game.throw.splash - boat}
+        on.input={game.set_splash(boat + value)}
+      />
+    </label>
+    <label class="setting">
+      <span>"Force"</span>
+      <b id="force">"{game.throw.force}%"</b>
+      <input
+        type="range"
+        aria-label="Force"
+        min="10"
+        max="100"
+        value={game.throw.force}
+        on.input={game.set_force(value)}
+      />
+    </label>
+  </div>
+}
+
+// One button does both jobs, so that it keeps the keyboard's focus through a dive.
+view ThrowButton() {
+  <button
+    class="throw"
+    class.primary={not game.is_diving}
+    disabled={not game.can_throw and not game.is_diving}
+    on.click={if game.is_diving { game.toggle_hurry() } else { game.throw_pod() }}
+  >
+    if not game.is_diving {
+      <Icon name={icons.arrow_down_to_line}/>
+      "Throw the pod"
+    } else if game.is_hurrying {
+      <Icon name={icons.play}/>
+      "Slow down"
+    } else {
+      <Icon name={icons.fast_forward}/>
+      "Hurry"
+    }
+  </button>
 }

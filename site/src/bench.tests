@@ -1,5 +1,5 @@
 import test_tabs { css, wait }
-import ./helpers { open_night, reddest_along }
+import ./helpers { load, open_night, reddest_along, stores, throw_and_wait }
 
 with test_tabs
 
@@ -24,4 +24,33 @@ test "the lines on the sea are at the depths that the forecast gives" {
   wait(400ms)
   expect reddest_along(tab, 371.0) > 150 and reddest_along(tab, 555.0) > 150
   expect reddest_along(tab, 362.0) < 100 and reddest_along(tab, 545.0) < 100
+}
+
+test "a throw spends one pod and its ballast, even if the button is pressed twice" {
+  tab = open_night(2)
+  expect stores(tab) == ["3 left", "9 left"]
+  load(tab, 4, 100, -120, 65)
+  expect tab.texts(css("#splash, #force")) == ["120 m left", "65%"]
+  tab.double_click("Throw the pod")
+  expect stores(tab) == ["2 left", "5 left"]
+  expect tab.count(css(".pods .spent")) == 1 and tab.count(css(".iron .spent")) == 4
+}
+
+test "a pod can't be given more ballast than is left" {
+  tab = open_night(1)
+  load(tab, 5, 0, 0, 100)
+  throw_and_wait(tab)
+  expect tab.is_checked("2 pieces") and tab.is_disabled("3 pieces")
+  expect tab.texts(css("#weight")) == ["1,110 g in all"]
+  throw_and_wait(tab)
+  expect stores(tab) == ["1 left", "0 left"] and tab.is_checked("0 pieces")
+}
+
+test "leaving in the middle of a dive starts the next night afresh" {
+  tab = open_night(1)
+  tab.click("Throw the pod")
+  wait(2s)
+  tab.click("Night 2")
+  wait(1s)
+  expect stores(tab) == ["3 left", "9 left"] and tab.is_enabled("Throw the pod")
 }

@@ -1,12 +1,16 @@
-// The night that's being played, and the pod that's being made ready on deck.
+// The night that's being played, the pod that's being made ready, and the dive that's being shown.
 import ./rules/chart { Plan }
+import ./rules/dive { Dive }
 import ./rules/nights { nights }
-import ./rules/plunge { Force, Throw }
+import ./rules/plunge { Force, Throw, ticks_per_second }
 import ./rules/pod { Air, Pieces, Pod }
 import ./rules/voyage { Voyage }
+import ./playback { afterglow_ticks, toss_ticks }
 
 const first_pod = Pod { ballast: 2, air: 80 }
 const first_force = 30
+const hurried_pace = 4.0
+const dives_kept = 4
 
 pub var night = 0
 pub var voyage = Voyage(nights[0])
@@ -14,12 +18,22 @@ pub var voyage = Voyage(nights[0])
 var wanted = first_pod
 pub var throw = Throw { splash: nights[0].boat, force: first_force }
 
+// The latest dives at this place, oldest first, and the ticks since the last of them splashed.
+pub var dives: List<Dive> = []
+pub var clock = 0.0
+pub var is_hurrying = false
+
 // The pod only gets as much of the wanted ballast as is left aboard.
 pub live pod = Pod { ..@wanted, ballast: min(@wanted.ballast, @voyage.ballast) }
 pub live forecast = @pod.forecast(@voyage.chart.sea)
+pub live dive_forecast = @dives.last().map(dive => dive.pod.forecast(@voyage.chart.sea))
+pub live is_diving = @voyage.under_way is not none
+pub live can_throw = @voyage.refusal(Plan { pod: @pod, throw: @throw }) is none
 
 pub fn set_ballast(pieces: Pieces) { @wanted.ballast = pieces }
 pub fn set_air(air: Air) { @wanted.air = air }
+pub fn set_splash(x: Int) { @throw.splash = @voyage.chart.within_range(x) }
+pub fn set_force(force: Force) { @throw.force = force }
 
 pub fn sail_to(night: Int) {
   if night == @night { return }
@@ -27,4 +41,23 @@ pub fn sail_to(night: Int) {
   @voyage = Voyage(nights[night])
   @wanted = first_pod
   @throw = Throw { splash: @voyage.chart.boat, force: first_force }
+  @dives = []
+}
+
+pub fn throw_pod() {
+  @voyage.throw(Plan { pod: @pod, throw: @throw }) catch _ { return }
+  if @dives.size == dives_kept { _ = @dives.remove(0) }
+  @dives.push(@voyage.under_way else panic("a throw starts a dive"))
+  @clock = -toss_ticks
+  @is_hurrying = false
+}
+
+pub fn toggle_hurry() { @is_hurrying = not @is_hurrying }
+
+// Moves the latest dive on by one frame's worth of time.
+pub fn advance(seconds: F64) {
+  end = F64(@dives.last()?.last_tick() else return)
+  pace = if @is_diving and @is_hurrying { hurried_pace } else { 1.0 }
+  @clock = min(@clock + seconds * pace * F64(ticks_per_second), end + afterglow_ticks)
+  if @is_diving and @clock >= end { @voyage.land() }
 }

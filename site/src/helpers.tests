@@ -1,5 +1,5 @@
 // Steps that the page's tests share.
-import test_tabs { BrowserTab, TestColor, css, open_tab, wait }
+import test_tabs { BrowserTab, TestColor, becomes_true, css, open_tab, wait }
 
 // Opens the page at a night, with few enough frames that a whole dive is quick to test.
 pub fn open_night(number: Int) -> BrowserTab {
@@ -25,3 +25,20 @@ pub fn sea_color(tab: BrowserTab, across: F64, depth: F64) -> TestColor {
 pub fn reddest_along(tab: BrowserTab, depth: F64) -> Int {
   [200.0, 206.0, 212.0, 218.0].map(across => sea_color(tab, across, depth).r).max() else 0
 }
+
+// `splash` is in meters to the right of the boat.
+pub fn load(tab: BrowserTab, pieces: Int, air: Int, splash: Int, force: Int) {
+  tab.click(pieces.with_noun("piece", "pieces"))
+  tab.type("Air pocket", "{air}")
+  tab.type("Splash", "{splash}")
+  tab.type("Force", "{force}")
+}
+
+// Throws the pod that's loaded, and waits for its dive to end.
+pub fn throw_and_wait(tab: BrowserTab) {
+  tab.click("Throw the pod")
+  tab.click("Hurry")
+  expect becomes_true(8s, () => not tab.is_visible("Slow down"))
+}
+
+pub fn stores(tab: BrowserTab) -> List<Text> { tab.texts(css(".stores .left")) }

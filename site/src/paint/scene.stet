@@ -1,21 +1,47 @@
 // The main picture, from back to front.
+import ../playback { Playback }
+import ../rules/chart { Plan }
+import ../rules/dive { Dive }
 import ../rules/pod { Forecast }
 import ../rules/voyage { Voyage }
 import ./animals
 import ./forecast as marks
 import ./frame { Frame }
-import ./strokes { Pen }
+import ./pods
 import ./sky
+import ./strokes { Pen }
 import ./water
 
-pub fn paint(pen: Pen, frame: Frame, voyage: Voyage, forecast: Forecast) {
+pub data Scene {
+  voyage: read Voyage,
+  forecast: read Forecast?,
+  // The throw that's being lined up, if one can be made.
+  plan: Plan?,
+  dives: [Dive],
+  clock: F64,
+}
+
+pub fn Scene.playback(self) -> Playback? { Playback { dive: try @dives.last(), clock: @clock } }
+
+pub fn Scene.earlier_dives(self) -> [Dive] { @dives[..max(@dives.size - 1, 0)] }
+
+pub fn paint(pen: Pen, frame: Frame, scene: Scene) {
+  (sea, boat) = (scene.voyage.chart.sea, scene.voyage.chart.boat)
+  playback = scene.playback()
   sky.paint(pen, frame)
-  water.paint(pen, frame, voyage.chart.sea)
-  marks.paint(pen, frame, voyage.chart.sea, forecast)
-  for animal in voyage.waiting {
-    animals.paint_waiting(pen, frame, animal, voyage.chart.sea.current_at(animal.depth))
+  water.paint(pen, frame, sea)
+  if scene.forecast is some(forecast) { marks.paint(pen, frame, sea, forecast) }
+  for dive in scene.earlier_dives() {
+    pods.paint_wake(pen, frame, dive.path, "rgb(200 225 255 / 0.2)")
   }
 
-  sky.paint_boat(pen, frame, voyage.chart.boat)
+  for dive in scene.voyage.finished {
+    if dive.guest() is some(guest) { animals.paint_fed(pen, frame, sea, guest, playback) }
+  }
+
+  for animal in scene.voyage.waiting { animals.paint_waiting(pen, frame, sea, animal, playback) }
+  sky.paint_boat(pen, frame, boat)
   sky.paint_waves(pen, frame)
+  if playback is some(shown) { pods.paint_dive(pen, frame, boat, shown) }
+  if scene.plan is some(plan) { pods.paint_aim(pen, frame, boat, plan.pod, plan.throw) }
 }

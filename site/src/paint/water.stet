@@ -24,7 +24,7 @@ pub fn paint_layers(pen: Pen, frame: Frame, sea: Sea) {
     if index == 0 { continue }
     top = F64(layer.top) / F64(seabed)
     bottom = min(top + F64(blend_depth) / F64(seabed), 1.0)
-    step = 0.55 / F64(sea.layers.size - 1)
+    step = 0.55 / F64(max(sea.layers.size - 1, 2))
     shades.add_color_stop(top, shade(0.45 * top + step * F64(index - 1)))
     shades.add_color_stop(top, shade(0.45 * top + step * (F64(index) - 0.75)))
     shades.add_color_stop(bottom, shade(0.45 * bottom + step * F64(index)))
