@@ -50,7 +50,5 @@ main {
 .nights button { min-width: 2.4rem; padding: 0; border-color: var(--seam); background: var(--plate) }
 .nights [aria-current="step"] { border-color: var(--gold); color: var(--gold) }
 
-.sea { grid-area: sea; position: relative }
-
 /* A canvas takes its size from its box, and never the other way round. */
 canvas { position: absolute; inset: 0; width: 100%; height: 100% }

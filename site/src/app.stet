@@ -3,6 +3,7 @@ import ./bench { Bench }
 import ./game
 import ./rules/nights { nights }
 import ./sea_view { SeaView }
+import ./trace_view { TraceView }
 
 view Page() {
   <div class="game dark">
@@ -18,6 +19,7 @@ view Page() {
       </section>
       <SeaView/>
       <Bench/>
+      <TraceView/>
     </main>
   </div>
 }

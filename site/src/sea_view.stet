@@ -3,7 +3,7 @@ import ./game
 import ./paint/scene { Scene }
 import ./paint/strokes { begin_frame }
 import ./rules/chart { Plan }
-import ./words { describe }
+import ./words
 
 // A hidden tab gets no frames, so a longer gap than this counts as a pause.
 const longest_frame_ms = 250.0
@@ -25,13 +25,19 @@ fn animate(canvas: HTMLCanvasElement) {
   }
 }
 
+live report = match game.voyage.finished.last() {
+  some(dive) if not game.is_diving => words.report(dive, game.voyage)
+  else => ""
+}
+
 pub view SeaView() {
   <div class="sea">
     <canvas
       id="sea"
       role="img"
-      aria-label={describe(game.voyage)}
+      aria-label={words.describe(game.voyage)}
       on.mount={await animate(element)}
     ></canvas>
+    <p class="report" role="status">{@report}</p>
   </div>
 }

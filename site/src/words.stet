@@ -1,4 +1,6 @@
 // What the page says about a night, as plain functions.
+import ./rules/dive { Dive }
+import ./rules/plunge { ticks_per_second }
 import ./rules/pod { Forecast }
 import ./rules/voyage { Voyage }
 
@@ -38,4 +40,58 @@ pub fn where_it_rests(forecast: Forecast) -> Text {
 
 pub fn where_it_is_lost(forecast: Forecast) -> Text {
   if forecast.no_return is some(depth) and depth > 0 { "No return from {depth} m." } else { "" }
+}
+
+// Milligrams as grams, or microliters as milliliters, to the nearest tenth.
+pub fn thousandths(amount: Int) -> Text {
+  tenths = (amount + 50) / 100
+  "{(tenths / 10).with_commas()}.{tenths % 10}"
+}
+
+fn seconds(ticks: Int) -> Text { "{(F64(ticks) / F64(ticks_per_second)).to_fixed(1)} s" }
+
+// What became of a pod, and what to try next.
+pub fn report(dive: Dive, voyage: Voyage) -> Text {
+  depth = dive.path[dive.last_tick()].depth()
+  loss = match dive.ending {
+    :eaten(diner) if diner.is_guest() => return "The {diner.species.title} ate it at {depth} m."
+    :eaten(thief) => return "The {thief.species.title} stole it at {depth} m."
+    :lost(loss) => loss
+  }
+
+  no_return = dive.pod.point_of_no_return(voyage.chart.sea)
+  if dive.doomed_at is some(tick) and no_return is some(point) {
+    return doom(point, tick) + near_miss(dive, voyage)
+  }
+
+  deepest = dive.path.map(point => point.depth()).max() else depth
+  story = match loss {
+    :surfaced => "It floated back up from {deepest} m, and a gull took it."
+    :swept_away => "The current carried it out of sight at {depth} m."
+    :dissolved => "It dissolved at {depth} m, uneaten."
+    :sank => panic("a pod that sank is always doomed")
+  }
+
+  story + near_miss(dive, voyage)
+}
+
+fn doom(depth: Int, tick: Int) -> Text {
+  if depth == 0 {
+    return "It was too heavy for any of this water, and sank for good."
+  }
+
+  "Its air was squeezed past recovery at {depth} m, {seconds(tick)} after the splash."
+}
+
+// It names the hungry guest that the pod stayed longest beside, if there was one.
+fn near_miss(dive: Dive, voyage: Voyage) -> Text {
+  guests = voyage.waiting.filter(animal => animal.is_guest())
+  guest = guests.max_by(animal => animal.longest_stay(dive.path)) else return ""
+  stay = guest.longest_stay(dive.path)
+  if stay == 0 { return "" }
+
+  // Rounding down keeps a stay that was too short from reading as long enough.
+  tenth = ticks_per_second / 10
+  " It was beside the {guest.species.title} for {seconds(stay / tenth * tenth)}"
+    + " of the {seconds(guest.species.patience)} needed."
 }

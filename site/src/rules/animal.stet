@@ -84,3 +84,13 @@ pub fn first_meal(path: [Point], animals: [Animal]) -> Meal? {
 pub fn Animal.stay_so_far(self, path: [Point]) -> Int {
   path.size - 1 - (path.find_last_where(point => not @is_beside(point)) else -1)
 }
+
+pub fn Animal.longest_stay(self, path: [Point]) -> Int {
+  var stay = 0, longest = 0
+  for point in path {
+    stay = if @is_beside(point) { stay + 1 } else { 0 }
+    longest = max(longest, stay)
+  }
+
+  longest
+}

@@ -25,6 +25,7 @@ test "a pod that leaves and comes back has to start its stay again" {
   expect lanternfish.stay_so_far(path[..100]) == 100
   expect lanternfish.stay_so_far(path[..101]) == 0
   expect lanternfish.stay_so_far(path[..111]) == 10
+  expect lanternfish.longest_stay(path[..111]) == 100
 }
 
 test "between two animals, the pod goes to the one whose wait ends first" {

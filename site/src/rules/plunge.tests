@@ -54,3 +54,28 @@ fn first_turn(pod: Pod, force: Force) -> Int {
 
   seabed
 }
+
+// The same physics in floating point, meters and seconds, for `three_layers` alone.
+fn plain_depth_after(ticks: Int, pod: Pod, force: Force) -> F64 {
+  grams = 950.0 + 80.0 * F64(pod.ballast)
+  var depth = 0.0, speed = 10.0 * F64(force)
+  for _ in 0..ticks {
+    density = 1020.0
+      + 50.0 * ((depth - 180.0) / 80.0).clamp(0.0, 1.0)
+      + 60.0 * ((depth - 420.0) / 80.0).clamp(0.0, 1.0)
+    liters = 1.0 + F64(pod.air) / 1000.0 * 300.0 / (300.0 + depth)
+    speed /= 1.0 + (1.0 + speed.abs() / 455.0) / 86.0
+    speed += 4200.0 * (grams - density * liters) / grams / 60.0
+    depth += speed / 60.0
+  }
+
+  depth
+}
+
+// The rules look the water up by whole meters, and a pod that's nearly balanced makes much of that
+// over a longer time.
+test "a dive's first second agrees with plain physics" (pod: Pod, force: Force) {
+  path = plunge(three_layers(), pod, Throw { splash: 600, force }).path
+  ticks = min(path.size - 2, 60)
+  expect (F64(path[ticks].y) / 1000.0).is_near(plain_depth_after(ticks, pod, force), 2.0)
+}

@@ -1,0 +1,135 @@
+// The depth trace, which has the same depths as the sea beside it, and time running across.
+import browser
+import ../playback { Playback }
+import ../rules/animal { Animal, reach_down }
+import ../rules/dive { Dive }
+import ../rules/plunge { ticks_per_second }
+import ../rules/pod { Forecast }
+import ../rules/sea { Sea, seabed }
+import ./forecast { doomed_color, paint_lines, rising_color, sinking_color }
+import ./frame { Frame, Spot }
+import ./pods { paint_doom }
+import ./scene { Scene }
+import ./strokes { Pen, disc, label, stroke }
+
+const left_margin = 46.0
+const right_margin = 14.0
+const axis_color = "rgb(163 177 209 / 0.85)"
+const grid_color = "rgb(163 177 209 / 0.12)"
+
+// The time axis starts at this many ticks, and stretches once a dive outlasts it.
+const shortest_span = 8 * ticks_per_second
+
+data Axes { frame: Frame, span: Int }
+
+fn Axes.x(self, tick: Int) -> F64 {
+  left_margin + (@frame.width - left_margin - right_margin) * F64(tick) / F64(@span)
+}
+
+fn Axes.spot(self, dive: Dive, tick: Int) -> Spot {
+  Spot { x: @x(tick), y: @frame.spot(dive.path[tick]).y }
+}
+
+// The scene's forecast has to be for the pod of its latest dive.
+pub fn paint(pen: Pen, frame: Frame, scene: Scene) {
+  playback = scene.playback()
+  axes = Axes { frame, span: max(playback?.tick() else 0, shortest_span) }
+  paint_grid(pen, axes)
+  for guest in scene.voyage.chart.guests() { paint_feeding_depths(pen, frame, guest) }
+
+  pen.save()
+  pen.clip(Path2D("M{left_margin} 0 H{frame.width} V{frame.height} H{left_margin}Z"))
+  if scene.forecast is some(forecast) { paint_lines(pen, frame, forecast) }
+  for dive in scene.earlier_dives() {
+    paint_stretch(pen, axes, dive, 0, dive.last_tick(), "rgb(200 225 255 / 0.2)")
+  }
+
+  pen.restore()
+  shown = playback else return
+  paint_depths(pen, axes, scene.voyage.chart.sea, shown)
+  if shown.doomed_at() is some(tick) and scene.forecast?.no_return is some(depth) {
+    paint_point_of_no_return(pen, axes, shown, tick, depth)
+  }
+}
+
+fn paint_grid(pen: Pen, axes: Axes) {
+  frame = axes.frame
+  for depth in 0..=seabed by 100 {
+    y = frame.y(F64(depth))
+    stroke(pen, "M{left_margin} {y} H{frame.width}", grid_color)
+    if depth % 200 == 0 {
+      text = if depth == 0 { "0 m" } else { "{depth}" }
+      label(pen, text, Spot { x: left_margin - 7.0, y }, axis_color, align: :right)
+    }
+  }
+
+  seconds_apart = if axes.span > 12 * ticks_per_second { 5 } else { 2 }
+  for second in 1..=axes.span / ticks_per_second {
+    if second % seconds_apart != 0 { continue }
+    (x, bottom) = (axes.x(second * ticks_per_second), frame.y(F64(seabed)))
+    stroke(pen, "M{x} {frame.surface()} V{bottom}", grid_color)
+    label(pen, "{second}s", Spot { x: x - 3.0, y: bottom - 9.0 }, axis_color, align: :right)
+  }
+}
+
+fn paint_feeding_depths(pen: Pen, frame: Frame, guest: Animal) {
+  top = frame.y(F64(guest.depth - reach_down))
+  pen.fill_style = "rgb(127 240 196 / 0.1)"
+  pen.fill_rect(left_margin, top, frame.width, frame.y(F64(guest.depth + reach_down)) - top)
+}
+
+fn paint_stretch(pen: Pen, axes: Axes, dive: Dive, from: Int, to: Int, color: Str) {
+  pen.begin_path()
+  for tick in from..=to {
+    spot = axes.spot(dive, tick)
+    pen.line_to(spot.x, spot.y)
+  }
+
+  pen.stroke_style = color
+  pen.line_width = 2.5
+  pen.stroke()
+}
+
+// The line changes color wherever the push on the pod changes direction.
+fn paint_depths(pen: Pen, axes: Axes, sea: Sea, playback: Playback) {
+  var from = 0, color = color_at(sea, playback.dive, 0)
+  for tick in 1..=playback.tick() {
+    next_color = color_at(sea, playback.dive, tick)
+    if next_color == color and tick < playback.tick() { continue }
+    paint_stretch(pen, axes, playback.dive, from, tick, color)
+    from = tick
+    color = next_color
+  }
+
+  head = axes.spot(playback.dive, playback.tick())
+  disc(pen, head.x, head.y, 4.0, "#ff9f43")
+}
+
+fn color_at(sea: Sea, dive: Dive, tick: Int) -> Literal {
+  if dive.doomed_at is some(doom) and tick >= doom { return doomed_color }
+  if dive.pod.lift(sea, dive.path[tick].depth()) > 0 { rising_color } else { sinking_color }
+}
+
+fn paint_point_of_no_return(pen: Pen, axes: Axes, playback: Playback, tick: Int, depth: Int) {
+  at = axes.spot(playback.dive, tick)
+  paint_doom(pen, at, playback.seconds_since(tick))
+
+  // The line comes from the upper left and leaves to the lower right, so the words go in one of the
+  // other corners.
+  lines: List<Text> = if depth == 0 {
+    ["too heavy", "to float"]
+  } else {
+    ["past recovery", "at {depth} m"]
+  }
+
+  fits_right = at.x < axes.frame.width - 115.0
+  for row, text in lines {
+    if fits_right {
+      top = max(at.y - 26.0, axes.frame.surface() + 14.0)
+      label(pen, text, Spot { x: at.x + 12.0, y: top + 14.0 * F64(row) }, doomed_color)
+    } else {
+      spot = Spot { x: at.x - 12.0, y: at.y + 14.0 + 14.0 * F64(row) }
+      label(pen, text, spot, doomed_color, align: :right)
+    }
+  }
+}

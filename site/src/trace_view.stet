@@ -1,0 +1,54 @@
+// The depth trace, and the figures that decide whether the pod rises or sinks.
+import browser
+import ./game
+import ./paint/scene { Scene }
+import ./paint/strokes { begin_frame }
+import ./paint/trace
+import ./playback { Playback }
+import ./words
+
+fn animate(canvas: HTMLCanvasElement) {
+  pen = canvas.get_context("2d") else return
+  loop {
+    _ = await Window.next_frame()
+    trace.paint(pen, begin_frame(pen, 0.0), Scene {
+      voyage: game.voyage,
+      forecast: game.dive_forecast,
+      plan: none,
+      dives: game.dives,
+      clock: game.clock,
+    })
+  }
+}
+
+pub view TraceView() {
+  <section class="trace" aria-label="Depth trace">
+    <div class="paper">
+      <canvas
+        id="trace"
+        role="img"
+        aria-label="The pod's depth over time"
+        on.mount={await animate(element)}
+      ></canvas>
+      if game.dives.is_empty() { <p>"Throw a pod, and its depth is traced here."</p> }
+    </div>
+    <Readings/>
+  </section>
+}
+
+// They follow the latest dive. Before there's been one, they're for the pod on deck.
+view Readings() {
+  live pod = game.dives.last()?.pod else game.pod
+  live depth =
+    game.dives.last().map(dive => Playback { dive, clock: game.clock }.point().depth()) else 0
+  live displaced = @pod.displaced(game.voyage.chart.sea, @depth)
+
+  <dl class="readings">
+    <div><dt>"Depth"</dt><dd>"{@depth.with_commas()} m"</dd></div>
+    <div><dt>"Air"</dt><dd>"{words.thousandths(@pod.squeezed_air(@depth))} ml"</dd></div>
+    <div class="sinking">
+      <dt>"Weighs"</dt><dd>"{words.thousandths(@pod.grams() * 1000)} g"</dd>
+    </div>
+    <div class="rising"><dt>"Displaces"</dt><dd>"{words.thousandths(@displaced)} g"</dd></div>
+  </dl>
+}

@@ -1,0 +1,32 @@
+import ./rules/chart { Plan }
+import ./rules/nights { nights }
+import ./rules/plunge { Throw }
+import ./rules/pod { Pod }
+
+fn report_of(night: Int, ballast: Int, air: Int, splash: Int, force: Int) -> Text {
+  var voyage = Voyage(nights[night - 1])
+  voyage.throw(Plan { pod: Pod { ballast, air }, throw: Throw { splash, force } })
+  voyage.land()
+  report(voyage.finished[0], voyage)
+}
+
+test "each way for a dive to end has its own report" {
+  expect report_of(1, 2, 80, 400, 30) == "The lanternfish ate it at 292 m."
+  expect report_of(5, 2, 65, 250, 30) == "The Humboldt squid stole it at 279 m."
+  expect report_of(1, 5, 0, 400, 30) == "It was too heavy for any of this water, and sank for good."
+  expect report_of(5, 2, 0, 450, 100).starts_with("The current carried it out of sight at ")
+  expect report_of(2, 2, 80, 640, 30) == "It dissolved at 229 m, uneaten."
+}
+
+test "a near miss says how near it was" {
+  expect report_of(6, 2, 10, 600, 58)
+    .ends_with("It was beside the gulper eel for 1.1 s of the 1.5 s needed.")
+}
+
+test "any throw on any night gets a report" (pod: Pod, splash: Int, force: u8) {
+  night = each(1..=8)
+  within_range = nights[night - 1].within_range(splash.floor_mod(1200))
+  expect report_of(night, pod.ballast, pod.air, within_range, 10 + force % 91).ends_with(".")
+}
+
+expect thousandths(1_109_950) == "1,110.0" and thousandths(32_349) == "32.3"
