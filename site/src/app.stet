@@ -1,4 +1,5 @@
 // A game of throwing food pods into a layered sea, for animals that only feed at their own depths.
+import ./aiming
 import ./bench { Bench }
 import ./game
 import ./rules/nights { nights }
@@ -6,7 +7,7 @@ import ./sea_view { SeaView }
 import ./trace_view { TraceView }
 
 view Page() {
-  <div class="game dark">
+  <div class="game dark" on.keydown.escape={aiming.cancel()}>
     <header>
       <h1>"Supper for the " <em>"Oarfish"</em></h1>
       <NightPicker/>

@@ -2,6 +2,7 @@
 import icons { Icon }
 import ./game
 import ./rules/chart { throwing_range }
+import ./rules/plunge { least_force, most_force }
 import ./rules/pod { most_air, most_pieces }
 import ./words
 
@@ -101,8 +102,8 @@ view ThrowControls() {
       <input
         type="range"
         aria-label="Force"
-        min="10"
-        max="100"
+        min={least_force}
+        max={most_force}
         value={game.throw.force}
         on.input={game.set_force(value)}
       />

@@ -16,3 +16,6 @@
 }
 
 .report:empty { opacity: 0 }
+
+/* A finger can scroll the page from the sea, except when it would be aiming. */
+.ready { cursor: crosshair; touch-action: none }

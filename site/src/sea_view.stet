@@ -1,4 +1,5 @@
 import browser
+import ./aiming
 import ./game
 import ./paint/scene { Scene }
 import ./paint/strokes { begin_frame }
@@ -25,9 +26,15 @@ fn animate(canvas: HTMLCanvasElement) {
   }
 }
 
-live report = match game.voyage.finished.last() {
-  some(dive) if not game.is_diving => words.report(dive, game.voyage)
-  else => ""
+fn caption() -> Text {
+  if game.is_diving { return "" }
+  if aiming.will_throw {
+    return "Let go to throw, or drag out of the water to hold on."
+  }
+
+  if aiming.is_dragging { return "Let go here to keep the pod." }
+  dive = game.voyage.finished.last() else return "Drag in the water to aim, and let go to throw."
+  words.report(dive, game.voyage)
 }
 
 pub view SeaView() {
@@ -36,8 +43,13 @@ pub view SeaView() {
       id="sea"
       role="img"
       aria-label={words.describe(game.voyage)}
+      class.ready={game.can_throw}
+      on.pointerdown={aiming.press(event)}
+      on.pointermove={aiming.move(event)}
+      on.pointerup={aiming.release(event)}
+      on.pointercancel={aiming.cancel()}
       on.mount={await animate(element)}
     ></canvas>
-    <p class="report" role="status">{@report}</p>
+    <p class="report" role="status">{caption()}</p>
   </div>
 }

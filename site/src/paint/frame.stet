@@ -17,6 +17,10 @@ pub fn Frame.y(self, depth: F64) -> F64 {
   @height * (sky_share + water_share * depth / F64(seabed))
 }
 
+// These two undo `x` and `y`.
+pub fn Frame.meters_at(self, x: F64) -> F64 { x * F64(sea_width) / @width }
+pub fn Frame.depth_at(self, y: F64) -> F64 { (y / @height - sky_share) * F64(seabed) / water_share }
+
 pub fn Frame.surface(self) -> F64 { @y(0.0) }
 
 pub fn Frame.spot(self, point: Point) -> Spot {

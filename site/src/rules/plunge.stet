@@ -20,7 +20,10 @@ const doubled_drag_speed = 455 * per_meter
 // A pod takes about this many ticks to pick up a new current.
 const drift_ticks = 20
 
-pub type Force = Int where 10 <= it <= 100
+// A throw's force is a percentage, and each point is 10 meters a second at the splash.
+pub const least_force = 10
+pub const most_force = 100
+pub type Force = Int where least_force <= it <= most_force
 
 pub data Throw { splash: Across, force: Force }
 

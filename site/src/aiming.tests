@@ -1,0 +1,84 @@
+import test_tabs { BrowserTab, css, wait }
+import ./helpers { open_night, sea_pixel, stores }
+
+with test_tabs
+
+const untouched: List<Text> = ["3 left", "7 left"]
+
+// The first night's boat is 400 m across.
+fn point(tab: BrowserTab, across: F64, depth: F64) {
+  (x, y) = sea_pixel(tab, across, depth)
+  tab.point_at(css("#sea"), x, y)
+}
+
+fn start_drag() -> BrowserTab {
+  tab = open_night(1)
+  point(tab, 400.0, 20.0)
+  tab.pointer_down()
+  point(tab, 300.0, 180.0)
+  tab
+}
+
+test "a drag aims, and letting go throws" {
+  tab = start_drag()
+  expect tab.texts(css("#splash, #force")) == ["100 m left", "40%"]
+  expect tab.is_visible("Let go to throw, or drag out of the water to hold on.")
+  point(tab, 1100.0, 800.0)
+  expect tab.texts(css("#splash, #force")) == ["200 m right", "100%"]
+  expect stores(tab) == untouched
+  tab.pointer_up()
+  expect stores(tab) == ["2 left", "5 left"]
+}
+
+test "a click only aims, and the aim stays when the pointer moves on" {
+  tab = open_night(1)
+  point(tab, 450.0, 270.0)
+  tab.pointer_down()
+  tab.pointer_up()
+  point(tab, 300.0, 100.0)
+  expect tab.texts(css("#splash, #force")) == ["50 m right", "60%"] and stores(tab) == untouched
+}
+
+test "letting go above the water keeps the pod" {
+  tab = start_drag()
+  point(tab, 300.0, -60.0)
+  expect tab.is_visible("Let go here to keep the pod.")
+  tab.pointer_up()
+  expect stores(tab) == untouched
+}
+
+test "Escape keeps the pod" {
+  tab = start_drag()
+  tab.press("escape")
+  tab.pointer_up()
+  expect stores(tab) == untouched
+}
+
+test "a drag that begins during a dive doesn't throw when the dive is over" {
+  tab = open_night(1)
+  tab.type("Air pocket", "400")
+  tab.click("Throw the pod")
+  point(tab, 400.0, 20.0)
+  tab.pointer_down()
+  wait(4s)
+  point(tab, 300.0, 180.0)
+  tab.pointer_up()
+  expect stores(tab) == ["2 left", "5 left"] and tab.is_enabled("Throw the pod")
+}
+
+test "a second finger doesn't throw, and nor does a touch that's interrupted" {
+  tab = open_night(1)
+  (x, y) = sea_pixel(tab, 300.0, 180.0)
+  tab.finger_down(css("#sea"), x, y - 60.0)
+  tab.finger_move(css("#sea"), x, y)
+  tab.finger_down(css("#sea"), x + 200.0, y + 100.0, finger: 2)
+  tab.finger_up(finger: 2)
+  expect tab.texts(css("#splash, #force")) == ["100 m left", "40%"]
+  tab.cancel_touch()
+  expect stores(tab) == untouched
+
+  tab.finger_down(css("#sea"), x, y - 60.0)
+  tab.finger_move(css("#sea"), x, y)
+  tab.finger_up()
+  expect stores(tab) == ["2 left", "5 left"]
+}
