@@ -47,8 +47,9 @@ main {
 .briefing p { margin: 0; color: var(--dim); font-size: 0.92rem; line-height: 1.4 }
 
 .nights { display: flex; gap: 0.3rem }
-.nights button { min-width: 2.4rem; padding: 0; border-color: var(--seam); background: var(--plate) }
-.nights [aria-current="step"] { border-color: var(--gold); color: var(--gold) }
+.nights button { flex-direction: column; gap: 0; width: 2.5rem; height: 2.4rem; padding: 0; background: var(--plate); line-height: 1.1 }
+.nights small { color: var(--gold); font-size: 0.6rem; line-height: 1 }
+.nights [aria-current="step"] { box-shadow: inset 0 0 0 2px var(--gold) }
 
 /* A canvas takes its size from its box, and never the other way round. */
 canvas { position: absolute; inset: 0; width: 100%; height: 100% }

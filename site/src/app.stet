@@ -28,12 +28,15 @@ view Page() {
 view NightPicker() {
   <nav class="nights" aria-label="Nights">
     for night, chart in nights key night {
+      stars = game.log.stars(night)
       <button
         aria-label="Night {night + 1}"
+        aria-description="{chart.title}, {stars.with_noun("star", "stars")}"
         aria-current={if night == game.night { "step" } else { "false" }}
         on.click={game.sail_to(night)}
       >
         "{night + 1}"
+        <small>{"★".repeat(stars)}</small>
       </button>
     }
   </nav>

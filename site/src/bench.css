@@ -38,3 +38,7 @@
 
 .throw { flex: none; width: 100%; min-height: 2.8rem; font-size: 1.05rem; font-weight: 600 }
 .throw:not(.primary) { background: var(--seam) }
+
+.notice { margin: 0; font-size: 0.9rem; text-align: center }
+.extras { display: flex; justify-content: center; gap: 0.3rem }
+.extras button { color: var(--dim) }

@@ -1,5 +1,6 @@
 // The controls for making a pod ready, and throwing it.
 import icons { Icon }
+import ./ending { Ending }
 import ./game
 import ./rules/chart { throwing_range }
 import ./rules/plunge { least_force, most_force }
@@ -9,9 +10,14 @@ import ./words
 pub view Bench() {
   <section class="bench" aria-label="On deck">
     <Stores/>
-    <PodControls/>
-    <ThrowControls/>
-    <ThrowButton/>
+    if game.voyage.outcome() is some(outcome) {
+      <Ending outcome={outcome}/>
+    } else {
+      <PodControls/>
+      <ThrowControls/>
+      <ThrowButton/>
+    }
+    <Extras/>
   </section>
 }
 
@@ -130,4 +136,18 @@ view ThrowButton() {
       "Hurry"
     }
   </button>
+}
+
+view Extras() {
+  voyage = game.voyage
+
+  if game.can_throw and voyage.pods < voyage.hungry_guests() {
+    <p class="limit notice">"Too few pods are left to feed everyone."</p>
+  }
+  <div class="extras">
+    <button class="ghost" disabled={voyage.pods == voyage.chart.pods} on.click={game.start_over()}>
+      <Icon name={icons.rotate_ccw}/>
+      "Start over"
+    </button>
+  </div>
 }

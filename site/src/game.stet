@@ -1,6 +1,8 @@
 // The night that's being played, the pod that's being made ready, and the dive that's being shown.
+import storage
 import ./rules/chart { Plan }
 import ./rules/dive { Dive }
+import ./rules/logbook { Logbook, stars_for }
 import ./rules/nights { nights }
 import ./rules/plunge { Force, Throw, ticks_per_second }
 import ./rules/pod { Air, Pieces, Pod }
@@ -12,11 +14,14 @@ const first_force = 30
 const hurried_pace = 4.0
 const dives_kept = 4
 
-pub var night = 0
-pub var voyage = Voyage(nights[0])
+live saved = storage.slot("logbook", Logbook {})
+pub live log = @saved.value
+
+pub var night = @log.next_night(nights.size)
+pub var voyage = Voyage(nights[@night])
 
 var wanted = first_pod
-pub var throw = Throw { splash: nights[0].boat, force: first_force }
+pub var throw = Throw { splash: @voyage.chart.boat, force: first_force }
 
 // The latest dives at this place, oldest first, and the ticks since the last of them splashed.
 pub var dives: List<Dive> = []
@@ -28,6 +33,7 @@ pub live pod = Pod { ..@wanted, ballast: min(@wanted.ballast, @voyage.ballast) }
 pub live forecast = @pod.forecast(@voyage.chart.sea)
 pub live dive_forecast = @dives.last().map(dive => dive.pod.forecast(@voyage.chart.sea))
 pub live is_diving = @voyage.under_way is not none
+pub live stars = stars_for(@voyage.wasted())
 pub live can_throw = @voyage.refusal(Plan { pod: @pod, throw: @throw }) is none
 
 pub fn set_ballast(pieces: Pieces) { @wanted.ballast = pieces }
@@ -42,6 +48,13 @@ pub fn sail_to(night: Int) {
   @wanted = first_pod
   @throw = Throw { splash: @voyage.chart.boat, force: first_force }
   @dives = []
+}
+
+// The load, the aim and the traces of earlier dives stay, for the player to improve on.
+pub fn start_over() {
+  if @is_diving { _ = @dives.pop() }
+  @voyage = Voyage(@voyage.chart)
+  @clock = F64(@dives.last()?.last_tick() else 0) + afterglow_ticks
 }
 
 pub fn throw_pod() {
@@ -59,5 +72,12 @@ pub fn advance(seconds: F64) {
   end = F64(@dives.last()?.last_tick() else return)
   pace = if @is_diving and @is_hurrying { hurried_pace } else { 1.0 }
   @clock = min(@clock + seconds * pace * F64(ticks_per_second), end + afterglow_ticks)
-  if @is_diving and @clock >= end { @voyage.land() }
+  if @is_diving and @clock >= end { land() }
+}
+
+fn land() {
+  @voyage.land()
+  if @voyage.outcome() != :all_fed { return }
+  (won, earned) = (@night, @stars)
+  @saved.change(it => it.record(won, earned))
 }

@@ -95,3 +95,13 @@ fn near_miss(dive: Dive, voyage: Voyage) -> Text {
   " It was beside the {guest.species.title} for {seconds(stay / tenth * tenth)}"
     + " of the {seconds(guest.species.patience)} needed."
 }
+
+pub fn score(voyage: Voyage) -> Text {
+  if voyage.wasted() == 0 { return "Not a pod was wasted." }
+  "{voyage.wasted().with_noun("pod was", "pods were")} wasted."
+}
+
+pub fn still_hungry(voyage: Voyage) -> Text {
+  names = voyage.waiting.filter(animal => animal.is_guest()).map(guest => guest.species.title)
+  "The {names.join(" and the ")} went hungry."
+}

@@ -87,4 +87,4 @@ pub fn Voyage.land(edit self) {
 }
 
 // The pods that fed no guest.
-pub fn Voyage.wasted(self) -> Int { @finished.count(dive => not fed_a_guest(dive)) }
+pub fn Voyage.wasted(self) -> Size { @finished.count(dive => not fed_a_guest(dive)) }

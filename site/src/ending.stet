@@ -1,0 +1,75 @@
+// The card that takes the controls' place when a night is over.
+import browser
+import icons { Icon }
+import ./field_guide
+import ./game
+import ./paint/creatures
+import ./paint/frame { Spot }
+import ./paint/strokes { begin_frame, placed }
+import ./rules/animal { Species }
+import ./rules/logbook { most_stars }
+import ./rules/nights { nights }
+import ./rules/voyage { Outcome }
+import ./words
+
+pub view Ending(outcome: Outcome) {
+  <div class="ending">
+    match outcome {
+      :all_fed => <Success/>
+      :out_of_pods => <Failure/>
+    }
+  </div>
+}
+
+view Success() {
+  guest = game.voyage.finished.last()?.guest() else return
+
+  <Portrait species={guest.species}/>
+  <h3>"Supper is served"</h3>
+  <div class="stars" role="img" aria-label="{game.stars} of {most_stars} stars">
+    for star in 0..most_stars {
+      <span class.earned={star < game.stars}><Icon name={icons.star}/></span>
+    }
+  </div>
+  <p id="score">{words.score(game.voyage)}</p>
+  <p class="fact">{field_guide.fact(guest.species)}</p>
+  if game.night + 1 < nights.size {
+    <button class="primary" autofocus on.click={game.sail_to(game.night + 1)}>"Next night"</button>
+  }
+}
+
+view Failure() {
+  <h3>"Out of pods"</h3>
+  <p id="score">{words.still_hungry(game.voyage)}</p>
+  <p class="fact">"Your last few dives stay on the trace, so you can improve on them."</p>
+  <button class="primary" autofocus on.click={game.start_over()}>"Try again"</button>
+}
+
+fn animate(canvas: HTMLCanvasElement, species: Species) {
+  pen = canvas.get_context("2d") else return
+  loop {
+    now = await Window.next_frame()
+    frame = begin_frame(pen, now / 1000.0)
+
+    // The oarfish is too long to show upright.
+    (shift, scale, turn) = if species == :oarfish { (55.0, 1.25, 1.45) } else { (0.0, 1.9, 0.0) }
+    center = Spot { x: frame.width / 2.0 + shift, y: frame.height / 2.0 }
+    placed(
+      pen,
+      center,
+      scale: scale,
+      turn: turn,
+      () => creatures.paint(pen, species, frame.seconds),
+    )
+  }
+}
+
+view Portrait(species: Species) {
+  <div class="portrait">
+    <canvas
+      role="img"
+      aria-label="The {species.title}"
+      on.mount={await animate(element, species)}
+    ></canvas>
+  </div>
+}

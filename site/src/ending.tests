@@ -1,0 +1,72 @@
+import test_tabs { BrowserTab, css, open_blank_tab, wait }
+import ./helpers { load, open_night, stores, throw_and_wait }
+
+with test_tabs
+
+fn waste_a_pod(tab: BrowserTab) {
+  load(tab, 0, 400, 0, 10)
+  throw_and_wait(tab)
+}
+
+fn feed_the_lanternfish(tab: BrowserTab) {
+  load(tab, 2, 80, 0, 30)
+  throw_and_wait(tab)
+}
+
+fn stars_in_picker(tab: BrowserTab) -> List<Text> { tab.texts(css(".nights button"))[..2] }
+
+test "the first night is won with the pod on deck, and a reload picks up at the second" {
+  tab = open_night(1)
+  throw_and_wait(tab)
+  expect tab.texts(css(".report")) == ["The lanternfish ate it at 292 m."]
+  expect tab.name_of(css(".stars")) == "3 of 3 stars" and tab.is_visible("Not a pod was wasted.")
+  expect tab.is_focused("Next night")
+  tab.reload()
+  expect tab.texts(css("h2")) == ["Weigh it down"] and stars_in_picker(tab) == ["1 ★★★", "2"]
+}
+
+test "a wasted pod costs a star, and a worse result doesn't replace a better" {
+  tab = open_night(1)
+  waste_a_pod(tab)
+  feed_the_lanternfish(tab)
+  expect tab.count(css(".earned")) == 2 and tab.is_visible("1 pod was wasted.")
+  tab.click("Start over")
+  waste_a_pod(tab)
+  waste_a_pod(tab)
+  feed_the_lanternfish(tab)
+  expect tab.count(css(".earned")) == 1 and tab.is_visible("2 pods were wasted.")
+  expect stars_in_picker(tab) == ["1 ★★", "2"]
+  tab.click("Next night")
+  expect tab.texts(css("h2")) == ["Weigh it down"]
+}
+
+test "running out of pods ends the night with no stars, and trying again restocks the boat" {
+  tab = open_night(4)
+  warning = "Too few pods are left to feed everyone."
+  waste_a_pod(tab)
+  expect not tab.is_visible(warning)
+  waste_a_pod(tab)
+  expect tab.is_visible(warning)
+  waste_a_pod(tab)
+  expect tab.is_visible("The lanternfish and the anglerfish went hungry.")
+  expect tab.stored(:local, "logbook") is none
+  tab.click("Try again")
+  expect stores(tab) == ["3 left", "8 left"] and tab.value("Air pocket") == "400"
+}
+
+test "starting over during a dive takes the pod back before it can feed anyone" {
+  tab = open_night(1)
+  tab.click("Throw the pod")
+  wait(3s)
+  tab.click("Start over")
+  wait(12s)
+  expect stores(tab) == ["3 left", "7 left"] and stars_in_picker(tab) == ["1", "2"]
+  expect tab.is_visible("Throw a pod, and its depth is traced here.")
+}
+
+test "a logbook that makes no sense starts the cruise from the beginning" {
+  tab = open_blank_tab()
+  tab.store(:local, "logbook", `{"best":[9,-1]}`)
+  tab.visit("/")
+  expect tab.texts(css("h2")) == ["First supper"] and stars_in_picker(tab) == ["1", "2"]
+}
