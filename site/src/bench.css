@@ -36,8 +36,11 @@
 .rest { color: var(--gold) }
 .limit { color: var(--coral) }
 
-.throw { flex: none; width: 100%; min-height: 2.8rem; font-size: 1.05rem; font-weight: 600 }
-.throw:not(.primary) { background: var(--seam) }
+.throw { display: grid; grid-template-columns: 1fr auto; gap: 0.5rem }
+.throw button { min-height: 2.8rem }
+#throw { font-size: 1.05rem; font-weight: 600 }
+.throw [aria-pressed] { background: var(--plate) }
+.throw [aria-pressed="true"] { box-shadow: inset 0 0 0 2px var(--gold); color: var(--gold) }
 
 .notice { margin: 0; font-size: 0.9rem; text-align: center }
 .extras { display: flex; justify-content: center; gap: 0.3rem }

@@ -15,7 +15,7 @@ pub view Bench() {
     } else {
       <PodControls/>
       <ThrowControls/>
-      <ThrowButton/>
+      <ThrowButtons/>
     }
     <Extras/>
   </section>
@@ -117,25 +117,18 @@ view ThrowControls() {
   </div>
 }
 
-// One button does both jobs, so that it keeps the keyboard's focus through a dive.
-view ThrowButton() {
-  <button
-    class="throw"
-    class.primary={not game.is_diving}
-    disabled={not game.can_throw and not game.is_diving}
-    on.click={if game.is_diving { game.toggle_hurry() } else { game.throw_pod() }}
-  >
-    if not game.is_diving {
+view ThrowButtons() {
+  <div class="throw">
+    // A button that was really disabled would lose the keyboard's focus at every throw.
+    <button id="throw" class="primary" aria-disabled={game.is_diving} on.click={game.throw_pod()}>
       <Icon name={icons.arrow_down_to_line}/>
       "Throw the pod"
-    } else if game.is_hurrying {
-      <Icon name={icons.play}/>
-      "Slow down"
-    } else {
+    </button>
+    <button aria-pressed={game.is_hurrying} on.click={game.toggle_hurry()}>
       <Icon name={icons.fast_forward}/>
       "Hurry"
-    }
-  </button>
+    </button>
+  </div>
 }
 
 view Extras() {

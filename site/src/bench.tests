@@ -1,5 +1,5 @@
 import test_tabs { css, wait }
-import ./helpers { load, open_night, reddest_along, stores, throw_and_wait }
+import ./helpers { is_diving, load, open_night, reddest_along, stores, throw_and_wait }
 
 with test_tabs
 
@@ -53,4 +53,17 @@ test "leaving in the middle of a dive starts the next night afresh" {
   tab.click("Night 2")
   wait(1s)
   expect stores(tab) == ["3 left", "9 left"] and tab.is_enabled("Throw the pod")
+}
+
+test "Hurry plays a dive four times as fast" {
+  // This dive takes 12.55 s, after 0.7 s in the air.
+  tab = open_night(3)
+  load(tab, 2, 140, 0, 85)
+  tab.click("Throw the pod")
+  wait(5s)
+  tab.click("Hurry")
+  wait(1600ms)
+  expect is_diving(tab)
+  wait(1s)
+  expect not is_diving(tab)
 }

@@ -62,7 +62,6 @@ pub fn throw_pod() {
   if @dives.size == dives_kept { _ = @dives.remove(0) }
   @dives.push(@voyage.under_way else panic("a throw starts a dive"))
   @clock = -toss_ticks
-  @is_hurrying = false
 }
 
 pub fn toggle_hurry() { @is_hurrying = not @is_hurrying }

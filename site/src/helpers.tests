@@ -36,9 +36,11 @@ pub fn load(tab: BrowserTab, pieces: Int, air: Int, splash: Int, force: Int) {
 
 // Throws the pod that's loaded, and waits for its dive to end.
 pub fn throw_and_wait(tab: BrowserTab) {
+  if tab.attribute("Hurry", "aria-pressed") == "false" { tab.click("Hurry") }
   tab.click("Throw the pod")
-  tab.click("Hurry")
-  expect becomes_true(8s, () => not tab.is_visible("Slow down"))
+  expect becomes_true(8s, () => not is_diving(tab))
 }
+
+pub fn is_diving(tab: BrowserTab) -> Bool { tab.count(css("#throw[aria-disabled=true]")) == 1 }
 
 pub fn stores(tab: BrowserTab) -> List<Text> { tab.texts(css(".stores .left")) }
