@@ -1,4 +1,6 @@
 // A game of throwing food pods into a layered sea, for animals that only feed at their own depths.
+import widgets/toasts
+import widgets/tooltips
 import ./aiming
 import ./bench { Bench }
 import ./game
@@ -22,6 +24,8 @@ view Page() {
       <Bench/>
       <TraceView/>
     </main>
+    <toasts.ToastList/>
+    <tooltips.Tooltips/>
   </div>
 }
 

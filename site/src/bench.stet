@@ -1,5 +1,6 @@
 // The controls for making a pod ready, and throwing it.
 import icons { Icon }
+import widgets/toasts
 import ./ending { Ending }
 import ./game
 import ./rules/chart { throwing_range }
@@ -131,6 +132,14 @@ view ThrowButtons() {
   </div>
 }
 
+fn ask_the_skipper() {
+  if game.take_advice() {
+    toasts.show("The skipper has loaded and aimed a pod, for the price of a star.")
+  } else {
+    toasts.show("The skipper needs more ballast than you have left. Start over.", kind: :warning)
+  }
+}
+
 view Extras() {
   voyage = game.voyage
 
@@ -142,5 +151,16 @@ view Extras() {
       <Icon name={icons.rotate_ccw}/>
       "Start over"
     </button>
+    if voyage.outcome() is none {
+      <button
+        class="ghost"
+        data-tip="The skipper loads and aims a pod for you. It costs a star."
+        disabled={not game.can_throw}
+        on.click={ask_the_skipper()}
+      >
+        <Icon name={icons.life_buoy}/>
+        "Ask the skipper"
+      </button>
+    }
   </div>
 }

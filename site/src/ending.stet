@@ -31,7 +31,7 @@ view Success() {
       <span class.earned={star < game.stars}><Icon name={icons.star}/></span>
     }
   </div>
-  <p id="score">{words.score(game.voyage)}</p>
+  <p id="score">{words.score(game.voyage, game.was_advised)}</p>
   <p class="fact">{field_guide.fact(guest.species)}</p>
   if game.night + 1 < nights.size {
     <button class="primary" autofocus on.click={game.sail_to(game.night + 1)}>"Next night"</button>

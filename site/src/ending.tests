@@ -70,3 +70,25 @@ test "a logbook that makes no sense starts the cruise from the beginning" {
   tab.visit("/")
   expect tab.texts(css("h2")) == ["First supper"] and stars_in_picker(tab) == ["1", "2"]
 }
+
+test "the skipper's advice feeds each guest in turn, and costs one star in all" {
+  tab = open_night(4)
+  tab.click("Ask the skipper")
+  expect tab.texts(css("#air, #splash, #force")) == ["60 ml", "40 m left", "30%"]
+  throw_and_wait(tab)
+  tab.click("Ask the skipper")
+  expect tab.is_checked("3 pieces")
+  throw_and_wait(tab)
+  expect tab.count(css(".earned")) == 2
+  expect tab.is_visible("Not a pod was wasted, with the skipper's help.")
+}
+
+test "the skipper can't help without ballast" {
+  tab = open_night(3)
+  load(tab, 5, 0, 0, 100)
+  throw_and_wait(tab)
+  throw_and_wait(tab)
+  tab.click("Ask the skipper")
+  expect tab.is_visible("The skipper needs more ballast than you have left. Start over.")
+  expect tab.value("Force") == "100"
+}

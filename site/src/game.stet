@@ -28,12 +28,15 @@ pub var dives: List<Dive> = []
 pub var clock = 0.0
 pub var is_hurrying = false
 
+// It's only cleared by sailing elsewhere, since starting over keeps the load that was advised.
+pub var was_advised = false
+
 // The pod only gets as much of the wanted ballast as is left aboard.
 pub live pod = Pod { ..@wanted, ballast: min(@wanted.ballast, @voyage.ballast) }
 pub live forecast = @pod.forecast(@voyage.chart.sea)
 pub live dive_forecast = @dives.last().map(dive => dive.pod.forecast(@voyage.chart.sea))
 pub live is_diving = @voyage.under_way is not none
-pub live stars = stars_for(@voyage.wasted())
+pub live stars = stars_for(@voyage.wasted() + (if @was_advised { 1 } else { 0 }))
 pub live can_throw = @voyage.refusal(Plan { pod: @pod, throw: @throw }) is none
 
 pub fn set_ballast(pieces: Pieces) { @wanted.ballast = pieces }
@@ -48,6 +51,7 @@ pub fn sail_to(night: Int) {
   @wanted = first_pod
   @throw = Throw { splash: @voyage.chart.boat, force: first_force }
   @dives = []
+  @was_advised = false
 }
 
 // The load, the aim and the traces of earlier dives stay, for the player to improve on.
@@ -55,6 +59,15 @@ pub fn start_over() {
   if @is_diving { _ = @dives.pop() }
   @voyage = Voyage(@voyage.chart)
   @clock = F64(@dives.last()?.last_tick() else 0) + afterglow_ticks
+}
+
+// Loads and aims a pod that will feed someone. Returns false if there's too little ballast for one.
+pub fn take_advice() -> Bool {
+  plan = @voyage.advice() else return false
+  @wanted = plan.pod
+  @throw = plan.throw
+  @was_advised = true
+  true
 }
 
 pub fn throw_pod() {

@@ -96,9 +96,10 @@ fn near_miss(dive: Dive, voyage: Voyage) -> Text {
     + " of the {seconds(guest.species.patience)} needed."
 }
 
-pub fn score(voyage: Voyage) -> Text {
-  if voyage.wasted() == 0 { return "Not a pod was wasted." }
-  "{voyage.wasted().with_noun("pod was", "pods were")} wasted."
+pub fn score(voyage: Voyage, was_advised: Bool) -> Text {
+  pods = voyage.wasted()
+  waste = if pods == 0 { "Not a pod was" } else { pods.with_noun("pod was", "pods were") }
+  if was_advised { "{waste} wasted, with the skipper's help." } else { "{waste} wasted." }
 }
 
 pub fn still_hungry(voyage: Voyage) -> Text {

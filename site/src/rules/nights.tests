@@ -38,3 +38,18 @@ test "no pod can rest within reach of the gulper eel or the oarfish" {
     }
   }
 }
+
+test "whichever guest is fed first, the skipper can advise on the rest" {
+  chart = nights[each(3, 6)]
+  for first in chart.advice {
+    var voyage = Voyage(chart)
+    var plan: Plan? = first
+    while plan is some(next) {
+      voyage.throw(next)
+      voyage.land()
+      plan = voyage.advice()
+    }
+
+    expect voyage.outcome() == :all_fed and voyage.wasted() == 0
+  }
+}

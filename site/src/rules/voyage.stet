@@ -88,3 +88,14 @@ pub fn Voyage.land(edit self) {
 
 // The pods that fed no guest.
 pub fn Voyage.wasted(self) -> Size { @finished.count(dive => not fed_a_guest(dive)) }
+
+// One of the chart's plans that would feed a hungry guest now, if there's ballast left for any.
+pub fn Voyage.advice(self) -> Plan? {
+  claim if result is some(plan) { @refusal(plan) is none and @would_feed(plan) }
+
+  @chart.advice.first_where(plan => @refusal(plan) is none and @would_feed(plan))
+}
+
+fn Voyage.would_feed(self, plan: Plan) -> Bool {
+  fed_a_guest(Dive(@chart.sea, @waiting, plan.pod, plan.throw))
+}
