@@ -1,4 +1,5 @@
 // A game of throwing food pods into a layered sea, for animals that only feed at their own depths.
+import icons { Icon }
 import widgets/toasts
 import widgets/tooltips
 import ./aiming
@@ -16,7 +17,13 @@ view Page() {
     </header>
     <main>
       <section class="briefing">
-        <small>"Night {game.night + 1} of {nights.size}"</small>
+        <small>
+          if game.night is some(night) {
+            "Night {night + 1} of {nights.size}"
+          } else {
+            "Open water"
+          }
+        </small>
         <h2>{game.voyage.chart.title}</h2>
         <p>{game.voyage.chart.briefing}</p>
       </section>
@@ -43,5 +50,13 @@ view NightPicker() {
         <small>{"★".repeat(stars)}</small>
       </button>
     }
+    <button
+      aria-label="Open water"
+      data-tip="Open water: a new sea each time"
+      aria-current={if game.night is none { "step" } else { "false" }}
+      on.click={game.sail_to_open_water()}
+    >
+      <Icon name={icons.compass}/>
+    </button>
   </nav>
 }

@@ -33,8 +33,10 @@ view Success() {
   </div>
   <p id="score">{words.score(game.voyage, game.was_advised)}</p>
   <p class="fact">{field_guide.fact(guest.species)}</p>
-  if game.night + 1 < nights.size {
-    <button class="primary" autofocus on.click={game.sail_to(game.night + 1)}>"Next night"</button>
+  if game.night is some(night) and night + 1 < nights.size {
+    <button class="primary" autofocus on.click={game.sail_to(night + 1)}>"Next night"</button>
+  } else {
+    <button class="primary" autofocus on.click={game.sail_to_open_water()}>"Find a new sea"</button>
   }
 }
 

@@ -92,3 +92,22 @@ test "the skipper can't help without ballast" {
   expect tab.is_visible("The skipper needs more ballast than you have left. Start over.")
   expect tab.value("Force") == "100"
 }
+
+test "open water follows the oarfish, and leaves the logbook alone" {
+  tab = open_night(8)
+  tab.click("Ask the skipper")
+  throw_and_wait(tab)
+  logbook = tab.stored(:local, "logbook")
+  expect logbook == `{"best":[0,0,0,0,0,0,0,2]}`
+  tab.click("Find a new sea")
+  expect tab.texts(css("h2")) == ["Uncharted water"]
+  first_sea = tab.name_of(css("#sea"))
+  for _ in 0..3 {
+    tab.click("Ask the skipper")
+    throw_and_wait(tab)
+  }
+
+  expect tab.is_visible("Supper is served") and tab.stored(:local, "logbook") == logbook
+  tab.click("Find a new sea")
+  expect tab.name_of(css("#sea")) != first_sea and stores(tab)[0] == "5 left"
+}

@@ -1,9 +1,10 @@
 // The night that's being played, the pod that's being made ready, and the dive that's being shown.
 import storage
-import ./rules/chart { Plan }
+import ./rules/chart { Chart, Plan }
 import ./rules/dive { Dive }
 import ./rules/logbook { Logbook, stars_for }
 import ./rules/nights { nights }
+import ./rules/open_water
 import ./rules/plunge { Force, Throw, ticks_per_second }
 import ./rules/pod { Air, Pieces, Pod }
 import ./rules/voyage { Voyage }
@@ -17,8 +18,9 @@ const dives_kept = 4
 live saved = storage.slot("logbook", Logbook {})
 pub live log = @saved.value
 
-pub var night = @log.next_night(nights.size)
-pub var voyage = Voyage(nights[@night])
+// It's none in open water.
+pub var night: Int? = @log.next_night(nights.size)
+pub var voyage = Voyage(nights[@night else 0])
 
 var wanted = first_pod
 pub var throw = Throw { splash: @voyage.chart.boat, force: first_force }
@@ -47,7 +49,16 @@ pub fn set_force(force: Force) { @throw.force = force }
 pub fn sail_to(night: Int) {
   if night == @night { return }
   @night = night
-  @voyage = Voyage(nights[night])
+  arrive(nights[night])
+}
+
+pub fn sail_to_open_water() {
+  @night = none
+  arrive(open_water.chart(Random.below(1_000_000_000)))
+}
+
+fn arrive(chart: Chart) {
+  @voyage = Voyage(chart)
   @wanted = first_pod
   @throw = Throw { splash: @voyage.chart.boat, force: first_force }
   @dives = []
@@ -90,6 +101,7 @@ pub fn advance(seconds: F64) {
 fn land() {
   @voyage.land()
   if @voyage.outcome() != :all_fed { return }
-  (won, earned) = (@night, @stars)
+  won = @night else return
+  earned = @stars
   @saved.change(it => it.record(won, earned))
 }

@@ -1,0 +1,107 @@
+// Makes up a night from a seed. It throws pods at random and seats a guest wherever one lingers, so
+// every night that it makes can be won.
+import random { Rng }
+import ./animal { Animal, Species }
+import ./chart { Chart, Plan, throwing_range }
+import ./dive { Dive }
+import ./plunge { Throw, least_force, most_force, per_meter, plunge, ticks_per_second }
+import ./pod { Pod, most_air, most_pieces }
+import ./sea { Layer, Sea, sea_width }
+
+const guest_count = 3
+const tries_per_sea = 150
+const spare_pods = 2
+const spare_ballast = 5
+
+// Animals keep this many meters from the sides, where the legends are.
+const margin = 220
+
+pub fn chart(seed: Int) -> Chart {
+  var rng = random.new(seed)
+  loop {
+    var draft = empty_chart(edit rng)
+    for _ in 0..tries_per_sea {
+      try_guest(edit draft, edit rng)
+      if draft.animals.size == guest_count { return stocked(with_thief(draft, edit rng)) }
+    }
+  }
+}
+
+fn pick(edit rng: Rng, low: Int, high: Int, step: Int = 1) -> Int {
+  low + step * rng.below((high - low) / step + 1)
+}
+
+fn empty_chart(edit rng: Rng) -> Chart {
+  var layers = List<Layer>(), top = 0, density = pick(edit rng, 1020, 1045)
+  var direction = if rng.chance(0.5) { 1 } else { -1 }
+  for _ in 0..4 {
+    layers.push(Layer { top, density, current: direction * pick(edit rng, 10, 34) })
+    top += pick(edit rng, 150, 250, step: 10)
+    density += pick(edit rng, 25, 70)
+    if rng.chance(0.8) { direction = -direction }
+  }
+
+  Chart {
+    title: "Uncharted water",
+    briefing: "No two of these seas are alike, but there's always a way to feed all three guests.",
+    sea: Sea { layers },
+    boat: pick(edit rng, 350, 850, step: 10),
+    animals: [],
+    pods: 0,
+    ballast: 0,
+  }
+}
+
+// The steps are the sliders', so that a player can make the same throw.
+fn random_plan(boat: Int, edit rng: Rng) -> Plan {
+  pod = Pod { ballast: pick(edit rng, 1, most_pieces), air: pick(edit rng, 0, most_air, step: 5) }
+  splash = boat + pick(edit rng, -throwing_range, throwing_range, step: 10)
+  Plan { pod, throw: Throw { splash, force: pick(edit rng, least_force, most_force) } }
+}
+
+fn try_guest(edit draft: Chart, edit rng: Rng) {
+  plan = random_plan(draft.boat, edit rng)
+  path = plunge(draft.sea, plan.pod, plan.throw).path
+  seat = path.get(pick(edit rng, 6, 11) * ticks_per_second) else return
+  (x, depth) = (seat.x / per_meter, seat.depth())
+  if not (margin <= x <= sea_width - margin and 100 <= depth <= 820) { return }
+  if draft.animals.any(other => (other.depth - depth).abs() < 120) { return }
+
+  species = rng.choice(found_at(depth).filter(kind => draft.animals.all(it => it.species != kind)))
+    else return
+  animals = draft.animals + [Animal { species, x, depth }]
+  proposal = Chart { ..draft, animals, advice: draft.advice + [plan] }
+  if advice_works(proposal) { draft = proposal }
+}
+
+fn found_at(depth: Int) -> List<Species> {
+  if depth < 350 { return [:lanternfish, :hatchetfish] }
+  if depth < 600 { return [:hatchetfish, :barreleye, :anglerfish, :gulper_eel] }
+  [:anglerfish, :vampire_squid, :gulper_eel, :oarfish]
+}
+
+// A thief lurks upstream of one of the guests, unless that would spoil the way to feed it.
+fn with_thief(take draft: Chart, edit rng: Rng) -> Chart {
+  for guest in rng.sample(draft.animals, guest_count) {
+    x = if draft.sea.current_at(guest.depth) > 0 { guest.x - 240 } else { guest.x + 240 }
+    if not (margin <= x <= sea_width - margin) { continue }
+    thief = Animal { species: :humboldt_squid, x, depth: guest.depth }
+    proposal = Chart { ..draft, animals: draft.animals + [thief] }
+    if advice_works(proposal) { return proposal }
+  }
+
+  draft
+}
+
+// Each plan feeds its own guest with all the others still hungry, so the order doesn't matter.
+fn advice_works(draft: Chart) -> Bool {
+  every index in 0..draft.advice.size {
+    plan = draft.advice[index]
+    Dive(draft.sea, draft.animals, plan.pod, plan.throw).guest() == draft.animals[index]
+  }
+}
+
+fn stocked(take draft: Chart) -> Chart {
+  ballast = draft.advice.sum(plan => Int(plan.pod.ballast)) + spare_ballast
+  Chart { ..draft, pods: guest_count + spare_pods, ballast }
+}
