@@ -46,6 +46,10 @@ main {
 .briefing h2 { margin: 0 0 0.25rem; font-size: 1.5rem; font-weight: 500 }
 .briefing p { margin: 0; color: var(--dim); font-size: 0.92rem; line-height: 1.4 }
 
+dialog, .toast, .floating-panel { border-color: var(--seam); background: var(--plate) }
+
+.tools { display: flex }
+
 .nights { display: flex; gap: 0.3rem }
 .nights button { flex-direction: column; gap: 0; width: 2.5rem; height: 2.4rem; padding: 0; background: var(--plate); line-height: 1.1 }
 .nights small { color: var(--gold); font-size: 0.6rem; line-height: 1 }

@@ -1,19 +1,48 @@
 // A game of throwing food pods into a layered sea, for animals that only feed at their own depths.
 import icons { Icon }
+import widgets/shortcuts
 import widgets/toasts
 import widgets/tooltips
 import ./aiming
 import ./bench { Bench }
 import ./game
+import ./help
 import ./rules/nights { nights }
 import ./sea_view { SeaView }
 import ./trace_view { TraceView }
 
+var shows_help = false
+var listener = shortcuts.Listener()
+
+fn press_key(event: KeyEvent) {
+  if event.key == "Escape" { aiming.cancel() }
+
+  // A key that's held down would throw every pod aboard.
+  if event.repeat { return }
+  shortcut = @listener.press(event, help.commands) else return
+  match shortcut {
+    :throw => game.throw_pod()
+    :hurry => game.toggle_hurry()
+    :start_over => game.start_over()
+    :help => @shows_help = true
+  }
+}
+
 view Page() {
-  <div class="game dark" on.keydown.escape={aiming.cancel()}>
+  <div class="game dark" on.keydown={press_key(event)}>
     <header>
       <h1>"Supper for the " <em>"Oarfish"</em></h1>
       <NightPicker/>
+      <div class="tools">
+        <button
+          class="ghost icon"
+          aria-label="How to play"
+          data-tip="How to play"
+          on.click={@shows_help = true}
+        >
+          <Icon name={icons.circle_question_mark}/>
+        </button>
+      </div>
     </header>
     <main>
       <section class="briefing">
@@ -31,6 +60,7 @@ view Page() {
       <Bench/>
       <TraceView/>
     </main>
+    if @shows_help { <help.Help on.close={@shows_help = false}/> }
     <toasts.ToastList/>
     <tooltips.Tooltips/>
   </div>

@@ -1,5 +1,5 @@
 import test_tabs { css, wait }
-import ./helpers { open_night, sea_color }
+import ./helpers { is_diving, open_night, sea_color, stores }
 
 with test_tabs
 
@@ -22,4 +22,33 @@ test "an animal is drawn, and described, where it waits" {
     == "The sea. From 0 m it flows right at 14 m/s. "
       + "From 200 m it flows left at 10 m/s. From 460 m it flows left at 26 m/s. "
       + "The hatchetfish waits at 505 m, 40 m right."
+}
+
+test "the keys throw, hurry and start over, even from a slider" {
+  tab = open_night(1)
+  tab.press_in("Force", "t")
+  expect stores(tab) == ["2 left", "5 left"]
+  tab.press("h")
+  expect tab.attribute("Hurry", "aria-pressed") == "true"
+  tab.press("r")
+  expect stores(tab) == ["3 left", "7 left"]
+}
+
+test "holding the key down throws just one pod" {
+  tab = open_night(1)
+  tab.type("Air pocket", "400")
+  tab.key_down("t")
+  wait(4s)
+  expect not is_diving(tab)
+  tab.key_repeat("t")
+  expect stores(tab) == ["2 left", "5 left"]
+}
+
+test "no pod is thrown from behind the help" {
+  tab = open_night(1)
+  tab.click("How to play")
+  expect tab.is_visible("Back to the boat")
+  tab.press("t")
+  tab.press("escape")
+  expect not tab.is_visible("Back to the boat") and stores(tab) == ["3 left", "7 left"]
 }
