@@ -49,6 +49,8 @@ main {
 dialog, .toast, .floating-panel { border-color: var(--seam); background: var(--plate) }
 
 .tools { display: flex }
+.tools button { background: none; box-shadow: none; color: var(--dim) }
+.tools button:hover { color: white }
 
 .nights { display: flex; gap: 0.3rem }
 .nights button { flex-direction: column; gap: 0; width: 2.5rem; height: 2.4rem; padding: 0; background: var(--plate); line-height: 1.1 }

@@ -9,6 +9,7 @@ import ./game
 import ./help
 import ./rules/nights { nights }
 import ./sea_view { SeaView }
+import ./sound
 import ./trace_view { TraceView }
 
 var shows_help = false
@@ -34,6 +35,15 @@ view Page() {
       <h1>"Supper for the " <em>"Oarfish"</em></h1>
       <NightPicker/>
       <div class="tools">
+        <button
+          class="ghost icon"
+          aria-label="Sound"
+          data-tip={if sound.is_muted { "Turn the sound on" } else { "Turn the sound off" }}
+          aria-pressed={not sound.is_muted}
+          on.click={sound.toggle()}
+        >
+          <Icon name={if sound.is_muted { icons.volume_x } else { icons.volume_2 }}/>
+        </button>
         <button
           class="ghost icon"
           aria-label="How to play"

@@ -52,3 +52,11 @@ test "no pod is thrown from behind the help" {
   tab.press("escape")
   expect not tab.is_visible("Back to the boat") and stores(tab) == ["3 left", "7 left"]
 }
+
+test "the sound stays off after a reload" {
+  tab = open_night(1)
+  expect tab.attribute("Sound", "aria-pressed") == "true"
+  tab.click("Sound")
+  tab.reload()
+  expect tab.attribute("Sound", "aria-pressed") == "false"
+}

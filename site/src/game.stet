@@ -1,5 +1,6 @@
 // The night that's being played, the pod that's being made ready, and the dive that's being shown.
 import storage
+import ./playback { Playback, afterglow_ticks, toss_ticks }
 import ./rules/chart { Chart, Plan }
 import ./rules/dive { Dive }
 import ./rules/logbook { Logbook, stars_for }
@@ -8,7 +9,7 @@ import ./rules/open_water
 import ./rules/plunge { Force, Throw, ticks_per_second }
 import ./rules/pod { Air, Pieces, Pod }
 import ./rules/voyage { Voyage }
-import ./playback { afterglow_ticks, toss_ticks }
+import ./sound
 
 const first_pod = Pod { ballast: 2, air: 80 }
 const first_force = 30
@@ -92,9 +93,11 @@ pub fn toggle_hurry() { @is_hurrying = not @is_hurrying }
 
 // Moves the latest dive on by one frame's worth of time.
 pub fn advance(seconds: F64) {
-  end = F64(@dives.last()?.last_tick() else return)
+  dive = @dives.last() else return
+  (earlier, end) = (@clock, F64(dive.last_tick()))
   pace = if @is_diving and @is_hurrying { hurried_pace } else { 1.0 }
-  @clock = min(@clock + seconds * pace * F64(ticks_per_second), end + afterglow_ticks)
+  @clock = min(earlier + seconds * pace * F64(ticks_per_second), end + afterglow_ticks)
+  for cue in (Playback { dive, clock: @clock }).cues_since(earlier) { sound.play(cue) }
   if @is_diving and @clock >= end { land() }
 }
 

@@ -2,6 +2,8 @@
 import ./rules/dive { Dive }
 import ./rules/plunge { Point, ticks_per_second }
 
+pub type Cue = splash | squeeze | meal | theft
+
 // The pod is in the air for this long before its dive begins, and what became of it is acted out
 // for this long afterward.
 pub const toss_ticks = 42.0
@@ -24,4 +26,15 @@ pub fn Playback.doomed_at(self) -> Int? {
 // It's negative before the tick.
 pub fn Playback.seconds_since(self, tick: Int) -> F64 {
   (@clock - F64(tick)) / F64(ticks_per_second)
+}
+
+// The sounds of what has happened since the clock read `earlier`.
+pub fn Playback.cues_since(self, earlier: F64) -> List<Cue> {
+  var cues: List<(Int, Cue)> = [(0, :splash)]
+  if @dive.doomed_at is some(tick) { cues.push((tick, :squeeze)) }
+  if @dive.ending is :eaten(diner) {
+    cues.push((@dive.last_tick(), if diner.is_guest() { :meal } else { :theft }))
+  }
+
+  cues.filter(((tick, _)) => earlier < F64(tick) <= @clock).map(((_, cue)) => cue)
 }
