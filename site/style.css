@@ -59,3 +59,15 @@ dialog, .toast, .floating-panel { border-color: var(--seam); background: var(--p
 
 /* A canvas takes its size from its box, and never the other way round. */
 canvas { position: absolute; inset: 0; width: 100%; height: 100% }
+
+/* On a phone or an upright tablet, everything goes in one column that scrolls. */
+@media (max-width: 60rem) {
+  .game { display: block; height: auto }
+  .game > header { gap: 0.3rem; padding: 0.4rem 0.8rem 0.5rem }
+  .nights { order: 1; width: 100%; gap: 0.2rem }
+  .nights button { flex: 1; width: auto; min-width: 0 }
+  main { display: block }
+  .briefing { padding: 0.6rem 0.8rem }
+  .briefing small { display: none }
+  .briefing h2 { font-size: 1.25rem }
+}

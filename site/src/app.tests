@@ -60,3 +60,28 @@ test "the sound stays off after a reload" {
   tab.reload()
   expect tab.attribute("Sound", "aria-pressed") == "false"
 }
+
+test "on a phone, the sea and the button that throws fit on one screen" {
+  tab = open_night(7)
+  tab.resize(360, 740)
+  (sea, button) = (tab.bounding_box(css("#sea")), tab.bounding_box("Throw the pod"))
+  expect sea.width == 360.0 and button.y + button.height - sea.y < 740.0
+  expect not tab.overflows_horizontally(css("html"))
+}
+
+test "the scenery holds still if less motion is asked for" {
+  tab = open_night(8)
+  across_the_oarfish = List.filled_by(12, step => 590.0 + 8.0 * F64(step))
+  for is_reduced in [false, true] {
+    tab.set_reduced_motion(is_reduced)
+    wait(400ms)
+    earlier = across_the_oarfish.map(x => sea_color(tab, x, 900.0))
+    wait(1s)
+    expect (across_the_oarfish.map(x => sea_color(tab, x, 900.0)) == earlier) == is_reduced
+  }
+}
+
+test "nothing that a person does at random breaks the page" {
+  set_time_limit(120s)
+  open_night(7).run_random_steps(60)
+}

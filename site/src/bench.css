@@ -45,3 +45,17 @@
 .notice { margin: 0; font-size: 0.9rem; text-align: center }
 .extras { display: flex; justify-content: center; gap: 0.3rem }
 .extras button { color: var(--dim) }
+
+@media (max-height: 45rem) {
+  .bench { gap: 0.45rem; padding-block: 0.5rem 0.3rem }
+  .controls { gap: 0.2rem; padding-block: 0.45rem }
+}
+
+/* The two sets of controls go side by side, so that they fit on a screen with the sea. */
+@media (max-width: 60rem) {
+  .bench { display: grid; grid-template-columns: 3fr 2fr; gap: 0.5rem; padding: 0.6rem 0.8rem }
+  .bench > :global(*) { grid-column: 1 / -1 }
+  .bench > .controls { grid-column: auto; align-content: space-between; min-width: 0; gap: 0.2rem; padding: 0.5rem 0.6rem }
+  .setting, #forecast { font-size: 0.85rem }
+  .pieces { gap: 2px }
+}

@@ -51,7 +51,7 @@ fn animate(canvas: HTMLCanvasElement, species: Species) {
   pen = canvas.get_context("2d") else return
   loop {
     now = await Window.next_frame()
-    frame = begin_frame(pen, now / 1000.0)
+    frame = begin_frame(pen, now)
 
     // The oarfish is too long to show upright.
     (shift, scale, turn) = if species == :oarfish { (55.0, 1.25, 1.45) } else { (0.0, 1.9, 0.0) }

@@ -19,3 +19,8 @@
 
 /* A finger can scroll the page from the sea, except when it would be aiming. */
 .ready { cursor: crosshair; touch-action: none }
+
+@media (max-width: 60rem) {
+  .sea { height: max(50svh, 19rem) }
+  .report { inset: auto 0.5rem 0.3rem; padding: 0.3rem 0.6rem; font-size: 0.85rem }
+}

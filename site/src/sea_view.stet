@@ -16,7 +16,7 @@ fn animate(canvas: HTMLCanvasElement) {
     now = await Window.next_frame()
     game.advance(min(now - last_frame, longest_frame_ms) / 1000.0)
     last_frame = now
-    scene.paint(pen, begin_frame(pen, now / 1000.0), Scene {
+    scene.paint(pen, begin_frame(pen, now), Scene {
       voyage: game.voyage,
       forecast: if game.can_throw { game.forecast } else { game.dive_forecast },
       plan: if game.can_throw { Plan { pod: game.pod, throw: game.throw } } else { none },

@@ -21,3 +21,8 @@
 .readings dd { margin: 0; font-weight: 600; font-variant-numeric: tabular-nums; white-space: nowrap }
 .sinking dd { color: #c9a7ff }
 .rising dd { color: #8fe3ff }
+
+@media (max-width: 60rem) {
+  .trace { height: 24rem; border-top: 1px solid var(--seam); border-left: none }
+  .readings { grid-template-columns: repeat(4, 1fr) }
+}

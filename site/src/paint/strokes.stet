@@ -6,7 +6,10 @@ import ./frame { Frame, Spot }
 pub type Pen = CanvasRenderingContext2D
 
 // Gives the canvas a pixel for each of the screen's, and has the pen count in CSS pixels.
-pub fn begin_frame(pen: Pen, seconds: F64) -> Frame {
+// The scenery holds still for someone who has asked for less motion.
+pub fn begin_frame(pen: Pen, now_ms: F64) -> Frame {
+  is_still = Window.matches_media("(prefers-reduced-motion: reduce)")
+  seconds = if is_still { 0.0 } else { now_ms / 1000.0 }
   canvas = pen.canvas
   frame = Frame { width: F64(canvas.client_width), height: F64(canvas.client_height), seconds }
   ratio = min(window.device_pixel_ratio, 2.0)
