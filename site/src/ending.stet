@@ -53,8 +53,13 @@ fn animate(canvas: HTMLCanvasElement, species: Species) {
     now = await Window.next_frame()
     frame = begin_frame(pen, now)
 
-    // The oarfish is too long to show upright.
-    (shift, scale, turn) = if species == :oarfish { (55.0, 1.25, 1.45) } else { (0.0, 1.9, 0.0) }
+    // The two longest animals have their heads well off center, and the oarfish lies on its side.
+    (shift, scale, turn) = match species {
+      :oarfish => (55.0, 1.25, 1.45)
+      :gulper_eel => (35.0, 1.8, 0.0)
+      else => (0.0, 1.9, 0.0)
+    }
+
     center = Spot { x: frame.width / 2.0 + shift, y: frame.height / 2.0 }
     placed(
       pen,

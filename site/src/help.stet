@@ -14,7 +14,8 @@ pub live commands: List<Command<Shortcut>> = [
 pub view Help(on.close) {
   <dialog.Dialog aria-label="How to play" on.close={on.close()}>
     <div class="help">
-      <h2>"How to play"</h2>
+      // The focus starts here and not on the button, so that a small screen shows the top.
+      <h2 tabindex="-1" autofocus>"How to play"</h2>
       <ol>
         <li>
           <b>"Load a pod. "</b>

@@ -1,5 +1,7 @@
 // Marks on the sea that show what a pod will do at each depth.
 import browser
+import ../rules/animal { reach_across }
+import ../rules/chart { Chart }
 import ../rules/pod { Forecast }
 import ../rules/sea { Sea, seabed }
 import ./frame { Frame, Spot }
@@ -10,19 +12,30 @@ pub const doomed_color = "#ff6b66"
 pub const rising_color = "#8fe3ff"
 pub const sinking_color = "#c9a7ff"
 
-pub fn paint(pen: Pen, frame: Frame, sea: Sea, forecast: Forecast) {
+pub fn paint(pen: Pen, frame: Frame, chart: Chart, forecast: Forecast) {
   paint_lines(pen, frame, forecast)
-  paint_gauge(pen, frame, sea, forecast)
-  right = frame.width - 26.0
+  paint_gauge(pen, frame, chart.sea, forecast)
   for depth in forecast.resting_depths {
-    above = Spot { x: right, y: frame.y(F64(depth)) - 10.0 }
-    label(pen, "settles at {depth} m", above, resting_color, align: :right)
+    name_line(pen, frame, chart, depth, -10.0, "settles at {depth} m", resting_color)
   }
 
   if forecast.no_return is some(depth) {
-    below = Spot { x: right, y: frame.y(F64(depth)) + 12.0 }
     text = if depth == 0 { "too heavy" } else { "no return from {depth} m" }
-    label(pen, text, below, doomed_color, align: :right)
+    name_line(pen, frame, chart, depth, 12.0, text, doomed_color)
+  }
+}
+
+// The name goes `drop` pixels below the line's right end, or its left if an animal is in the way.
+fn name_line(pen: Pen, frame: Frame, chart: Chart, depth: Int, drop: F64, text: Str, color: Str) {
+  y = frame.y(F64(depth)) + drop
+  is_blocked = chart.animals.any(
+    animal => frame.x(F64(animal.x + reach_across)) > frame.width - 150.0
+      and (frame.y(F64(animal.depth)) - y).abs() < 45.0
+  )
+  if is_blocked {
+    label(pen, text, Spot { x: 10.0, y }, color)
+  } else {
+    label(pen, text, Spot { x: frame.width - 26.0, y }, color, align: :right)
   }
 }
 

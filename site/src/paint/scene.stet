@@ -30,7 +30,7 @@ pub fn paint(pen: Pen, frame: Frame, scene: Scene) {
   playback = scene.playback()
   sky.paint(pen, frame)
   water.paint(pen, frame, sea)
-  if scene.forecast is some(forecast) { marks.paint(pen, frame, sea, forecast) }
+  if scene.forecast is some(forecast) { marks.paint(pen, frame, scene.voyage.chart, forecast) }
   for dive in scene.earlier_dives() {
     pods.paint_wake(pen, frame, dive.path, "rgb(200 225 255 / 0.2)")
   }

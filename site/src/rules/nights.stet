@@ -41,8 +41,8 @@ pub const nights: List<Chart> = [
   },
   Chart {
     title: "The squeeze",
-    briefing: "A pod for the barreleye needs enough air to float on top. Throw it hard enough "
-      + "to get under, but not so hard that it crosses the red line.",
+    briefing: "A pod that suits the barreleye will float if you drop it in gently. Throw it hard "
+      + "enough to get under, but not so hard that it crosses the red line.",
     sea: Sea {
       layers: [
         Layer { top: 0, density: 1031, current: 12 },

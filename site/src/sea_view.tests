@@ -1,0 +1,48 @@
+import test_tabs { BrowserTab, css, wait }
+import ./helpers { load, open_night, sea_color, sea_pixel, throw_and_wait }
+
+with test_tabs
+
+// The barreleye's ring is around 720 m across and 385 m down.
+fn is_ring_at(tab: BrowserTab, across: F64, depth: F64, green: Int) -> Bool {
+  [-1.0, 0.0, 1.0].any(nudge => sea_color(tab, across + nudge, depth + nudge).g > green)
+}
+
+test "a ring is drawn at the edge of an animal's reach, and goes once it's fed" {
+  tab = open_night(3)
+  expect is_ring_at(tab, 810.0, 385.0, 120) and is_ring_at(tab, 720.0, 345.0, 120)
+  expect not is_ring_at(tab, 820.0, 385.0, 120)
+  load(tab, 2, 140, 0, 55)
+  throw_and_wait(tab)
+  wait(3s)
+  expect not is_ring_at(tab, 810.0, 385.0, 120)
+}
+
+// In a separate model, this pod is at (456, 417) four seconds after the splash. It enters the ring
+// at 10.8 s, and so is eaten at 13.3 s.
+test "the pod is drawn where it is, and the ring fills clockwise as it stays" {
+  tab = open_night(3)
+  load(tab, 2, 140, 0, 55)
+  tab.click("Throw the pod")
+  wait(4700ms)
+  expect [413.0, 417.0, 421.0].any(depth => sea_color(tab, 456.0, depth).r == 255)
+  expect not is_ring_at(tab, 810.0, 385.0, 220)
+  wait(8250ms)
+  expect is_ring_at(tab, 810.0, 385.0, 220) and not is_ring_at(tab, 642.0, 365.0, 220)
+}
+
+// Whether the gauge's arrowhead at this depth is blue, for rising, and not violet.
+fn points_up(tab: BrowserTab, depth: F64) -> Bool {
+  (right, y) = sea_pixel(tab, 1200.0, depth)
+  column = List.filled_by(11, row => tab.color_at(css("#sea"), right - 12.0, y - 5.0 + F64(row)))
+  brightest = column.max_by(color => color.b) else panic("the column has pixels")
+  brightest.g > brightest.r
+}
+
+test "the gauge shows where the pod rises and where it sinks" {
+  tab = open_night(3)
+  load(tab, 2, 140, 0, 55)
+  wait(400ms)
+  expect [50.0, 320.0, 440.0, 800.0].map(depth => points_up(tab, depth))
+    == [true, false, true, false]
+}
