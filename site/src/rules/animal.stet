@@ -25,6 +25,7 @@ pub fn Animal.is_guest(self) -> Bool { not @species.is_thief }
 // Whether the point is inside the ellipse that the animal can reach.
 pub fn Animal.is_beside(self, point: Point) -> Bool {
   claim if result { (point.depth() - @depth).abs() <= reach_down }
+  claim if result { (point.x / per_meter - @x).abs() <= reach_across }
   claim if point.x == @x * per_meter and point.depth() == @depth { result }
 
   (across, down) = (point.x / per_meter - @x, point.depth() - @depth)

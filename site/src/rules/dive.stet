@@ -17,6 +17,9 @@ pub data Dive {
 
 pub fn Dive.new(sea: Sea, animals: [Animal], pod: Pod, throw: Throw) -> Dive {
   claim result.pod == pod and result.throw == throw
+  spec uneaten = plunge(sea, pod, throw)
+  claim result.path == uneaten.path[..result.path.size]
+  claim if result.ending is :lost(loss) { result.path == uneaten.path and loss == uneaten.loss }
 
   // The pod is eaten at its last tick, by an animal that it had stayed beside, or not at all.
   claim if result.ending is :eaten(diner) {

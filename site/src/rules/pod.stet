@@ -22,7 +22,10 @@ pub fn Pod.grams(self) -> Int { shell_grams + @ballast * piece_grams }
 // The size of the air pocket, in microliters.
 pub fn Pod.squeezed_air(self, depth: Depth) -> Int {
   claim 0 <= result <= @air * 1000
-  claim if depth == 0 { result == @air * 1000 }
+
+  // Volume times pressure stays as it was on deck, to within a microliter.
+  spec pressure = halving_depth + depth
+  claim result * pressure <= @air * 1000 * halving_depth < (result + 1) * pressure
 
   @air * 1000 * halving_depth / (halving_depth + depth)
 }
@@ -43,6 +46,17 @@ pub fn Pod.displaced(self, sea: Sea, depth: Depth) -> Int {
 
 // The upward push on the pod, in milligrams. It's negative where the pod sinks.
 pub fn Pod.lift(self, sea: Sea, depth: Depth) -> Int { @displaced(sea, depth) - @grams() * 1000 }
+
+// The two controls never work backward.
+pub proof fn ballast_sinks_and_air_lifts(sea: Sea, less: Pod, more: Pod, depth: Depth) {
+  claim if less.air == more.air and less.ballast < more.ballast {
+    more.lift(sea, depth) < less.lift(sea, depth)
+  }
+
+  claim if less.ballast == more.ballast and less.air < more.air {
+    more.lift(sea, depth) >= less.lift(sea, depth)
+  }
+}
 
 // The depths that suit the pod, from the top down. It sinks just above each, and not at it.
 pub fn Pod.resting_depths(self, sea: Sea) -> List<Depth> {

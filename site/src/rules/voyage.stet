@@ -60,6 +60,10 @@ pub fn Voyage.throw(edit self, plan: Plan) {
     @pods == old @pods - 1 and @ballast == old @ballast - plan.pod.ballast
   }
 
+  claim if succeeds {
+    @under_way == Dive(@chart.sea, @waiting, plan.pod, plan.throw)
+  }
+
   claim @waiting == old @waiting and identical(@chart, old @chart)
 
   if @refusal(plan) is some(reason) { fail reason }
