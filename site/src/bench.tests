@@ -53,6 +53,7 @@ test "leaving in the middle of a dive starts the next night afresh" {
   tab.click("Night 2")
   wait(1s)
   expect stores(tab) == ["3 left", "9 left"] and tab.is_enabled("Throw the pod")
+  expect tab.is_visible("Throw a pod, and its depth is traced here.")
 }
 
 test "Hurry plays a dive four times as fast" {

@@ -111,3 +111,16 @@ test "open water follows the oarfish, and leaves the logbook alone" {
   tab.click("Find a new sea")
   expect tab.name_of(css("#sea")) != first_sea and stores(tab)[0] == "5 left"
 }
+
+test "the skipper's price stays through starting over, but not into another night" {
+  tab = open_night(1)
+  tab.click("Ask the skipper")
+  throw_and_wait(tab)
+  tab.click("Start over")
+  throw_and_wait(tab)
+  expect tab.count(css(".earned")) == 2
+  tab.click("Next night")
+  load(tab, 3, 100, 160, 25)
+  throw_and_wait(tab)
+  expect tab.count(css(".earned")) == 3
+}

@@ -46,3 +46,20 @@ test "the gauge shows where the pod rises and where it sinks" {
   expect [50.0, 320.0, 440.0, 800.0].map(depth => points_up(tab, depth))
     == [true, false, true, false]
 }
+
+test "the aiming arrow hangs from the splash, as deep as a drag for that force" {
+  tab = open_night(3)
+  load(tab, 2, 140, 150, 60)
+  wait(400ms)
+  expect sea_color(tab, 530.0, 265.0).r > 200 and sea_color(tab, 530.0, 280.0).r < 100
+}
+
+test "a layer's arrowhead points the way that it flows" {
+  // Each of these layers has one arrowhead, 80 pixels in and 70% of the way down the layer.
+  (night, depth, flows_right) = each((3, 231.0, true), (2, 382.0, false))
+  tab = open_night(night)
+  (_, y) = sea_pixel(tab, 0.0, depth)
+  (left, right) =
+    (tab.color_at(css("#sea"), 78.0, y - 0.5), tab.color_at(css("#sea"), 81.5, y - 0.5))
+  expect (right.r > left.r) == flows_right
+}

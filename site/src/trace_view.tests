@@ -1,6 +1,6 @@
 // The expected depths and times come from a separate model of the sea, in floating point.
 import test_tabs { BrowserTab, TestColor, css, wait }
-import ./helpers { load, open_night, sea_color, throw_and_wait }
+import ./helpers { load, open_night, reddest_along, sea_color, throw_and_wait }
 
 with test_tabs
 
@@ -35,7 +35,8 @@ test "too hard a plunge is traced to the seabed, and marked where it was lost" {
   expect readings(tab) == ["1,000 m", "32.3 ml", "1,110.0 g", "1,092.2 g"]
 
   // The dive takes 12.55 s. The line is blue while the pod has lift, and red once it's lost.
-  expect trace_color(tab, 1.0, 413.0, 12.55).b > 200
+  lifted = trace_color(tab, 1.0, 413.0, 12.55)
+  expect lifted.b > 200 and lifted.g > lifted.r
   expect is_red(trace_color(tab, 4.0, 626.0, 12.55))
   expect not is_red(trace_color(tab, 4.0, 700.0, 12.55))
 
@@ -54,6 +55,15 @@ test "the trace doesn't run ahead of the pod, or change with the next pod's load
   load(tab, 0, 400, 0, 10)
   wait(4s)
   expect is_red(trace_color(tab, 4.0, 626.0, 8.0)) and readings(tab)[2] == "1,110.0 g"
+
+  // The next pod has no point of no return, but this one's is still shaded and lined.
+  expect trace_color(tab, 7.0, 570.0, 8.0).r > 200 and reddest_along(tab, 555.0) > 150
+}
+
+test "the trace shades the depths at which a guest feeds" {
+  tab = open_night(2)
+  shaded = [460.0, 470.0, 540.0, 550.0].map(depth => trace_color(tab, 1.0, depth, 8.0).a > 0)
+  expect shaded == [false, true, true, false]
 }
 
 test "too soft a plunge floats back" {
