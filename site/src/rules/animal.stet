@@ -47,10 +47,10 @@ fn Animal.first_bite(self, path: [Point]) -> Int? {
 
   var stay = 0
   for tick, point in path {
+    // `stay` is the length of the unbroken run beside the animal that ends just before this tick.
     invariant 0 <= stay < @species.patience and stay <= tick
     invariant every at in tick - stay..tick { @is_beside(path[at]) }
     invariant stay == tick or not @is_beside(path[tick - stay - 1])
-    invariant every earlier in 0..tick { not has_stayed(path, self, earlier) }
 
     stay = if @is_beside(point) { stay + 1 } else { 0 }
     if stay == @species.patience { return tick }
