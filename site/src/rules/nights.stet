@@ -30,7 +30,7 @@ pub const nights: List<Chart> = [
       layers: [
         Layer { top: 0, density: 1040, current: 14 },
         Layer { top: 200, density: 1100, current: -10 },
-        Layer { top: 460, density: 1190, current: -26 },
+        Layer { top: 460, density: 1192, current: -26 },
       ],
     },
     boat: 640,
@@ -86,7 +86,7 @@ pub const nights: List<Chart> = [
       layers: [
         Layer { top: 0, density: 1035, current: 6 },
         Layer { top: 220, density: 1085, current: 22 },
-        Layer { top: 340, density: 1110, current: 58 },
+        Layer { top: 340, density: 1112, current: 58 },
       ],
     },
     boat: 250,

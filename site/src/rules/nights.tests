@@ -53,3 +53,9 @@ test "whichever guest is fed first, the skipper can advise on the rest" {
     expect voyage.outcome() == :all_fed and voyage.wasted() == 0
   }
 }
+
+// Such a pod would stop anywhere in the layer, and not at the depth that's forecast.
+test "no pod without air weighs exactly what a layer's water does" {
+  grams = Pod { ballast: each(0..=5), air: 0 }.grams()
+  expect nights.all(chart => chart.sea.layers.all(layer => layer.density != grams))
+}

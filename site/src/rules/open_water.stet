@@ -10,6 +10,7 @@ import ./sea { Layer, Sea, sea_width }
 
 const guest_count = 3
 const tries_per_sea = 150
+const thief_chance = 0.65
 const spare_pods = 2
 const spare_ballast = 5
 
@@ -31,13 +32,15 @@ fn pick(edit rng: Rng, low: Int, high: Int, step: Int = 1) -> Int {
   low + step * rng.below((high - low) / step + 1)
 }
 
+// Densities are odd and pods' weights are even, so that no pod is balanced all through a layer. It
+// would stop anywhere in it, and not at the depth that's forecast.
 fn empty_chart(edit rng: Rng) -> Chart {
-  var layers = List<Layer>(), top = 0, density = pick(edit rng, 1020, 1045)
+  var layers = List<Layer>(), top = 0, density = pick(edit rng, 1021, 1045, step: 2)
   var direction = if rng.chance(0.5) { 1 } else { -1 }
   for _ in 0..4 {
     layers.push(Layer { top, density, current: direction * pick(edit rng, 10, 34) })
     top += pick(edit rng, 150, 250, step: 10)
-    density += pick(edit rng, 25, 70)
+    density += pick(edit rng, 26, 70, step: 2)
     if rng.chance(0.8) { direction = -direction }
   }
 
@@ -80,8 +83,9 @@ fn found_at(depth: Int) -> List<Species> {
   [:anglerfish, :vampire_squid, :gulper_eel, :oarfish]
 }
 
-// A thief lurks upstream of one of the guests, unless that would spoil the way to feed it.
+// In most seas a thief lurks upstream of a guest, but never where it would spoil the advice.
 fn with_thief(take draft: Chart, edit rng: Rng) -> Chart {
+  if not rng.chance(thief_chance) { return draft }
   for guest in rng.sample(draft.animals, guest_count) {
     x = if draft.sea.current_at(guest.depth) > 0 { guest.x - 240 } else { guest.x + 240 }
     if not (margin <= x <= sea_width - margin) { continue }

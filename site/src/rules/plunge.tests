@@ -1,4 +1,5 @@
 import ./samples { balanced, three_layers, two_layers }
+import ./sea { Layer }
 
 fn thrown(force: Force) -> Plunge { plunge(two_layers(), balanced, Throw { splash: 900, force }) }
 
@@ -28,6 +29,17 @@ test "a settled pod drifts at the speed of its layer's current" {
 test "a current can carry a pod out of view" {
   dive = plunge(two_layers(), balanced, Throw { splash: 100, force: 40 })
   expect dive.loss == :swept_away and dive.path[dive.path.size - 1].x < 0
+}
+
+test "a pod that hits the seabed with lift to spare comes back up" {
+  layers: List<Layer> = [
+    Layer { top: 0, density: 1000, current: 0 },
+    Layer { top: 900, density: 1035, current: 0 },
+  ]
+
+  dive = plunge(Sea { layers }, Pod { ballast: 1, air: 0 }, Throw { splash: 600, force: 100 })
+  expect depths(dive.path).has(1000) and dive.loss == :dissolved
+  expect 966 <= dive.path[dive.path.size - 1].depth() <= 971
 }
 
 test "the force of the throw picks between two depths that suit a pod" {
