@@ -25,15 +25,15 @@ These are proved, for every sea, pod and throw:
 - **Too deep is forever.** A pod that reaches its point of no return never rises again, and the dive records the first tick at which it got there. Every pod that ends as sunk has such a tick.
 - **The forecast is exact.** The point of no return is the first depth from which the pod sinks all the way down. The resting depths are just those where it stops being heavier than the water.
 - **Ballast comes in whole pieces from a limited stock.** Every piece and every pod is either aboard or was thrown. A throw is refused just when there's no pod or too little ballast for it, it's out of range, a pod is still in the water or every guest is fed. A refused throw changes nothing.
-- **A pod feeds only the first animal that it stays beside for long enough.** The stay is unbroken, and within 40 m of the animal's depth and 90 m of its place. If any animal gets such a stay, the pod is eaten then. The guest that ate it stops waiting, and no other animal does.
+- **A pod feeds only the first animal that it stays beside for long enough.** The stay is unbroken, and within 40 m of the animal's depth and 90 m of its place. If any animal that is still hungry gets such a stay, the pod is eaten then. The guest that ate it stops waiting, and no other animal does.
 - **A worse result never replaces a better one** in the logbook.
 
 The skipper's advice is checked each time it's asked for, by trying it.
 
 These are only tested:
 
-- The sums for density and displaced water, and the sizes of the motion: the overshoot, the rebound, the settling and the drift. A dive's first second is also compared with a plain model in floating point.
-- The ring's exact shape, which is an ellipse, and that a tie goes to the animal that's listed first.
+- The sums for density and displaced water, and how the ticks add up to a dive: the overshoot, the rebound, the settling and the drift. A dive's first second is also compared with a plain model in floating point.
+- The ring's exact shape, which is an ellipse, that a tie goes to the animal that's listed first, and that a thief is never full.
 - That each night can be won without waste, as can the seas of open water that the tests draw.
 - What the page says and draws, and its controls: the readings, the reports, the lines, the rings, the trace and its cross, dragging, the keys and saving.
 
