@@ -44,7 +44,7 @@ fn dragged(speed: Int) -> Int {
 }
 
 // The speed that the pod gains in a tick. It's rounded away from zero, so no imbalance is too small
-// to move the pod.
+// to push the pod.
 fn gain(sea: Sea, pod: Pod, depth: Depth) -> Int {
   claim (result > 0) == (pod.grams() * 1000 > pod.displaced(sea, depth))
   claim (result < 0) == (pod.grams() * 1000 < pod.displaced(sea, depth))
@@ -61,15 +61,26 @@ fn Motion.after_tick(self, sea: Sea, pod: Pod) -> Motion {
   claim (result.sinking > coasted) == (lift < 0) and (result.sinking < coasted) == (lift > 0)
   claim if result.sinking >= 0 { result.at.y >= @at.y } else { result.at.y <= @at.y }
 
+  // The seabed never holds a pod that has lift.
+  claim if @at.depth() == seabed and lift > 0 { result.at.depth() < seabed }
+
   depth = @at.depth()
   drifting = @drifting + (sea.current_at(depth) * per_meter - @drifting) / drift_ticks
 
   // The seabed stops a pod dead, but one that still has lift comes back up.
   coasting = if depth == seabed { 0 } else { dragged(@sinking) }
   sinking = coasting + gain(sea, pod, depth)
+
+  // A slow start from the seabed mustn't round to nothing, or the pod would be stopped again.
+  fall = if depth == seabed {
+    sinking.floor_div(ticks_per_second)
+  } else {
+    sinking / ticks_per_second
+  }
+
   at = Point {
     x: @at.x + drifting / ticks_per_second,
-    y: (@at.y + sinking / ticks_per_second).clamp(0, seabed * per_meter),
+    y: (@at.y + fall).clamp(0, seabed * per_meter),
   }
 
   Motion { at, drifting, sinking }

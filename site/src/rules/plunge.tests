@@ -42,6 +42,18 @@ test "a pod that hits the seabed with lift to spare comes back up" {
   expect 966 <= dive.path[dive.path.size - 1].depth() <= 971
 }
 
+// This pod weighs 1,190 g, so it has one gram of lift in the lower layer.
+test "a pod with barely any lift doesn't stick to the seabed" {
+  layers: List<Layer> = [
+    Layer { top: 0, density: 1031, current: 0 },
+    Layer { top: 600, density: 1191, current: 0 },
+  ]
+
+  dive = plunge(Sea { layers }, Pod { ballast: 3, air: 0 }, Throw { splash: 600, force: 100 })
+  expect depths(dive.path).count(depth => depth == 1000) == 1
+  expect dive.path[dive.path.size - 1].depth() < 950
+}
+
 test "the force of the throw picks between two depths that suit a pod" {
   pod = Pod { ballast: 3, air: 240 }
   ends = [35, 60].map(force => {
