@@ -103,6 +103,23 @@ pub data Plunge { path: List<Point>, loss: Loss }
 pub fn plunge(sea: Sea, pod: Pod, throw: Throw) -> Plunge {
   claim 1 <= result.path.size <= longest_dive + 1
 
+  // The path starts at the splash, and each step is one tick of this pod in this sea.
+  claim every tick, point in result.path { point == motion_after(tick, sea, pod, throw).at }
+
+  // The dive goes on until the pod is lost, and no longer, and the loss is the one that it met.
+  spec last_tick = result.path.size - 1
+  claim last_tick >= 1 and every tick in 1..last_tick { is_in_play(result.path[tick], sea, pod) }
+  spec end = result.path[last_tick]
+  claim (result.loss == :surfaced) == (end.y == 0)
+  claim (result.loss == :sank) == has_sunk(end, sea, pod)
+  claim (result.loss == :swept_away)
+    == (is_out_of_sight(end) and end.y > 0 and not has_sunk(end, sea, pod))
+  claim (result.loss == :dissolved) == is_in_play(end, sea, pod)
+
+  // The food lasts for 25 seconds.
+  claim last_tick <= 25 * ticks_per_second
+  claim if result.loss == :dissolved { last_tick == 25 * ticks_per_second }
+
   // Once a pod has reached its point of no return, it never rises again.
   claim if pod.point_of_no_return(sea) is some(point) { never_rises_from(result.path, point) }
 
@@ -114,7 +131,10 @@ pub fn plunge(sea: Sea, pod: Pod, throw: Throw) -> Plunge {
   start = Point { x: throw.splash * per_meter, y: 0 }
   var motion = Motion { at: start, drifting: 0, sinking: throw.force * 10 * per_meter }
   var path: List<Point> = [start]
-  for _ in 0..longest_dive {
+  for ticks in 0..longest_dive {
+    invariant path.size == ticks + 1 and motion == motion_after(ticks, sea, pod, throw)
+    invariant every tick, point in path { point == motion_after(tick, sea, pod, throw).at }
+
     // The only way past the point of no return is downward, and nothing below it pushes back.
     invariant path.last() == motion.at
     invariant if pod.point_of_no_return(sea) is some(point) {
@@ -133,4 +153,23 @@ pub spec fn never_rises_from(path: [Point], depth: Depth) -> Bool {
   every tick in 1..path.size {
     if path[tick - 1].depth() >= depth { path[tick].y >= path[tick - 1].y }
   }
+}
+
+// A pod enters the water straight down, at 10 meters a second for each point of force.
+spec fn motion_after(ticks: Int, sea: Sea, pod: Pod, throw: Throw) -> Motion {
+  if ticks > 0 {
+    return motion_after(ticks - 1, sea, pod, throw).after_tick(sea, pod)
+  }
+
+  Motion { at: Point { x: throw.splash * 1000, y: 0 }, drifting: 0, sinking: throw.force * 10_000 }
+}
+
+spec fn has_sunk(point: Point, sea: Sea, pod: Pod) -> Bool {
+  point.y == seabed * 1000 and pod.lift(sea, seabed) < 0
+}
+
+spec fn is_out_of_sight(point: Point) -> Bool { point.x < 0 or point.x > sea_width * 1000 }
+
+spec fn is_in_play(point: Point, sea: Sea, pod: Pod) -> Bool {
+  point.y > 0 and not has_sunk(point, sea, pod) and not is_out_of_sight(point)
 }

@@ -15,6 +15,11 @@ test "a pod overshoots, rebounds and settles at the depth that suits it" {
   expect dive.loss == :dissolved and trace[trace.size - 60..].all(depth => 238 <= depth <= 242)
 }
 
+test "an uneaten pod dissolves 25 seconds after the splash, at 60 ticks a second" {
+  dive = thrown(40)
+  expect dive.loss == :dissolved and dive.path.size - 1 == 1500
+}
+
 test "the same pod floats back from a soft throw, and sinks from a hard one" {
   expect thrown(15).loss == :surfaced
   expect thrown(70).loss == :sank
