@@ -29,7 +29,11 @@ pub data Throw { splash: Across, force: Force }
 
 pub data Point { x: Int, y: Int } where 0 <= y <= seabed * per_meter
 
-pub fn Point.depth(self) -> Depth { @y / per_meter }
+pub fn Point.depth(self) -> Depth {
+  claim result * 1000 <= @y < (result + 1) * 1000
+
+  @y / per_meter
+}
 
 pub fn Point.is_in_view(self) -> Bool { 0 <= @x <= sea_width * per_meter }
 
@@ -63,6 +67,16 @@ fn Motion.after_tick(self, sea: Sea, pod: Pod) -> Motion {
 
   // The seabed never holds a pod that has lift.
   claim if @at.depth() == seabed and lift > 0 { result.at.depth() < seabed }
+
+  // It picks up a twentieth of what it lacks of the current at its depth, but for rounding.
+  spec lacking = sea.current_at(@at.depth()) * 1000 - @drifting
+  claim ((result.drifting - @drifting) * 20 - lacking).abs() < 20
+
+  // It moves by its new speeds, to within a millimeter, unless the surface or the seabed stops it.
+  claim ((result.at.x - @at.x) * ticks_per_second - result.drifting).abs() < ticks_per_second
+  spec unstopped = @at.y * ticks_per_second + result.sinking
+  spec stopped = max(0, min(unstopped, seabed * 1000 * ticks_per_second))
+  claim (result.at.y * ticks_per_second - stopped).abs() < ticks_per_second
 
   depth = @at.depth()
   drifting = @drifting + (sea.current_at(depth) * per_meter - @drifting) / drift_ticks

@@ -1,5 +1,5 @@
 import ./samples { balanced, three_layers, two_layers }
-import ./sea { Layer }
+import ./sea { Current, Layer }
 
 fn thrown(force: Force) -> Plunge { plunge(two_layers(), balanced, Throw { splash: 900, force }) }
 
@@ -107,4 +107,77 @@ test "a dive's first second agrees with plain physics" (pod: Pod, force: Force) 
   path = plunge(three_layers(), pod, Throw { splash: 600, force }).path
   ticks = min(path.size - 2, 60)
   expect (F64(path[ticks].y) / 1000.0).is_near(plain_depth_after(ticks, pod, force), 2.0)
+}
+
+// A sea of up to four layers, each some meters below the last and some grams denser.
+type Gap = Int where 1 <= it <= 300
+type Grams = Int where 1 <= it <= 75
+type Steps = List<(Gap, Grams, Current)> where 1 <= it.size <= 4
+
+fn stacked(steps: Steps) -> Sea {
+  var layers = List<Layer>(), top = 0, density = 1000
+  for (gap, grams, current) in steps {
+    density += grams
+    layers.push(Layer { top, density, current })
+    top += gap
+  }
+
+  Sea { layers }
+}
+
+// The density and the current at a whole meter, found without the rules' own sums.
+fn plain_water(sea: Sea, meter: Int) -> (F64, F64) {
+  var above = sea.layers[0], here = sea.layers[0]
+  for layer in sea.layers[1..] {
+    if layer.top > meter { break }
+    above = here
+    here = layer
+  }
+
+  share = min(F64(meter - here.top) / 80.0, 1.0)
+  (F64(above.density) + share * F64(here.density - above.density), F64(here.current))
+}
+
+// The model is told which whole meter the pod is in, so that a small difference isn't magnified by
+// looking up other water. What's left is rounding, which can add this many meters at each tick:
+// a millimeter of the move, and the rounding of the speed, which lasts for 20 ticks across and
+// for 87 downward.
+const rounding_across = 0.001 + 20.0 * 0.001 / 60.0
+const rounding_down = 0.001 + 87.0 * 0.0025 / 60.0
+
+fn expect_plain_physics(sea: Sea, pod: Pod, throw: Throw) {
+  path = plunge(sea, pod, throw).path
+  grams = 950.0 + 80.0 * F64(pod.ballast)
+  var across = F64(throw.splash), depth = 0.0, drift = 0.0, speed = 10.0 * F64(throw.force)
+  for tick in 1..path.size {
+    meter = path[tick - 1].y / 1000
+    (density, current) = plain_water(sea, meter)
+    liters = 1.0 + F64(pod.air) / 1000.0 * 300.0 / (300.0 + F64(meter))
+    speed = if meter == 1000 { 0.0 } else { speed / (1.0 + (1.0 + speed.abs() / 455.0) / 86.0) }
+    speed += 4200.0 * (grams - density * liters) / grams / 60.0
+    drift += (current - drift) / 20.0
+    depth = (depth + speed / 60.0).clamp(0.0, 1000.0)
+    across += drift / 60.0
+    expect (F64(path[tick].x) / 1000.0).is_near(across, rounding_across * F64(tick))
+    expect (F64(path[tick].y) / 1000.0).is_near(depth, rounding_down * F64(tick))
+  }
+}
+
+test "a whole dive agrees with plain physics, down and across" (
+  steps: Steps,
+  pod: Pod,
+  throw: Throw,
+) {
+  expect_plain_physics(stacked(steps), pod, throw)
+}
+
+// Most generated dives are short. These cross two currents, or come back from the seabed.
+test "dives that last agree with plain physics too" {
+  throw = Throw { splash: 600, force: each(35, 60, 100) }
+  expect_plain_physics(three_layers(), balanced, throw)
+  expect_plain_physics(
+    stacked([(300, 20, 60), (300, 1, -60), (300, 1, 5), (1, 13, -5)]),
+    Pod { ballast: 1, air: 0 },
+    throw,
+  )
 }
