@@ -71,17 +71,28 @@ test "the force of the throw picks between two depths that suit a pod" {
 
 test "a harder throw never turns back sooner" (pod: Pod, soft: Force, hard: Force) {
   if soft > hard { return }
-  expect first_turn(pod, soft) <= first_turn(pod, hard) + 1
+  harder = first_descent(pod, hard)
+  if harder.turns_back { expect first_descent(pod, soft).depth <= harder.depth + 1 }
 }
 
-// The depth at which the pod first stops going down.
-fn first_turn(pod: Pod, force: Force) -> Int {
+test "a pod that only just gets through its lift is still creeping down when it dissolves" {
+  pod = Pod { ballast: 1, air: 15 }
+  expect first_descent(pod, 15) == Descent { depth: 160, turns_back: false }
+  expect first_descent(pod, 16) == Descent { depth: 182, turns_back: true }
+}
+
+data Descent { depth: Int, turns_back: Bool }
+
+// How far the pod gets before it first stops going down, or its dive ends.
+fn first_descent(pod: Pod, force: Force) -> Descent {
   path = plunge(three_layers(), pod, Throw { splash: 500, force }).path
   for tick in 1..path.size {
-    if path[tick].y < path[tick - 1].y { return path[tick - 1].depth() }
+    if path[tick].y < path[tick - 1].y {
+      return Descent { depth: path[tick - 1].depth(), turns_back: true }
+    }
   }
 
-  seabed
+  Descent { depth: path[path.size - 1].depth(), turns_back: false }
 }
 
 // The same physics in floating point, meters and seconds, for `three_layers` alone.
