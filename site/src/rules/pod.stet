@@ -40,12 +40,21 @@ pub proof fn air_shrinks_with_depth(pod: Pod, upper: Depth, lower: Depth) {
 pub fn Pod.displaced(self, sea: Sea, depth: Depth) -> Int {
   claim 1_000_000 <= result <= 1_820_000
 
+  // That's a liter for the shell, and the squeezed air, at the density of the water around them.
+  spec exact = sea.density_at(depth) * (1_000_000 + @squeezed_air(depth))
+  claim result * 1_000_000 <= exact < (result + 1) * 1_000_000
+
   microliters = shell_milliliters * 1000 + @squeezed_air(depth)
   sea.density_at(depth) * microliters / 1_000_000
 }
 
 // The upward push on the pod, in milligrams. It's negative where the pod sinks.
-pub fn Pod.lift(self, sea: Sea, depth: Depth) -> Int { @displaced(sea, depth) - @grams() * 1000 }
+pub fn Pod.lift(self, sea: Sea, depth: Depth) -> Int {
+  // The shell weighs 950 g, and each piece of ballast 80 g.
+  claim result == @displaced(sea, depth) - (950 + 80 * @ballast) * 1000
+
+  @displaced(sea, depth) - @grams() * 1000
+}
 
 // The two controls never work backward.
 pub proof fn ballast_sinks_and_air_lifts(sea: Sea, less: Pod, more: Pod, depth: Depth) {
@@ -63,6 +72,9 @@ pub fn Pod.resting_depths(self, sea: Sea) -> List<Depth> {
   claim every depth in 1..=seabed {
     result.has(depth) == (@lift(sea, depth - 1) < 0 and @lift(sea, depth) >= 0)
   }
+
+  claim every index in 1..result.size { result[index - 1] < result[index] }
+  claim not result.has(0)
 
   var depths = List<Depth>()
   for depth in 1..=seabed {
@@ -93,5 +105,8 @@ pub fn Pod.point_of_no_return(self, sea: Sea) -> Depth? {
 pub data Forecast { pod: Pod, resting_depths: List<Depth>, no_return: Depth? }
 
 pub fn Pod.forecast(self, sea: Sea) -> Forecast {
+  claim result.pod == self and result.resting_depths == @resting_depths(sea)
+  claim result.no_return == @point_of_no_return(sea)
+
   Forecast { pod: self, resting_depths: @resting_depths(sea), no_return: @point_of_no_return(sea) }
 }

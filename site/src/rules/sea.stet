@@ -35,11 +35,27 @@ fn Sea.layer_index(self, depth: Depth) -> Int {
   @layers.find_last_where(layer => layer.top <= depth) else 0
 }
 
-pub fn Sea.current_at(self, depth: Depth) -> Current { @layers[@layer_index(depth)].current }
+// A layer reaches from its own top to the top of the next.
+spec fn Sea.is_in_layer(self, depth: Depth, index: Int) -> Bool {
+  @layers[index].top <= depth and (index + 1 == @layers.size or depth < @layers[index + 1].top)
+}
+
+pub fn Sea.current_at(self, depth: Depth) -> Current {
+  claim every index, layer in @layers { if @is_in_layer(depth, index) { result == layer.current } }
+
+  @layers[@layer_index(depth)].current
+}
 
 // The density in milligrams to the liter.
 pub fn Sea.density_at(self, depth: Depth) -> Int {
   claim 1_000_000 <= result <= 1_300_000
+
+  // Over a layer's first 80 meters, it goes evenly from the density above to the layer's own.
+  claim every index, layer in @layers {
+    above = @layers[max(index - 1, 0)].density * 1000
+    gained = (layer.density * 1000 - above) * min(depth - layer.top, 80)
+    if @is_in_layer(depth, index) { (result - above) * 80 <= gained < (result - above + 1) * 80 }
+  }
 
   index = @layer_index(depth)
   layer = @layers[index]
