@@ -44,6 +44,7 @@ Which sounds are due is tested, but not how they sound.
 - The physics is exaggerated so that it can be played. Layers differ far more than a real sea's, air is halved at 300 m and not at 10, and a dive takes seconds.
 - One pod is in the water at a time. It's lost if it comes back to the surface, drifts out of sight, sinks to the seabed or goes uneaten for 25 seconds. A pod that hits the seabed and still has lift comes back up.
 - A pod that's past recovery can still feed an animal, if it sinks by slowly enough.
+- A pod has to stay for 1.5 seconds beside a gulper eel or a Humboldt squid, 2 beside a lanternfish or an anglerfish, 2.5 beside a hatchetfish, a barreleye or the oarfish, and 3 beside a vampire squid.
 - A guest that has eaten ignores later pods.
 - Every night is open from the start.
 

@@ -28,6 +28,11 @@ pub fn Animal.is_beside(self, point: Point) -> Bool {
   claim if result { (point.x / per_meter - @x).abs() <= reach_across }
   claim if point.x == @x * per_meter and point.depth() == @depth { result }
 
+  // In whole meters, (across / 90)² + (down / 40)² is at most 1.
+  spec dx = point.x / 1000 - @x
+  spec dy = point.depth() - @depth
+  claim result == (dx * dx * 40 * 40 + dy * dy * 90 * 90 <= 90 * 90 * 40 * 40)
+
   (across, down) = (point.x / per_meter - @x, point.depth() - @depth)
   if across.abs() > reach_across or down.abs() > reach_down { return false }
   (wide, tall) = (across * reach_down, down * reach_across)
@@ -61,7 +66,6 @@ fn Animal.first_bite(self, path: [Point]) -> Int? {
 
 pub data Meal { diner: Animal, tick: Int }
 
-// If two animals are ready at the same tick, the one that's listed first wins.
 pub fn first_meal(path: [Point], animals: [Animal]) -> Meal? {
   claim if result is some(meal) {
     animals.has(meal.diner) and has_stayed(path, meal.diner, meal.tick)
@@ -72,25 +76,66 @@ pub fn first_meal(path: [Point], animals: [Animal]) -> Meal? {
     every tick in 0..(result?.tick else path.size) { not has_stayed(path, animal, tick) }
   }
 
+  // If two animals are ready at the same tick, the one that's listed first wins.
+  claim if result is some(meal) {
+    animals.first_where(animal => has_stayed(path, animal, meal.tick)) == meal.diner
+  }
+
   var first: Meal? = none
-  for animal in animals {
+  for done, animal in animals {
+    invariant if first is some(meal) {
+      animals[..done].first_where(it => has_stayed(path, it, meal.tick)) == meal.diner
+    }
+
+    invariant every it in animals[..done] {
+      every tick in 0..(first?.tick else path.size) { not has_stayed(path, it, tick) }
+    }
+
     tick = animal.first_bite(path) else continue
-    if tick < (first?.tick else path.size) { first = Meal { diner: animal, tick } }
+    if tick < (first?.tick else path.size) {
+      prove animals[..done + 1].find_where(it => has_stayed(path, it, tick)) == done
+      first = Meal { diner: animal, tick }
+    }
   }
 
   first
 }
 
+// The length of the unbroken run beside the animal that ends at this tick.
+pub spec fn stay_at(path: [Point], animal: Animal, tick: Int) -> Int {
+  require -1 <= tick < path.size
+  claim 0 <= result <= tick + 1
+  claim every at in tick + 1 - result..=tick { animal.is_beside(path[at]) }
+  claim result == tick + 1 or not animal.is_beside(path[tick - result])
+
+  if tick >= 0 and animal.is_beside(path[tick]) { stay_at(path, animal, tick - 1) + 1 } else { 0 }
+}
+
 // How many ticks in a row, ending with the path's last, the pod has been beside the animal.
 pub fn Animal.stay_so_far(self, path: [Point]) -> Int {
+  claim result == stay_at(path, self, path.size - 1)
+  claim (result >= @species.patience) == has_stayed(path, self, path.size - 1)
+
   path.size - 1 - (path.find_last_where(point => not @is_beside(point)) else -1)
 }
 
 pub fn Animal.longest_stay(self, path: [Point]) -> Int {
+  claim every tick in 0..path.size { stay_at(path, self, tick) <= result }
+  claim result == 0 or any tick in 0..path.size { stay_at(path, self, tick) == result }
+  claim (result >= @species.patience) == any tick in 0..path.size { has_stayed(path, self, tick) }
+
   var stay = 0, longest = 0
-  for point in path {
+  for done, point in path {
+    invariant stay == stay_at(path, self, done - 1)
+    invariant every tick in 0..done { stay_at(path, self, tick) <= longest }
+    invariant longest == 0 or any tick in 0..done { stay_at(path, self, tick) == longest }
+
     stay = if @is_beside(point) { stay + 1 } else { 0 }
     longest = max(longest, stay)
+  }
+
+  prove every tick in 0..path.size {
+    has_stayed(path, self, tick) == (stay_at(path, self, tick) >= @species.patience)
   }
 
   longest

@@ -43,3 +43,20 @@ test "a tie goes to the animal that's listed first" {
 test "there's no meal without a path or without animals" {
   expect first_meal([], [squid]) is none and first_meal(hover(600, 300, 200), []) is none
 }
+
+fn milliseconds_to_eat(species: Species) -> Int {
+  meal = first_meal(hover(500, 300, 600), [Animal { ..lanternfish, species }]) else panic("it eats")
+  (meal.tick + 1) * 1000 / 60
+}
+
+// These are the waits that README.md gives.
+test milliseconds_to_eat {
+  :gulper_eel     => 1500
+  :humboldt_squid => 1500
+  :lanternfish    => 2000
+  :anglerfish     => 2000
+  :hatchetfish    => 2500
+  :barreleye      => 2500
+  :oarfish        => 2500
+  :vampire_squid  => 3000
+}

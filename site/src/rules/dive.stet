@@ -26,6 +26,10 @@ pub fn Dive.new(sea: Sea, animals: [Animal], pod: Pod, throw: Throw) -> Dive {
     animals.has(diner) and has_stayed(result.path, diner, result.last_tick())
   }
 
+  claim if result.ending is :eaten(diner) {
+    animals.first_where(animal => has_stayed(result.path, animal, result.last_tick())) == diner
+  }
+
   claim every animal in animals {
     every tick in 0..result.path.size {
       if has_stayed(result.path, animal, tick) {
@@ -59,5 +63,10 @@ pub fn Dive.last_tick(self) -> Int { @path.size - 1 }
 
 // The guest that the pod fed. It's none if the pod was lost or stolen.
 pub fn Dive.guest(self) -> Animal? {
+  claim match @ending {
+    :eaten(diner) if diner.species != :humboldt_squid => result == diner
+    else => result is none
+  }
+
   if @ending is :eaten(diner) and diner.is_guest() { diner } else { none }
 }

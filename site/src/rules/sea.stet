@@ -41,7 +41,9 @@ spec fn Sea.is_in_layer(self, depth: Depth, index: Int) -> Bool {
 }
 
 pub fn Sea.current_at(self, depth: Depth) -> Current {
-  claim every index, layer in @layers { if @is_in_layer(depth, index) { result == layer.current } }
+  claim every index, layer in @layers {
+    if @is_in_layer(depth, index) { result == layer.current }
+  }
 
   @layers[@layer_index(depth)].current
 }
