@@ -1,5 +1,11 @@
+import math { tau }
 import test_tabs { BrowserTab, css, wait }
-import ./helpers { load, open_night, sea_color, sea_pixel, throw_and_wait }
+import ./helpers { is_diving, load, open_night, sea_color, sea_pixel, throw_and_wait }
+import ./rules/animal { Animal }
+import ./rules/dive { Dive }
+import ./rules/nights { nights }
+import ./rules/plunge { Throw }
+import ./rules/pod { Pod }
 
 with test_tabs
 
@@ -29,6 +35,48 @@ test "the pod is drawn where it is, and the ring fills clockwise as it stays" {
   expect not is_ring_at(tab, 810.0, 385.0, 220)
   wait(8250ms)
   expect is_ring_at(tab, 810.0, 385.0, 220) and not is_ring_at(tab, 642.0, 365.0, 220)
+}
+
+// Whether the ring is bright at this share of the way around, clockwise from the top. It looks at
+// the ring's strongest color alone, since the pod's glow can tint the others.
+fn is_filled_at(tab: BrowserTab, animal: Animal, share: F64) -> Bool {
+  across = F64(animal.x) + 90.0 * (tau * share).sin()
+  color = sea_color(tab, across, F64(animal.depth) - 40.0 * (tau * share).cos())
+  if animal.is_guest() { color.g > 220 } else { color.r > 245 }
+}
+
+test "each ring fills over its own animal's wait, and the pod is eaten as it closes" {
+  set_time_limit(120s)
+
+  // The gulper eel, the thief, a lanternfish, the barreleye and the vampire squid.
+  (night, pieces, air, splash, force, patience) = each(
+    (6, 2, 10, -120, 70, 1500ms),
+    (5, 2, 65, 0, 30, 1500ms),
+    (1, 2, 80, 0, 30, 2000ms),
+    (3, 2, 140, -120, 55, 2500ms),
+    (7, 4, 140, -160, 20, 3000ms),
+  )
+  chart = nights[night - 1]
+  dive = Dive(
+    chart.sea,
+    chart.animals,
+    Pod { ballast: pieces, air },
+    Throw { splash: chart.boat + splash, force },
+  )
+  :eaten(diner) = dive.ending else panic("each of these pods is eaten")
+  tab = open_night(night)
+  load(tab, pieces, air, splash, force)
+  tab.click("Throw the pod")
+
+  // The pod is in the air for 0.7 s. The clock is then finer, for the last of the stay.
+  wait(700ms + Duration.from_ms(dive.last_tick() * 1000 / 60) - patience)
+  tab.set_frame_rate(20)
+  wait(patience * 3 / 8)
+  expect is_filled_at(tab, diner, 0.31) and not is_filled_at(tab, diner, 0.44)
+  wait(patience / 2)
+  expect is_filled_at(tab, diner, 0.81) and not is_filled_at(tab, diner, 0.94) and is_diving(tab)
+  wait(patience / 8 + 100ms)
+  expect not is_diving(tab)
 }
 
 // Whether the gauge's arrowhead at this depth is blue, for rising, and not violet.

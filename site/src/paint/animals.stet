@@ -37,11 +37,11 @@ pub fn paint_waiting(pen: Pen, frame: Frame, sea: Sea, animal: Animal, playback:
 
   // The ring fills as the pod stays, and the animal eats when it's full.
   if playback is some(shown) and shown.tick() < shown.dive.last_tick() {
-    stay = animal.stay_so_far(shown.path())
-    trace_ring(pen, frame, animal, F64(stay) / F64(animal.species.patience))
+    share = animal.ring_share(shown.path())
+    trace_ring(pen, frame, animal, share)
     pen.stroke_style = "rgb({rgb})"
     pen.line_width = 4
-    if stay > 0 { pen.stroke() }
+    if share > 0.0 { pen.stroke() }
   }
 
   paint_body(pen, frame, sea, animal, playback)

@@ -119,6 +119,17 @@ pub fn Animal.stay_so_far(self, path: [Point]) -> Int {
   path.size - 1 - (path.find_last_where(point => not @is_beside(point)) else -1)
 }
 
+// How much of the animal's ring is filled at the end of the path, from 0 to 1.
+pub fn Animal.ring_share(self, path: [Point]) -> F64 {
+  claim (result >= 1.0) == has_stayed(path, self, path.size - 1)
+
+  // It fills evenly over the animal's own wait.
+  spec waited = min(stay_at(path, self, path.size - 1), @species.patience)
+  claim (result * F64(@species.patience) - F64(waited)).abs() <= 1e-9
+
+  F64(min(@stay_so_far(path), @species.patience)) / F64(@species.patience)
+}
+
 pub fn Animal.longest_stay(self, path: [Point]) -> Int {
   claim every tick in 0..path.size { stay_at(path, self, tick) <= result }
   claim result == 0 or any tick in 0..path.size { stay_at(path, self, tick) == result }
