@@ -1,5 +1,5 @@
-import test_tabs { css, wait }
-import ./helpers { is_diving, load, open_night, reddest_along, stores, throw_and_wait }
+import test_tabs { BrowserTab, css, wait }
+import ./helpers { is_diving, load, open_night, reddest_along, sea_pixel, stores, throw_and_wait }
 
 with test_tabs
 
@@ -24,6 +24,23 @@ test "the lines on the sea are at the depths that the forecast gives" {
   wait(400ms)
   expect reddest_along(tab, 371.0) > 150 and reddest_along(tab, 555.0) > 150
   expect reddest_along(tab, 362.0) < 100 and reddest_along(tab, 545.0) < 100
+}
+
+// Whether there are words in gold or red at this depth, near the sea's right edge.
+fn is_labeled(tab: BrowserTab, depth: F64) -> Bool {
+  (right, y) = sea_pixel(tab, 1200.0, depth)
+  List
+    .filled_by(12, step => tab.color_at(css("#sea"), right - 40.0 - F64(step), y))
+    .any(it => it.r > 150)
+}
+
+test "a pod that suits two depths has a line and a label at each" {
+  tab = open_night(2)
+  load(tab, 2, 20, 0, 30)
+  wait(400ms)
+  expect tab.texts(css("#forecast")) == ["Settles at 279 m or 462 m."]
+  expect [279.0, 370.0, 462.0].map(depth => reddest_along(tab, depth) > 150) == [true, false, true]
+  expect [263.0, 370.0, 446.0].map(depth => is_labeled(tab, depth)) == [true, false, true]
 }
 
 test "a throw spends one pod and its ballast, even if the button is pressed twice" {

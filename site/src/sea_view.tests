@@ -79,6 +79,21 @@ test "each ring fills over its own animal's wait, and the pod is eaten as it clo
   expect not is_diving(tab)
 }
 
+test "an earlier dive leaves a faint wake in the sea" {
+  tab = open_night(2)
+  tab.set_reduced_motion(true)
+  load(tab, 0, 400, 0, 10)
+  wait(400ms)
+  water = sea_color(tab, 500.0, 229.0)
+
+  // This pod settles at 229 m, and drifts left.
+  load(tab, 2, 80, 0, 30)
+  throw_and_wait(tab)
+  load(tab, 0, 400, 0, 10)
+  throw_and_wait(tab)
+  expect 25 < sea_color(tab, 500.0, 229.0).r - water.r < 60
+}
+
 // Whether the gauge's arrowhead at this depth is blue, for rising, and not violet.
 fn points_up(tab: BrowserTab, depth: F64) -> Bool {
   (right, y) = sea_pixel(tab, 1200.0, depth)

@@ -66,6 +66,45 @@ test "the trace shades the depths at which a guest feeds" {
   expect shaded == [false, true, true, false]
 }
 
+test "the trace has a line at each of the depths that suit the pod" {
+  tab = open_night(2)
+  load(tab, 2, 20, 0, 30)
+  tab.click("Throw the pod")
+  wait(1s)
+  lined = [279.0, 370.0, 462.0].map(
+    depth => [6.5, 6.7, 6.9].any(seconds => trace_color(tab, seconds, depth, 8.0).r > 200)
+  )
+  expect lined == [true, false, true]
+}
+
+// On the second night, two pieces with each of these amounts of air settle there, and dissolve.
+const settlers: List<(Int, F64)> = [(90, 221.0), (75, 233.0), (60, 246.0), (45, 258.0), (30, 270.0)]
+
+fn settle(tab: BrowserTab, settler: Int) {
+  load(tab, 2, settlers[settler].0, 0, 40)
+  throw_and_wait(tab)
+}
+
+// Which of the settlers have a line on the trace, near the end of their 25 seconds.
+fn traced(tab: BrowserTab) -> List<Bool> {
+  wait(400ms)
+  settlers.map(((_, depth)) => trace_color(tab, 22.5, depth, 25.0).a > 30)
+}
+
+test "the last four dives stay on the trace, even through running out of pods" {
+  set_time_limit(120s)
+  tab = open_night(2)
+  for settler in 0..3 { settle(tab, settler) }
+  expect tab.is_visible("Your last few dives stay on the trace, so you can improve on them.")
+  expect traced(tab) == [true, true, true, false, false]
+  tab.click("Try again")
+  expect traced(tab) == [true, true, true, false, false]
+  settle(tab, 3)
+  expect traced(tab) == [true, true, true, true, false]
+  settle(tab, 4)
+  expect traced(tab) == [false, true, true, true, true]
+}
+
 test "too soft a plunge floats back" {
   tab = open_night(3)
   load(tab, 2, 140, 0, 25)

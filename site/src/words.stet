@@ -29,6 +29,8 @@ pub fn offset(meters: Int) -> Text {
 }
 
 pub fn where_it_rests(forecast: Forecast) -> Text {
+  claim every depth in forecast.resting_depths { result.contains("{depth} m") }
+
   depths = forecast.resting_depths.map(depth => "{depth} m")
   if not depths.is_empty() { return "Settles at {depths.join(" or ")}." }
   match forecast.no_return {

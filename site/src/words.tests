@@ -2,6 +2,7 @@ import ./rules/chart { Plan }
 import ./rules/nights { nights }
 import ./rules/plunge { Throw }
 import ./rules/pod { Pod }
+import ./rules/sea { Depth }
 
 fn report_of(night: Int, ballast: Int, air: Int, splash: Int, force: Int) -> Text {
   var voyage = Voyage(nights[night - 1])
@@ -30,3 +31,13 @@ test "any throw on any night gets a report" (pod: Pod, splash: Int, force: u8) {
 }
 
 expect thousandths(1_109_950) == "1,110.0" and thousandths(32_349) == "32.3"
+
+fn forecast_of(resting_depths: List<Depth>, no_return: Depth?) -> Forecast {
+  Forecast { pod: Pod { ballast: 2, air: 20 }, resting_depths, no_return }
+}
+
+test "every depth that suits a pod is named, from the top down" {
+  expect where_it_rests(forecast_of([279], none)) == "Settles at 279 m."
+  expect where_it_rests(forecast_of([279, 462], 900)) == "Settles at 279 m or 462 m."
+  expect where_it_rests(forecast_of([90, 279, 462], none)) == "Settles at 90 m or 279 m or 462 m."
+}

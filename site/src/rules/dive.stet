@@ -61,8 +61,16 @@ pub fn Dive.new(sea: Sea, animals: [Animal], pod: Pod, throw: Throw) -> Dive {
 
 // What the player is shown never contradicts the meal: no ring is full until the pod is eaten, the
 // diner's is then, and a pod that's lost was never beside anyone for long enough.
-pub proof fn rings_agree_with_the_meal(sea: Sea, animals: [Animal], pod: Pod, throw: Throw, animal: Animal, tick: Int) {
+pub proof fn rings_agree_with_the_meal(
+  sea: Sea,
+  animals: [Animal],
+  pod: Pod,
+  throw: Throw,
+  animal: Animal,
+  tick: Int,
+) {
   require animals.has(animal)
+
   spec dive = Dive(sea, animals, pod, throw)
   claim if 0 <= tick < dive.last_tick() { animal.ring_share(dive.path[..=tick]) < 1.0 }
   claim if dive.ending == :eaten(animal) { animal.ring_share(dive.path) >= 1.0 }
