@@ -8,6 +8,7 @@ pub type Stars = Int where 0 <= it <= most_stars
 // Each slip costs a star, but a night that's won always earns one.
 pub fn stars_for(slips: Size) -> Stars {
   claim result >= 1 and (result == most_stars) == (slips == 0)
+  claim result == if slips <= 2 { 3 - slips } else { 1 }
 
   max(most_stars - slips, 1)
 }
@@ -28,6 +29,9 @@ pub fn Logbook.record(edit self, night: Size, stars: Stars) {
 
 // Where to pick up: the first of the nights that hasn't been won, or else the first of all.
 pub fn Logbook.next_night(self, nights: Size) -> Int {
+  claim nights == 0 or 0 <= result < nights
+  claim result == (range_list(0, nights).first_where(night => @stars(night) == 0) else 0)
+
   for night in 0..nights {
     if @stars(night) == 0 { return night }
   }

@@ -21,6 +21,12 @@ pub type Voyage {
   claim @ballast + @finished.sum(pieces) + (@under_way?.pod.ballast else 0) == @chart.ballast
   // Each guest that has stopped waiting took a pod of its own.
   claim @waiting.size + @finished.count(fed_a_guest) == @chart.animals.size
+  // An animal only stops waiting by eating, and a thief never does.
+  claim every animal: Animal {
+    @waiting.count(it => it == animal) + @finished.count(dive => dive.guest() == animal)
+      == @chart.animals.count(it => it == animal)
+  }
+  claim every animal in @chart.animals { animal.is_guest() or @waiting.has(animal) }
   claim if @under_way?.guest() is some(guest) { @waiting.has(guest) }
 
 fn pieces(dive: Dive) -> Int { dive.pod.ballast }
@@ -28,13 +34,30 @@ fn pieces(dive: Dive) -> Int { dive.pod.ballast }
 fn fed_a_guest(dive: Dive) -> Bool { dive.guest() is not none }
 
 pub fn Voyage.new(chart: Chart) -> Voyage {
+  claim identical(result.chart, chart) and result.waiting == chart.animals
+  claim result.under_way is none and result.finished.is_empty()
+
   Voyage { chart, pods: chart.pods, ballast: chart.ballast, waiting: chart.animals }
 }
 
-pub fn Voyage.hungry_guests(self) -> Int { @waiting.count(animal => animal.is_guest()) }
+pub fn Voyage.hungry_guests(self) -> Int {
+  claim result == @waiting.count(animal => animal.species != :humboldt_squid)
+
+  @waiting.count(animal => animal.is_guest())
+}
 
 // It's none while there's more to do.
 pub fn Voyage.outcome(self) -> Outcome? {
+  claim (result == :all_fed) == (@hungry_guests() == 0)
+  claim (result == :out_of_pods) == (@hungry_guests() > 0 and @finished.size == @chart.pods)
+
+  // A night is never won with a guest that hasn't eaten.
+  claim if result == :all_fed {
+    every animal in @chart.animals {
+      not animal.is_guest() or @finished.any(dive => dive.ending == :eaten(animal))
+    }
+  }
+
   if @hungry_guests() == 0 { return :all_fed }
   if @pods == 0 and @under_way is none { return :out_of_pods }
   none
@@ -65,6 +88,7 @@ pub fn Voyage.throw(edit self, plan: Plan) {
   }
 
   claim @waiting == old @waiting and identical(@chart, old @chart)
+  claim @finished == old @finished
 
   if @refusal(plan) is some(reason) { fail reason }
   @under_way = Dive(@chart.sea, @waiting, plan.pod, plan.throw)
@@ -76,10 +100,21 @@ pub fn Voyage.throw(edit self, plan: Plan) {
 pub fn Voyage.land(edit self) {
   claim @under_way is none and @pods == old @pods and @ballast == old @ballast
 
+  claim identical(@chart, old @chart)
+  claim match old @under_way {
+    some(dive) => @finished == old @finished + [dive]
+    none => @finished == old @finished
+  }
+
   // The guest that ate the pod stops waiting, and nobody else does.
   claim match old @under_way?.guest() {
     some(guest) => is_permutation(@waiting + [guest], old @waiting)
     none => @waiting == old @waiting
+  }
+
+  // The others keep their order, which settles ties.
+  claim if old @under_way?.guest() is some(guest) {
+    @waiting.filter(it => it != guest) == (old @waiting).filter(it => it != guest)
   }
 
   dive = @under_way.take() else return
@@ -91,7 +126,11 @@ pub fn Voyage.land(edit self) {
 }
 
 // The pods that fed no guest.
-pub fn Voyage.wasted(self) -> Size { @finished.count(dive => not fed_a_guest(dive)) }
+pub fn Voyage.wasted(self) -> Size {
+  claim result == @finished.count(dive => dive.guest() is none)
+
+  @finished.count(dive => not fed_a_guest(dive))
+}
 
 // One of the chart's plans that would feed a hungry guest now, if there's ballast left for any.
 pub fn Voyage.advice(self) -> Plan? {
