@@ -37,7 +37,12 @@ pub fn Voyage.new(chart: Chart) -> Voyage {
   claim identical(result.chart, chart) and result.waiting == chart.animals
   claim result.under_way is none and result.finished.is_empty()
 
-  Voyage { chart, pods: chart.pods, ballast: chart.ballast, waiting: chart.animals }
+  Voyage {
+    chart: copy chart,
+    pods: chart.pods,
+    ballast: chart.ballast,
+    waiting: copy chart.animals,
+  }
 }
 
 pub fn Voyage.hungry_guests(self) -> Int {

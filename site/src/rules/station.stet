@@ -1,0 +1,108 @@
+// The boat's time at one place: which night it is, the attempt in progress, and the dives on show.
+import ./chart { Plan }
+import ./dive { Dive }
+import ./logbook { Stars, stars_for }
+import ./nights { nights }
+import ./open_water
+import ./voyage { Voyage }
+
+const dives_kept = 4
+
+pub type Station {
+  // It's none in open water.
+  pub readonly night: Size?,
+  pub readonly voyage: Voyage,
+  // The latest dives at this place, oldest first. The page plays back the last of them.
+  pub readonly dives: List<Dive> = [],
+  // It's only cleared by sailing elsewhere, since starting over keeps the load that was advised.
+  pub readonly was_advised: Bool = false,
+}
+  // A night is played on its own chart.
+  claim if @night is some(night) { night < nights.size and @voyage.chart == nights[night] }
+  // The dive that's shown is the one under way, or else the one that the page reports on.
+  claim if @voyage.under_way is some(dive) { @dives.last() == dive }
+  claim if @voyage.under_way is none and @voyage.finished.last() is some(dive) {
+    @dives.last() == dive
+  }
+  // The dives on show end with this attempt's, as many as four of them.
+  claim @dives.size <= 4 and @dives.ends_with(last_four(thrown(@voyage)))
+  // Only sailing elsewhere, which makes a new Station, changes the place or clears the skipper's
+  // price.
+  claim every method {
+    @night == old @night
+      and @voyage.chart == old @voyage.chart
+      and (@was_advised or not old @was_advised)
+  }
+
+spec fn thrown(voyage: Voyage) -> [Dive] {
+  if voyage.under_way is some(dive) { voyage.finished + [dive] } else { voyage.finished }
+}
+
+spec fn last_four(dives: [Dive]) -> [Dive] { dives[max(dives.size - 4, 0)..] }
+
+pub fn Station.on_night(night: Size) -> Station {
+  require night < nights.size
+  claim result.night == night and result.voyage == Voyage(nights[night])
+  claim result.dives.is_empty() and not result.was_advised
+
+  Station { night, voyage: Voyage(nights[night]) }
+}
+
+pub fn Station.in_open_water(seed: Int) -> Station {
+  claim result.night is none and result.voyage == Voyage(result.voyage.chart)
+  claim result.dives.is_empty() and not result.was_advised
+
+  Station { night: none, voyage: Voyage(open_water.chart(seed)) }
+}
+
+pub fn Station.throw(edit self, plan: Plan) {
+  claim succeeds == (old @voyage.refusal(plan) is none)
+  claim if fails { identical(self, old self) }
+  claim if succeeds {
+    dive = Dive(@voyage.chart.sea, old @voyage.waiting, plan.pod, plan.throw)
+    @voyage.under_way == dive and @dives == last_four(old @dives + [dive])
+  }
+
+  claim @voyage.finished == old @voyage.finished and @was_advised == old @was_advised
+
+  @voyage.throw(plan)
+  if @dives.size == dives_kept { _ = @dives.remove(0) }
+  @dives.push(@voyage.under_way else panic("a throw starts a dive"))
+}
+
+pub fn Station.land(edit self) {
+  claim @voyage.under_way is none and @voyage.finished == thrown(old @voyage)
+  claim @dives == old @dives and @was_advised == old @was_advised
+
+  @voyage.land()
+}
+
+// The earlier dives stay, for the player to improve on, but one that's under way is taken back.
+pub fn Station.start_over(edit self) {
+  claim @voyage == Voyage(@voyage.chart) and @was_advised == old @was_advised
+  claim if old @voyage.under_way is some(dive) {
+    @dives + [dive] == old @dives
+  } else {
+    @dives == old @dives
+  }
+
+  if @voyage.under_way is not none { _ = @dives.pop() }
+  @voyage = Voyage(@voyage.chart)
+}
+
+// A plan that will feed someone. The skipper charges nothing if there isn't one.
+pub fn Station.take_advice(edit self) -> Plan? {
+  claim result == @voyage.advice() and @was_advised == (old @was_advised or result is not none)
+  claim @voyage == old @voyage and @dives == old @dives
+
+  plan = try @voyage.advice()
+  @was_advised = true
+  plan
+}
+
+// What the night is worth, if it's won with no more slips.
+pub fn Station.stars(self) -> Stars {
+  claim result == max(1, 3 - @voyage.wasted() - (if @was_advised { 1 } else { 0 }))
+
+  stars_for(@voyage.wasted() + (if @was_advised { 1 } else { 0 }))
+}
