@@ -8,9 +8,17 @@ import ./bench { Bench }
 import ./game
 import ./help
 import ./rules/nights { nights }
+import ./rules/station { Station }
 import ./sea_view { SeaView }
 import ./sound
 import ./trace_view { TraceView }
+
+// Whatever the player does, the logbook is only written to with a win that the station gave.
+claim before game.save(win) {
+  any Station.win returned found { found == win }
+}
+
+claim never uses Storage.set except [game.save, sound.toggle]
 
 var shows_help = false
 var listener = shortcuts.Listener()

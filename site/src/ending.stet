@@ -7,8 +7,8 @@ import ./paint/creatures
 import ./paint/frame { Spot }
 import ./paint/strokes { begin_frame, placed }
 import ./rules/animal { Species }
-import ./rules/logbook { most_stars }
 import ./rules/nights { nights }
+import ./rules/station { most_stars }
 import ./rules/voyage { Outcome }
 import ./words
 

@@ -64,6 +64,39 @@ test "starting over during a dive takes the pod back before it can feed anyone" 
   expect tab.is_visible("Throw a pod, and its depth is traced here.")
 }
 
+test "two tabs that play at the same time keep each other's best stars" {
+  (first, second) = (open_night(1), open_night(1))
+  waste_a_pod(second)
+  load(second, 2, 80, 0, 30)
+  first.click("Hurry")
+  first.click("Throw the pod")
+  wait(1s)
+  second.click("Throw the pod")
+  wait(8s)
+  expect (first.count(css(".earned")), second.count(css(".earned"))) == (3, 2)
+  second.click("Next night")
+  second.click("Ask the skipper")
+  throw_and_wait(second)
+  expect stars_in_picker(first) == ["1 ★★★", "2 ★★"]
+    and stars_in_picker(second) == ["1 ★★★", "2 ★★"]
+}
+
+test "a win is added to stars that another tab saved unheard" {
+  tab = open_night(1)
+  tab.store(:local, "logbook", `{"best":[1,0,3]}`, is_heard: false)
+  throw_and_wait(tab)
+  expect tab.stored(:local, "logbook") == `{"best":[3,0,3]}`
+}
+
+test "a winning pod earns nothing for any night if the boat leaves before it's eaten" {
+  tab = open_night(1)
+  tab.click("Throw the pod")
+  wait(3s)
+  tab.click("Night 2")
+  wait(12s)
+  expect tab.stored(:local, "logbook") is none and stores(tab) == ["3 left", "9 left"]
+}
+
 test "a logbook that makes no sense starts the cruise from the beginning" {
   tab = open_blank_tab()
   tab.store(:local, "logbook", `{"best":[9,-1]}`)

@@ -6,14 +6,14 @@ import ./rules/logbook { Logbook }
 import ./rules/nights { nights }
 import ./rules/plunge { Force, Throw, ticks_per_second }
 import ./rules/pod { Air, Pieces, Pod }
-import ./rules/station { Station }
+import ./rules/station { Station, Win }
 import ./sound
 
 const first_pod = Pod { ballast: 2, air: 80 }
 const first_force = 30
 const hurried_pace = 4.0
 
-live saved = storage.slot("logbook", Logbook {})
+live saved = storage.slot("logbook", Logbook())
 pub live log = @saved.value
 
 var station = Station.on_night(@log.next_night(nights.size))
@@ -91,8 +91,7 @@ pub fn advance(seconds: F64) {
 
 fn land() {
   @station.land()
-  if @voyage.outcome() != :all_fed { return }
-  won = @night else return
-  earned = @stars
-  @saved.change(it => it.record(won, earned))
+  if @station.win() is some(win) { save(win) }
 }
+
+fn save(win: Win) { @saved.change(it => it.record(win)) }

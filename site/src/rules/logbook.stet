@@ -1,30 +1,29 @@
 // The best result of each night, which is kept between visits.
 import json { Json }
+import ./station { Stars, Win }
 
-pub const most_stars = 3
+pub type Logbook { best: List<Stars> = [] }
+  claim every method {
+    every night: Int { @stars(night) >= old @stars(night) }
+  }
 
-pub type Stars = Int where 0 <= it <= most_stars
+pub Logbook is Json
 
-// Each slip costs a star, but a night that's won always earns one.
-pub fn stars_for(slips: Size) -> Stars {
-  claim result >= 1 and (result == most_stars) == (slips == 0)
-  claim result == if slips <= 2 { 3 - slips } else { 1 }
+pub fn Logbook.new() -> Logbook {
+  claim every night: Int { result.stars(night) == 0 }
 
-  max(most_stars - slips, 1)
+  Logbook {}
 }
-
-pub data Logbook { best: List<Stars> = [] }
-Logbook is Json
 
 pub fn Logbook.stars(self, night: Int) -> Stars { @best.get(night) else 0 }
 
-pub fn Logbook.record(edit self, night: Size, stars: Stars) {
+pub fn Logbook.record(edit self, win: Win) {
   // A worse result never replaces a better one, and no other night changes.
-  claim @stars(night) == max(stars, old @stars(night))
-  claim every other: Int { other == night or @stars(other) == old @stars(other) }
+  claim @stars(win.night) == max(win.stars, old @stars(win.night))
+  claim every other: Int { other == win.night or @stars(other) == old @stars(other) }
 
-  if night >= @best.size { @best.grow_by(night + 1 - @best.size, 0) }
-  @best[night] = max(@best[night], stars)
+  if win.night >= @best.size { @best.grow_by(win.night + 1 - @best.size, 0) }
+  @best[win.night] = max(@best[win.night], win.stars)
 }
 
 // Where to pick up: the first of the nights that hasn't been won, or else the first of all.
@@ -38,8 +37,6 @@ pub fn Logbook.next_night(self, nights: Size) -> Int {
 
   0
 }
-
-expect [0, 1, 2, 3].map(slips => stars_for(slips)) == [3, 2, 1, 1]
 
 expect Logbook { best: [3, 0, 1] }.next_night(3) == 1
   and Logbook { best: [1, 2] }.next_night(2) == 0

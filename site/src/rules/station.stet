@@ -1,12 +1,24 @@
 // The boat's time at one place: which night it is, the attempt in progress, and the dives on show.
 import ./chart { Plan }
 import ./dive { Dive }
-import ./logbook { Stars, stars_for }
 import ./nights { nights }
 import ./open_water
 import ./voyage { Voyage }
 
 const dives_kept = 4
+pub const most_stars = 3
+
+pub type Stars = Int where 0 <= it <= most_stars
+
+// Each slip costs a star, but a night that's won always earns one.
+fn stars_for(slips: Size) -> Stars {
+  claim result >= 1 and (result == most_stars) == (slips == 0)
+  claim result == if slips <= 2 { 3 - slips } else { 1 }
+
+  max(most_stars - slips, 1)
+}
+
+expect [0, 1, 2, 3].map(slips => stars_for(slips)) == [3, 2, 1, 1]
 
 pub type Station {
   // It's none in open water.
@@ -105,4 +117,23 @@ pub fn Station.stars(self) -> Stars {
   claim result == max(1, 3 - @voyage.wasted() - (if @was_advised { 1 } else { 0 }))
 
   stars_for(@voyage.wasted() + (if @was_advised { 1 } else { 0 }))
+}
+
+// The logbook takes nothing but a Win, and no other file can make or alter one.
+pub type Win { pub readonly night: Size, pub readonly stars: Stars }
+
+// It's none until every guest has been fed, and always in open water.
+pub fn Station.win(self) -> Win? {
+  claim (result is none) == (@night is none or @voyage.hungry_guests() > 0)
+  claim if result is some(win) { win.night == @night and win.stars == @stars() }
+
+  // Stars never go to a night whose own guests haven't all eaten in this attempt.
+  claim if result is some(win) {
+    every animal in nights[win.night].animals {
+      not animal.is_guest() or @voyage.finished.any(dive => dive.ending == :eaten(animal))
+    }
+  }
+
+  if @voyage.outcome() != :all_fed { return none }
+  Win { night: try @night, stars: @stars() }
 }

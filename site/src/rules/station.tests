@@ -38,3 +38,14 @@ test "the skipper charges only for advice that's given, and only once" {
   station.start_over()
   expect station.stars() == 2
 }
+
+test "there's a win only once the last guest's pod has landed, and it goes on starting over" {
+  var station = Station.on_night(3)
+  send(edit station, nights[3].advice[0])
+  station.throw(nights[3].advice[1])
+  expect station.win() is none
+  station.land()
+  expect station.win() == Win { night: 3, stars: 3 }
+  station.start_over()
+  expect station.win() is none
+}
