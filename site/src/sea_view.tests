@@ -24,6 +24,14 @@ test "a ring is drawn at the edge of an animal's reach, and goes once it's fed" 
   expect not is_ring_at(tab, 810.0, 385.0, 120)
 }
 
+test "a guest that has eaten is still drawn where it lives" {
+  tab = open_night(2)
+  load(tab, 3, 100, 160, 25)
+  throw_and_wait(tab)
+  wait(3s)
+  expect tab.is_visible("Supper is served") and sea_color(tab, 675.0, 512.0).r > 150
+}
+
 // In a separate model, this pod is at (456, 417) four seconds after the splash. It enters the ring
 // at 10.8 s, and so is eaten at 13.3 s.
 test "the pod is drawn where it is, and the ring fills clockwise as it stays" {

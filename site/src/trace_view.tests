@@ -66,6 +66,22 @@ test "the trace shades the depths at which a guest feeds" {
   expect shaded == [false, true, true, false]
 }
 
+test "the trace doesn't shade a thief's depths" {
+  tab = open_night(8)
+  expect [615.0, 790.0].map(depth => trace_color(tab, 1.0, depth, 8.0).a > 0) == [false, true]
+}
+
+test "the trace is violet where the pod outweighs the water" {
+  // This pod is too heavy all the way down to 279 m.
+  tab = open_night(2)
+  load(tab, 2, 20, 0, 10)
+  tab.click("Throw the pod")
+  wait(3s)
+  row = List.filled_by(30, step => trace_color(tab, 0.05 * F64(step), 150.0, 8.0))
+  line = row.max_by(color => color.a) else panic("the row has pixels")
+  expect line.a > 200 and line.b > 240 and line.r > line.g
+}
+
 test "the trace has a line at each of the depths that suit the pod" {
   tab = open_night(2)
   load(tab, 2, 20, 0, 30)

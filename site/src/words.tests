@@ -1,6 +1,7 @@
+import ./rules/animal { Animal }
 import ./rules/chart { Plan }
 import ./rules/nights { nights }
-import ./rules/plunge { Throw }
+import ./rules/plunge { Point, Throw }
 import ./rules/pod { Pod }
 import ./rules/sea { Depth }
 
@@ -22,6 +23,36 @@ test "each way for a dive to end has its own report" {
 test "a near miss says how near it was" {
   expect report_of(6, 2, 10, 600, 58)
     .ends_with("It was beside the gulper eel for 1.1 s of the 1.5 s needed.")
+}
+
+// The seventh night, once its lanternfish has eaten. A barreleye, a vampire squid and a thief wait.
+fn after_one_meal() -> Voyage {
+  var voyage = Voyage(nights[6])
+  voyage.throw(nights[6].advice[0])
+  voyage.land()
+  voyage
+}
+
+fn beside(animal: Animal, ticks: Size) -> List<Point> {
+  List.filled(ticks, Point { x: animal.x * 1000, y: animal.depth * 1000 })
+}
+
+test "a near miss is the longest with a hungry guest, and never reads as long enough" {
+  [fed, barreleye, vampire, thief] = nights[6].animals else panic("there are four animals")
+  path = beside(fed, 300) + beside(barreleye, 30) + beside(vampire, 179) + beside(barreleye, 20)
+  Plan { pod, throw } = nights[6].advice[0]
+  dive = Dive { pod, throw, path, ending: :lost(:dissolved), doomed_at: none }
+  expect near_miss(dive, after_one_meal())
+    == " It was beside the vampire squid for 2.9 s of the 3.0 s needed."
+  expect near_miss(Dive { ..dive, path: beside(thief, 80) }, after_one_meal()) == ""
+}
+
+test "a guest that has eaten isn't said to wait, and a thief isn't said to go hungry" {
+  voyage = after_one_meal()
+  expect still_hungry(voyage) == "The barreleye and the vampire squid went hungry."
+  expect describe(Voyage(nights[6])).contains("lanternfish")
+    and not describe(voyage).contains("lanternfish")
+  expect describe(voyage).ends_with("The Humboldt squid waits at 435 m, 80 m left.")
 }
 
 test "any throw on any night gets a report" (pod: Pod, splash: Int, force: u8) {
