@@ -47,6 +47,29 @@ test "letting go above the water keeps the pod" {
   expect stores(tab) == untouched
 }
 
+test "letting go beside the sea keeps the pod" {
+  tab = start_drag()
+  point(tab, each(-40.0, 1240.0), 180.0)
+  expect tab.is_visible("Let go here to keep the pod.")
+  tab.pointer_up()
+  expect stores(tab) == untouched
+}
+
+test "the right button doesn't aim" {
+  tab = open_night(1)
+  point(tab, 450.0, 270.0)
+  tab.right_click(css("#sea"))
+  expect tab.texts(css("#splash, #force")) == ["by the boat", "30%"]
+}
+
+test "leaving the window in the middle of a drag keeps the pod" {
+  tab = start_drag()
+  tab.hide()
+  tab.show()
+  tab.pointer_up()
+  expect stores(tab) == untouched
+}
+
 test "Escape keeps the pod" {
   tab = start_drag()
   tab.press("escape")
@@ -72,6 +95,7 @@ test "a second finger doesn't throw, and nor does a touch that's interrupted" {
   tab.finger_down(css("#sea"), x, y - 60.0)
   tab.finger_move(css("#sea"), x, y)
   tab.finger_down(css("#sea"), x + 200.0, y + 100.0, finger: 2)
+  tab.finger_move(css("#sea"), x + 220.0, y + 120.0, finger: 2)
   tab.finger_up(finger: 2)
   expect tab.texts(css("#splash, #force")) == ["100 m left", "40%"]
   tab.cancel_touch()

@@ -73,6 +73,24 @@ test "leaving in the middle of a dive starts the next night afresh" {
   expect tab.is_visible("Throw a pod, and its depth is traced here.")
 }
 
+test "picking the night that's being played doesn't abandon it" {
+  tab = open_night(1)
+  tab.click("Throw the pod")
+  tab.click("Night 1")
+  expect is_diving(tab) and stores(tab) == ["2 left", "5 left"]
+}
+
+test "a dive waits while its tab is hidden" {
+  tab = open_night(1)
+  tab.click("Throw the pod")
+  wait(2s)
+  tab.hide()
+  wait(1m)
+  tab.show()
+  wait(1s)
+  expect is_diving(tab)
+}
+
 test "Hurry plays a dive four times as fast" {
   // This dive takes 12.55 s, after 0.7 s in the air.
   tab = open_night(3)

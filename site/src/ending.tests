@@ -157,3 +157,25 @@ test "the skipper's price stays through starting over, but not into another nigh
   throw_and_wait(tab)
   expect tab.count(css(".earned")) == 3
 }
+
+test "the skipper's load doesn't outlast its price" {
+  tab = open_night(2)
+  tab.click("Ask the skipper")
+  expect tab.texts(css("#weight, #air, #splash, #force"))
+    == ["1,190 g in all", "100 ml", "160 m right", "25%"]
+  tab.click("Night 1")
+  tab.click("Night 2")
+  expect tab.texts(css("#weight, #air, #splash, #force"))
+    == ["1,110 g in all", "80 ml", "by the boat", "30%"]
+}
+
+test "the seventh night leads to the oarfish" {
+  tab = open_night(7)
+  for _ in 0..3 {
+    tab.click("Ask the skipper")
+    throw_and_wait(tab)
+  }
+
+  tab.click("Next night")
+  expect tab.texts(css("h2")) == ["Supper for the oarfish"]
+}

@@ -12,6 +12,8 @@ var audio: AudioContext? = none
 pub fn toggle() { @muted.set(not @is_muted) }
 
 pub fn play(cue: Cue) {
+  claim if old @is_muted { glide never called }
+
   if @is_muted { return }
   if @audio is none and window.supports("AudioContext") { @audio = AudioContext() }
   context = @audio else return
