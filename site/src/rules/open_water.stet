@@ -18,6 +18,11 @@ const spare_ballast = 5
 const margin = 220
 
 pub fn chart(seed: Int) -> Chart {
+  // A pod without air is never balanced all through a layer.
+  claim every layer in result.sea.layers {
+    every ballast in 0..=most_pieces { layer.density != Pod { ballast, air: 0 }.grams() }
+  }
+
   var rng = random.new(seed)
   loop {
     var draft = empty_chart(edit rng)
@@ -35,6 +40,8 @@ fn pick(edit rng: Rng, low: Int, high: Int, step: Int = 1) -> Int {
 // Densities are odd and pods' weights are even, so that no pod is balanced all through a layer. It
 // would stop anywhere in it, and not at the depth that's forecast.
 fn empty_chart(edit rng: Rng) -> Chart {
+  claim every layer in result.sea.layers { layer.density % 2 == 1 }
+
   var layers = List<Layer>(), top = 0, density = pick(edit rng, 1021, 1045, step: 2)
   var direction = if rng.chance(0.5) { 1 } else { -1 }
   for _ in 0..4 {
