@@ -21,23 +21,32 @@ A night is worth three stars, less one for each wasted pod and one for asking th
 
 These are proved, for every sea, pod and throw:
 
-- **Weight and squeezed volume decide.** At each tick, drag aside, a pod gains speed downward just when it outweighs the water that it displaces at that depth, and upward just when it's lighter. Air shrinks by Boyle's law, and deeper water is never lighter. More ballast always gives less lift, and more air never does.
+- **Weight and squeezed volume decide.** At each tick, drag aside, a pod gains speed downward just when it outweighs the water that it displaces at that depth, and upward just when it's lighter. It weighs 950 g, and 80 g more for each piece of ballast, and displaces a liter plus its air. Air shrinks by Boyle's law. A layer reaches its own density evenly over its first 80 m, and deeper water is never lighter. More ballast always gives less lift, and more air never does.
+- **A dive is made of those ticks.** It starts at the splash, and each step is one tick of that pod in that sea. At each, the pod picks up a twentieth of what it lacks of its layer's current, and moves by its speed, to within a millimeter. The seabed never holds a pod that has lift.
+- **An uneaten pod is lost at the first tick** at which it's back at the surface, on the seabed and heavier than the water there, or out of sight, and in that order if two apply. If none has happened after 25 seconds, it dissolves then.
 - **Too deep is forever.** A pod that reaches its point of no return never rises again, and the dive records the first tick at which it got there. Every pod that ends as sunk has such a tick.
-- **The forecast is exact.** The point of no return is the first depth from which the pod sinks all the way down. The resting depths are just those where it stops being heavier than the water.
+- **The forecast is exact.** The point of no return is the first depth from which the pod sinks all the way down. The resting depths are just those where it stops being heavier than the water, and the forecast's sentence names them all. No sea in open water has a layer that weighs exactly what a pod without air does, which would let it stop anywhere.
 - **Ballast comes in whole pieces from a limited stock.** Every piece and every pod is either aboard or was thrown. A throw is refused just when there's no pod or too little ballast for it, it's out of range, a pod is still in the water or every guest is fed. A refused throw changes nothing.
-- **A pod feeds only the first animal that it stays beside for long enough.** The stay is unbroken, and within 40 m of the animal's depth and 90 m of its place. If any animal that is still hungry gets such a stay, the pod is eaten then. The guest that ate it stops waiting, and no other animal does.
-- **A worse result never replaces a better one** in the logbook.
+- **A pod feeds only the first animal that it stays beside for long enough.** The stay is unbroken, and inside an ellipse that reaches 90 m to each side and 40 m up and down, in whole meters. If any animal that is still hungry gets such a stay, the pod is eaten then, and a tie goes to the one that's listed first. The guest that ate it stops waiting, and no other animal does. A thief is never full.
+- **The rings agree with the meal.** The share of a ring to fill grows evenly over that animal's own wait. None is full before a dive's last tick, and the diner's is full then. A lost pod's longest stay beside any waiting animal is shorter than that animal's wait.
+- **The dive to show is the one under way,** or else the last of this attempt to land. The dives that are kept for the trace are at most four, and end with this attempt's latest. Starting over keeps them, apart from one that's still under way.
+- **Stars are only saved for a night that was won, and for that night,** once each of its guests has eaten in one attempt. They're three, less the wasted pods and the skipper's price, and at least one. Open water earns none. Recording them changes no other night, and never replaces a better result.
+- **No note is played while the sound is off.**
 
-The skipper's advice is checked each time it's asked for, by trying it.
+The proofs about dives cover the calls that return, so they don't rule out a panic. Those about saving and sound rest on Stet's experimental model of a page. No proof says what a view or a canvas shows.
+
+These are checked as the game runs: the skipper's advice is tried each time it's asked for, and a sea in open water is only used if each guest's plan feeds it.
 
 These are only tested:
 
-- The sums for density and displaced water, and how the ticks add up to a dive: the overshoot, the rebound, the settling and the drift. A dive's first second is also compared with a plain model in floating point.
-- The ring's exact shape, which is an ellipse, that a tie goes to the animal that's listed first, and that a thief is never full.
-- That each night can be won without waste, as can the seas of open water that the tests draw.
-- What the page says and draws, and its controls: the readings, the reports, the lines, the rings, the trace and its cross, dragging, the keys and saving.
+- How large the push and the drag are, and so the overshoot, the rebound, and that a pod does settle where the forecast says. Whole dives in generated seas are compared, down and across, with a plain model in floating point that's told which meter the pod is in. A dive's first second is also compared with one that isn't.
+- How long each species waits, and that a second has 60 ticks.
+- That each night can be won without waste, as can the seas of open water that the tests draw, and that none of the eight nights balances a pod all through a layer.
+- That the page plays a dive at the right pace, and lands it just at its last tick, which is checked after every event of every page test.
+- That a win does get saved, and is added to what's there, even with two tabs open. The proof only rules out saving at other times.
+- What the page says and draws, and its controls: the readings, the reports, the lines, the rings, the trace with its cross and its earlier dives, dragging and the keys. The drawings are sampled at a few pixels.
 
-Which sounds are due is tested, but not how they sound.
+Which sounds are due is tested, but not that they play or how they sound. Nor is the wording of the labels on the canvases.
 
 ## Choices that the brief left open
 
@@ -46,10 +55,11 @@ Which sounds are due is tested, but not how they sound.
 - A pod that's past recovery can still feed an animal, if it sinks by slowly enough.
 - A pod has to stay for 1.5 seconds beside a gulper eel or a Humboldt squid, 2 beside a lanternfish or an anglerfish, 2.5 beside a hatchetfish, a barreleye or the oarfish, and 3 beside a vampire squid.
 - A guest that has eaten ignores later pods.
+- The trace keeps the last four dives at a place. Its time axis follows the latest, so a longer one from earlier runs off the edge.
 - Every night is open from the start.
 
 ## The code
 
-It's all in site/src. rules/ has the physics, the feeding, the stock and the nights, with their claims, and knows nothing of the page. A dive is worked out in whole numbers at the throw, and the page plays it back. game.stet has the state, paint/ draws on the canvases, and app.stet puts the views together.
+It's all in site/src. rules/ has the physics, the feeding, the stock and the nights, with their claims, and knows nothing of the page. A dive is worked out in whole numbers at the throw, and the page plays it back. The parts of the state that have to agree are one record, in rules/station.stet. game.stet holds that, with the load, the aim and the clock. paint/ draws on the canvases, and app.stet puts the views together.
 
 The page uses Stet's look, icons, dialog, shortcuts, toasts and tooltips. It leaves out the tabs widget for picking a night, because tabs select as the arrow keys pass over them, which would abandon the night in progress.
