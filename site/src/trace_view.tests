@@ -121,6 +121,18 @@ test "the last four dives stay on the trace, even through running out of pods" {
   expect traced(tab) == [false, true, true, true, true]
 }
 
+test "a long dive stays whole on the trace after a short one" {
+  // The first pod is 950 m down at 11.8 s of its 12.55.
+  tab = open_night(3)
+  load(tab, 2, 140, 0, 85)
+  throw_and_wait(tab)
+  load(tab, 0, 400, 0, 10)
+  throw_and_wait(tab)
+  wait(400ms)
+  expect [11.0, 11.8].map(seconds => trace_color(tab, seconds, 950.0, 12.55).a > 30)
+    == [false, true]
+}
+
 test "too soft a plunge floats back" {
   tab = open_night(3)
   load(tab, 2, 140, 0, 25)
