@@ -23,10 +23,15 @@ const shortest_span = 8 * ticks_per_second
 data Axes { frame: Frame, span: Int }
 
 fn Axes.x(self, tick: Int) -> F64 {
+  // Nothing is ever drawn beyond the ends of the time axis.
+  proved require 0 <= tick <= @span
+
   left_margin + (@frame.width - left_margin - right_margin) * F64(tick) / F64(@span)
 }
 
 fn Axes.spot(self, dive: Dive, tick: Int) -> Spot {
+  proved require 0 <= tick <= @span
+
   Spot { x: @x(tick), y: @frame.spot(dive.path[tick]).y }
 }
 
@@ -79,6 +84,8 @@ fn paint_feeding_depths(pen: Pen, frame: Frame, guest: Animal) {
 }
 
 fn paint_stretch(pen: Pen, axes: Axes, dive: Dive, from: Int, to: Int, color: Str) {
+  proved require 0 <= from and to <= axes.span
+
   pen.begin_path()
   for tick in from..=to {
     spot = axes.spot(dive, tick)
@@ -92,6 +99,8 @@ fn paint_stretch(pen: Pen, axes: Axes, dive: Dive, from: Int, to: Int, color: St
 
 // The line changes color wherever the push on the pod changes direction.
 fn paint_depths(pen: Pen, axes: Axes, sea: Sea, playback: Playback) {
+  proved require playback.tick() <= axes.span
+
   var from = 0, color = color_at(sea, playback.dive, 0)
   for tick in 1..=playback.tick() {
     next_color = color_at(sea, playback.dive, tick)
@@ -111,6 +120,8 @@ fn color_at(sea: Sea, dive: Dive, tick: Int) -> Literal {
 }
 
 fn paint_point_of_no_return(pen: Pen, axes: Axes, playback: Playback, tick: Int, depth: Int) {
+  proved require 0 <= tick <= axes.span
+
   at = axes.spot(playback.dive, tick)
   paint_doom(pen, at, playback.seconds_since(tick))
 
