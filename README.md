@@ -30,10 +30,11 @@ These are proved, for every sea, pod and throw:
 - **A pod feeds only the first animal that it stays beside for long enough.** The stay is unbroken, and inside an ellipse that reaches 90 m to each side and 40 m up and down, in whole meters. If any animal that is still hungry gets such a stay, the pod is eaten then, and a tie goes to the one that's listed first. The guest that ate it stops waiting, and no other animal does. A thief is never full.
 - **The rings agree with the meal.** The share of a ring to fill grows evenly over that animal's own wait. None is full before a dive's last tick, and the diner's is full then. A lost pod's longest stay beside any waiting animal is shorter than that animal's wait.
 - **The dive to show is the one under way,** or else the last of this attempt to land. The dives that are kept for the trace are at most four, and end with this attempt's latest. Starting over keeps them, apart from one that's still under way.
+- **No dive runs off the end of the trace's time axis.**
 - **Stars are only saved for a night that was won, and for that night,** once each of its guests has eaten in one attempt. They're three, less the wasted pods and the skipper's price, and at least one. None are saved for open water. Recording them changes no other night, and never replaces a better result.
 - **No note is played while the sound is off.**
 
-The proofs about dives cover the calls that return, so they don't rule out a panic. Those about saving and sound rest on Stet's experimental model of a page. No proof says what a view or a canvas shows.
+The proofs about dives cover the calls that return, so they don't rule out a panic. Those about saving and sound rest on Stet's experimental model of a page. Apart from the time axis, no proof says what a view or a canvas shows.
 
 These are checked as the game runs: the skipper's advice is tried each time it's asked for, and a sea in open water is only used if each guest's plan feeds it.
 
@@ -55,7 +56,7 @@ Which sounds are due is tested, but not that they play or how they sound. Nor is
 - A pod that's past recovery can still feed an animal, if it sinks by slowly enough.
 - A pod has to stay for 1.5 seconds beside a gulper eel or a Humboldt squid, 2 beside a lanternfish or an anglerfish, 2.5 beside a hatchetfish, a barreleye or the oarfish, and 3 beside a vampire squid.
 - A guest that has eaten ignores later pods.
-- The trace keeps the last four dives at a place. Its time axis follows the latest, so a longer one from earlier runs off the edge.
+- The trace keeps the last four dives at a place. Its time axis stretches to fit the longest, but counts a dive that's under way only as far as it has got.
 - Every night is open from the start.
 
 ## The code

@@ -35,10 +35,16 @@ fn Axes.spot(self, dive: Dive, tick: Int) -> Spot {
   Spot { x: @x(tick), y: @frame.spot(dive.path[tick]).y }
 }
 
+// The latest dive counts only as far as it has been shown, or the axis would give its ending away.
+fn span_of(scene: Scene) -> Int {
+  longest_earlier = scene.earlier_dives().map(dive => dive.last_tick()).max() else 0
+  max(shortest_span, max(longest_earlier, scene.playback()?.tick() else 0))
+}
+
 // The scene's forecast has to be for the pod of its latest dive.
 pub fn paint(pen: Pen, frame: Frame, scene: Scene) {
   playback = scene.playback()
-  axes = Axes { frame, span: max(playback?.tick() else 0, shortest_span) }
+  axes = Axes { frame, span: span_of(scene) }
   paint_grid(pen, axes)
   for guest in scene.voyage.chart.guests() { paint_feeding_depths(pen, frame, guest) }
 

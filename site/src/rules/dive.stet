@@ -13,7 +13,7 @@ pub data Dive {
   ending: Ending,
   // The tick at which the pod reached its point of no return, if it did.
   doomed_at: Int?,
-}
+} where 0 <= (doomed_at else 0) < path.size
 
 pub fn Dive.new(sea: Sea, animals: [Animal], pod: Pod, throw: Throw) -> Dive {
   claim result.pod == pod and result.throw == throw
