@@ -11,11 +11,15 @@ fn point(tab: BrowserTab, across: F64, depth: F64) {
   tab.point_at(css("#sea"), x, y)
 }
 
-fn start_drag() -> BrowserTab {
-  tab = open_night(1)
+fn drag(tab: BrowserTab) {
   point(tab, 400.0, 20.0)
   tab.pointer_down()
   point(tab, 300.0, 180.0)
+}
+
+fn start_drag() -> BrowserTab {
+  tab = open_night(1)
+  drag(tab)
   tab
 }
 
@@ -87,6 +91,17 @@ test "a drag that begins during a dive doesn't throw when the dive is over" {
   point(tab, 300.0, 180.0)
   tab.pointer_up()
   expect stores(tab) == ["2 left", "5 left"] and tab.is_enabled("Throw the pod")
+}
+
+test "a drag whose pod was thrown with the key doesn't throw another" {
+  tab = open_night(1)
+  tab.type("Air pocket", "400")
+  drag(tab)
+  tab.press("t")
+  wait(4s)
+  tab.pointer_up()
+  expect stores(tab) == ["2 left", "5 left"]
+  expect tab.has_text(css(".report"), "It floated back up")
 }
 
 test "a second finger doesn't throw, and nor does a touch that's interrupted" {
