@@ -11,6 +11,9 @@ data Grip { pointer: Int, start: Spot, is_drag: Bool = false, is_in_water: Bool 
 
 var grip: Grip? = none
 
+// Nobody is ever left aiming a pod that can't be thrown.
+tested claim @grip is none or game.can_throw
+
 pub live is_dragging = @grip?.is_drag else false
 pub live will_throw = @grip is some(held) and held.is_drag and held.is_in_water
 

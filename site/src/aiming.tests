@@ -104,6 +104,35 @@ test "a drag whose pod was thrown with the key doesn't throw another" {
   expect tab.has_text(css(".report"), "It floated back up")
 }
 
+// What can happen while the mouse's button is held.
+type Interruption = throw | hurry | start_over | sail | pause | move_on
+
+test "letting go throws just if the pod that was aimed is still on deck" {
+  set_time_limit(120s)
+  steps: List<Interruption> = [
+    each(:throw, :hurry, :start_over, :sail), each(:pause, :move_on, :start_over),
+  ]
+  tab = open_night(1)
+  tab.type("Air pocket", "400")
+  drag(tab)
+  for step in steps {
+    match step {
+      :throw => tab.press("t")
+      :hurry => tab.press("h")
+      :start_over => tab.press("r")
+      :sail => tab.press_in("Night 2", "enter")
+      :pause => wait(3s)
+      :move_on => point(tab, 350.0, 100.0)
+    }
+  }
+
+  is_on_deck = not steps.has(:throw) and not steps.has(:sail)
+  held = stores(tab)
+  expect tab.is_visible("Let go to throw, or drag out of the water to hold on.") == is_on_deck
+  tab.pointer_up()
+  expect stores(tab) == if is_on_deck { ["2 left", "5 left"] } else { held }
+}
+
 test "a second finger doesn't throw, and nor does a touch that's interrupted" {
   tab = open_night(1)
   (x, y) = sea_pixel(tab, 300.0, 180.0)
