@@ -52,3 +52,10 @@ task cancel_on_blur {
     cancel()
   }
 }
+
+// A drag is for the pod that was on deck when it began, which a key may throw or sail away from.
+task cancel_on_change {
+  restart on game.voyage
+
+  cancel()
+}
