@@ -54,6 +54,17 @@ test "running out of pods ends the night with no stars, and trying again restock
   expect stores(tab) == ["3 left", "8 left"] and tab.value("Air pocket") == "400"
 }
 
+test "starting over keeps the load that won, and not a heavier one from before" {
+  tab = open_night(1)
+  load(tab, 5, 0, 0, 100)
+  throw_and_wait(tab)
+  feed_the_lanternfish(tab)
+  tab.click("Start over")
+  expect tab.texts(css("#weight, #air")) == ["1,110 g in all", "80 ml"]
+  throw_and_wait(tab)
+  expect tab.count(css(".earned")) == 3
+}
+
 test "starting over during a dive takes the pod back before it can feed anyone" {
   tab = open_night(1)
   tab.click("Throw the pod")
