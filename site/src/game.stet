@@ -35,6 +35,10 @@ tested claim if @dives.last() is some(dive) { @is_diving == (@clock < F64(dive.l
 
 // The pod only gets as much of the wanted ballast as is left aboard.
 pub live pod = Pod { ..@wanted, ballast: min(@wanted.ballast, @voyage.ballast) }
+
+// So restocking can only put back the ballast of the last pod to be thrown.
+tested claim @wanted.ballast == @pod.ballast or @wanted.ballast == @dives.last()?.pod.ballast
+
 pub live forecast = @pod.forecast(@voyage.chart.sea)
 pub live dive_forecast = @dives.last().map(dive => dive.pod.forecast(@voyage.chart.sea))
 pub live is_diving = @voyage.under_way is not none
