@@ -36,7 +36,7 @@ tested claim if @dives.last() is some(dive) { @is_diving == (@clock < F64(dive.l
 // The pod only gets as much of the wanted ballast as is left aboard.
 pub live pod = Pod { ..@wanted, ballast: min(@wanted.ballast, @voyage.ballast) }
 
-// So restocking can only put back the ballast of the last pod to be thrown.
+// Restocking the boat can't put any ballast back on the pod but what the last one was thrown with.
 tested claim @wanted.ballast == @pod.ballast or @wanted.ballast == @dives.last()?.pod.ballast
 
 pub live forecast = @pod.forecast(@voyage.chart.sea)
@@ -77,7 +77,9 @@ pub fn take_advice() -> Bool {
 }
 
 pub fn throw_pod() {
-  @station.throw(Plan { pod: @pod, throw: @throw }) catch _ { return }
+  plan = Plan { pod: @pod, throw: @throw }
+  @station.throw(plan) catch _ { return }
+  @wanted = plan.pod
   @clock = -toss_ticks
 }
 
