@@ -32,7 +32,7 @@ These are proved, for every sea, pod and throw:
 - **The dive to show is the one under way,** or else the last of this attempt to land. The dives that are kept for the trace are at most four, and end with this attempt's latest. Starting over keeps them, apart from one that's still under way.
 - **No dive runs off the end of the trace's time axis.**
 - **Stars are only saved for a night that was won, and for that night,** once each of its guests has eaten in one attempt. They're three, less the wasted pods and the skipper's price, and at least one. None are saved for open water. Recording them changes no other night, and never replaces a better result.
-- **No note is played while the sound is off.**
+- **No sound is started while the sound is off.**
 
 The proofs about dives cover the calls that return, so they don't rule out a panic. Those about saving and sound rest on Stet's experimental model of a page. Apart from the time axis, no proof says what a view or a canvas shows.
 
@@ -47,7 +47,7 @@ These are only tested:
 - That a win does get saved, and is added to what's there, even with two tabs open. The proof only rules out saving at other times.
 - What the page says and draws, and its controls: the readings, the reports, the lines, the rings, the trace with its cross and its earlier dives, dragging and the keys. The drawings are sampled at a few pixels.
 
-Which sounds are due is tested, but not that they play or how they sound. Nor is the wording of the labels on the canvases.
+That each sound's notes reach the speaker is tested, but not the few lines that have the browser play them, or how they sound. Nor is the wording of the labels on the canvases.
 
 ## Choices that the brief left open
 

@@ -11,6 +11,7 @@ import ./rules/nights { nights }
 import ./rules/station { Station }
 import ./sea_view { SeaView }
 import ./sound
+import ./speaker { BrowserSpeaker, Speaker }
 import ./trace_view { TraceView }
 
 // Whatever the player does, the logbook is only written to with a win that the station gave.
@@ -19,6 +20,11 @@ claim before game.save(win) {
 }
 
 claim never uses Storage.set except [game.save, sound.toggle]
+
+// Every note goes by way of sound.play, which is silent while the sound is off.
+claim never uses Speaker.play except [sound.play]
+
+with Speaker = BrowserSpeaker {}
 
 var shows_help = false
 var listener = shortcuts.Listener()

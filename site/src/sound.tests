@@ -1,0 +1,32 @@
+import test_tabs { wait }
+import ./helpers { load, open_night, throw_and_wait }
+
+type FakeSpeaker {}
+
+FakeSpeaker is Speaker {
+  fn play(self, _note: Note) {}
+}
+
+with test_tabs, Speaker = FakeSpeaker {}
+
+fn heard() -> List<Note> { Speaker.play.calls.map(call => call.args.note) }
+
+test "a dive's sounds reach the speaker, each once" {
+  (night, air, force, cue) =
+    each((1, 80, 30, Cue.meal), (3, 140, 85, :squeeze), (5, 65, 30, :theft))
+  tab = open_night(night)
+  load(tab, 2, air, 0, force)
+  throw_and_wait(tab)
+  wait(3s)
+  expect heard() == notes(:splash) + notes(cue)
+}
+
+test "nothing is played while the sound is off, or saved up for when it's back on" {
+  tab = open_night(1)
+  tab.click("Sound")
+  tab.click("Throw the pod")
+  wait(2s)
+  tab.click("Sound")
+  wait(12s)
+  expect heard() == notes(:meal)
+}
