@@ -1,13 +1,22 @@
 import test_tabs { wait }
 import ./helpers { load, open_night, throw_and_wait }
 
+// Whether a note has been played since the last hush.
+type Air { is_ringing: Bool = false }
+
+fn Air.set(edit self, is_ringing: Bool) { @is_ringing = is_ringing }
+fn Air.rings(self) -> Bool { @is_ringing }
+
+shared port Room = Air { set, rings }
+
 type FakeSpeaker {}
 
 FakeSpeaker is Speaker {
-  fn play(self, _note: Note) {}
+  fn play(self, _note: Note) { Room.set(true) }
+  fn hush(self) { Room.set(false) }
 }
 
-with test_tabs, Speaker = FakeSpeaker {}
+with test_tabs, Room = Air {}, Speaker = FakeSpeaker {}
 
 fn heard() -> List<Note> { Speaker.play.calls.map(call => call.args.note) }
 
@@ -29,4 +38,12 @@ test "nothing is played while the sound is off, or saved up for when it's back o
   tab.click("Sound")
   wait(12s)
   expect heard() == notes(:meal)
+}
+
+test "turning the sound off cuts a chime short" {
+  tab = open_night(1)
+  throw_and_wait(tab)
+  expect Room.rings()
+  tab.click("Sound")
+  expect not Room.rings()
 }

@@ -6,21 +6,37 @@ pub data Note { from: F64, to: F64, seconds: F64, delay: F64 = 0.0 }
 
 pub port Speaker {
   play(note: Note)
+  // Cuts off the notes that are playing, and those that are waiting their turn.
+  hush()
 }
 
 // A browser allows sound only after a click or a key press, so this is made for the first note.
 var audio: AudioContext? = none
 
+// Every note since the last hush goes through this.
+var mixer: GainNode? = none
+
 pub data BrowserSpeaker {}
 
 pub BrowserSpeaker is Speaker {
-  fn play(self, note: Note) {
-    if speaker.audio is none and window.supports("AudioContext") { speaker.audio = AudioContext() }
-    if speaker.audio is some(context) { glide(context, note) }
-  }
+  fn play(self, note: Note) { sound_note(note) }
+  fn hush(self) { unplug() }
 }
 
-fn glide(context: AudioContext, note: Note) {
+fn sound_note(note: Note) {
+  if @audio is none and window.supports("AudioContext") { @audio = AudioContext() }
+  context = @audio else return
+  output = @mixer else GainNode(context)
+  output.connect(context.destination)
+  @mixer = output
+  glide(context, output, note)
+}
+
+fn unplug() {
+  if @mixer.take() is some(output) { output.disconnect() }
+}
+
+fn glide(context: AudioContext, output: GainNode, note: Note) {
   start = context.current_time + note.delay
   end = start + note.seconds
   tone = OscillatorNode(context, type: :sine)
@@ -31,7 +47,7 @@ fn glide(context: AudioContext, note: Note) {
   volume.gain.exponential_ramp_to_value_at_time(0.12, start + 0.01)
   volume.gain.exponential_ramp_to_value_at_time(0.001, end)
   tone.connect(volume)
-  volume.connect(context.destination)
+  volume.connect(output)
   tone.start(start)
   tone.stop(end)
 }
