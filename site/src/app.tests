@@ -61,6 +61,17 @@ test "the sound stays off after a reload" {
   expect tab.attribute("Sound", "aria-pressed") == "false"
 }
 
+// This has the browser's own speaker, so it's the one that tries the claim in speaker.stet.
+test "the sound can be turned off and on again in the middle of a dive" {
+  tab = open_night(1)
+  tab.click("Throw the pod")
+  wait(1s)
+  tab.click("Sound")
+  tab.click("Sound")
+  wait(12s)
+  expect tab.is_visible("Supper is served")
+}
+
 test "on a phone, the sea and the button that throws fit on one screen" {
   tab = open_night(7)
   tab.resize(360, 740)

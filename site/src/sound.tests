@@ -47,3 +47,15 @@ test "turning the sound off cuts a chime short" {
   tab.click("Sound")
   expect not Room.rings()
 }
+
+test "no sound outlasts the switch, even if that's pressed in another tab" {
+  tab = open_night(3)
+  load(tab, 2, 140, 0, 85)
+  tab.click("Throw the pod")
+
+  // The splash is at 0.7 s, and the squeeze at 2.9.
+  wait(each(1s, 3200ms))
+  expect Room.rings()
+  if each(false, true) { tab.store(:local, "muted", "true") } else { tab.click("Sound") }
+  expect not Room.rings()
+}

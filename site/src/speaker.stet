@@ -1,5 +1,6 @@
 // The browser's sound. It's behind a port so that a test can listen.
 import browser
+import ./sound
 
 // It slides from one pitch to another as it dies away.
 pub data Note { from: F64, to: F64, seconds: F64, delay: F64 = 0.0 }
@@ -15,6 +16,9 @@ var audio: AudioContext? = none
 
 // Every note since the last hush goes through this.
 var mixer: GainNode? = none
+
+// While the sound is off, no note has a way out.
+tested claim not sound.is_muted or @mixer is none
 
 pub data BrowserSpeaker {}
 
