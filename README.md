@@ -44,10 +44,11 @@ These are only tested:
 - How long each species waits, and that a second has 60 ticks.
 - That each night can be won without waste, as can the seas of open water that the tests draw, and that none of the eight nights balances a pod all through a layer.
 - That the page plays a dive at the right pace, and lands it just at its last tick, which is checked after every event of every page test.
+- That each sound's notes reach the speaker, and that turning the sound off, in any tab, cuts short what's playing.
 - That a win does get saved, and is added to what's there, even with two tabs open. The proof only rules out saving at other times.
 - What the page says and draws, and its controls: the readings, the reports, the lines, the rings, the trace with its cross and its earlier dives, dragging and the keys. The drawings are sampled at a few pixels.
 
-That each sound's notes reach the speaker is tested, but not the few lines that have the browser play them, or how they sound. Nor is the wording of the labels on the canvases.
+The few lines that have the browser play a note aren't tested, and nor is how it sounds. Nor is the wording of the labels on the canvases.
 
 ## Choices that the brief left open
 

@@ -8,6 +8,13 @@ pub live is_muted = @muted.value
 
 pub fn toggle() { @muted.set(not @is_muted) }
 
+// It isn't left to `toggle`, since another tab can turn the sound off too.
+task hush_when_muted {
+  run while @is_muted
+
+  Speaker.hush()
+}
+
 pub fn play(cue: Cue) {
   claim if old @is_muted { Speaker.play never called } else { Speaker.play called }
 

@@ -7,6 +7,7 @@ pub data Note { from: F64, to: F64, seconds: F64, delay: F64 = 0.0 }
 
 pub port Speaker {
   play(note: Note)
+
   // Cuts off the notes that are playing, and those that are waiting their turn.
   hush()
 }
