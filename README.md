@@ -28,6 +28,7 @@ These are proved, for every sea, pod and throw:
 - **The forecast is exact.** The point of no return is the first depth from which the pod sinks all the way down. The resting depths are just those where it stops being heavier than the water, and the forecast's sentence names them all. No sea in open water has a layer that weighs exactly what a pod without air does, which would let it stop anywhere.
 - **Ballast comes in whole pieces from a limited stock.** Every piece and every pod is either aboard or was thrown. A throw is refused just when there's no pod or too little ballast for it, it's out of range, a pod is still in the water or every guest is fed. A refused throw changes nothing.
 - **A pod feeds only the first animal that it stays beside for long enough.** The stay is unbroken, and inside an ellipse that reaches 90 m to each side and 40 m up and down, in whole meters. If any animal that is still hungry gets such a stay, the pod is eaten then, and a tie goes to the one that's listed first. The guest that ate it stops waiting, and no other animal does. A thief is never full.
+- **The skipper's advice works.** It's a throw that can be made now, and feeds a guest who is waiting. There's none just when none of the night's written plans would, though some other throw might.
 - **The rings agree with the meal.** The share of a ring to fill grows evenly over that animal's own wait. None is full before a dive's last tick, and the diner's is full then. A lost pod's longest stay beside any waiting animal is shorter than that animal's wait.
 - **The dive to show is the one under way,** or else the last of this attempt to land. The dives that are kept for the trace are at most four, and end with this attempt's latest. Starting over keeps them, apart from one that's still under way.
 - **No dive runs off the end of the trace's time axis.**
@@ -36,7 +37,7 @@ These are proved, for every sea, pod and throw:
 
 The proofs about dives cover the calls that return, so they don't rule out a panic. Those about saving and sound rest on Stet's experimental model of a page. Apart from the time axis, no proof says what a view or a canvas shows.
 
-These are checked as the game runs: the skipper's advice is tried each time it's asked for, and a sea in open water is only used if each guest's plan feeds it.
+This is checked as the game runs: a sea in open water is only used if each guest's plan feeds it.
 
 These are only tested:
 

@@ -54,6 +54,14 @@ test "whichever guest is fed first, the skipper can advise on the rest" {
   }
 }
 
+// The page blames the ballast whenever there's no advice.
+test "the skipper is only at a loss if there's too little ballast for any of the plans" {
+  chart = nights[each(0..8)]
+  lightest = chart.advice.map(plan => Int(plan.pod.ballast)).min() else panic("it has a plan")
+  expect Voyage(Chart { ..chart, ballast: lightest }).advice() is not none
+  expect Voyage(Chart { ..chart, ballast: lightest - 1 }).advice() is none
+}
+
 // Such a pod would stop anywhere in the layer, and not at the depth that's forecast.
 test "no pod without air weighs exactly what a layer's water does" {
   grams = Pod { ballast: each(0..=5), air: 0 }.grams()

@@ -139,7 +139,11 @@ pub fn Voyage.wasted(self) -> Size {
 
 // One of the chart's plans that would feed a hungry guest now, if there's ballast left for any.
 pub fn Voyage.advice(self) -> Plan? {
-  claim if result is some(plan) { @refusal(plan) is none and @would_feed(plan) }
+  spec good = @chart.advice.filter(
+    plan => @refusal(plan) is none
+      and Dive(@chart.sea, @waiting, plan.pod, plan.throw).guest() is not none
+  )
+  claim if result is some(plan) { good.has(plan) } else { good.is_empty() }
 
   @chart.advice.first_where(plan => @refusal(plan) is none and @would_feed(plan))
 }
