@@ -47,9 +47,9 @@ These are only tested:
 - That the page plays a dive at the right pace, and lands it just at its last tick, which is checked after every event of every page test.
 - That each sound's notes reach the speaker, and that turning the sound off, in any tab, cuts short what's playing.
 - That a win does get saved, and is added to what's there, even with two tabs open. The proof only rules out saving at other times.
-- What the page says and draws, and its controls: the readings, the reports, the lines, the rings, the trace with its cross and its earlier dives, dragging and the keys. The drawings are sampled at a few pixels.
+- What the page says and draws, and its controls: the readings, the reports, the lines, the rings, the trace with its cross and its earlier dives, dragging and the keys. The drawings are sampled at a few pixels, so a canvas's words can't be read back. The labels of the lines, the cross and the time axis are tested before they're drawn.
 
-The few lines that have the browser play a note aren't tested, and nor is how it sounds. Nor is the wording of the labels on the canvases.
+The few lines that have the browser play a note aren't tested, and nor is how it sounds. Nor is the wording of the canvases' other labels: the layers' densities, the animals' depths, the aim and the depth axis.
 
 ## Choices that the brief left open
 

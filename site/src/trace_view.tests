@@ -66,6 +66,12 @@ test "the trace shades the depths at which a guest feeds" {
   expect shaded == [false, true, true, false]
 }
 
+test "the trace has a line every two seconds, on the same scale as a dive" {
+  tab = open_night(2)
+  lined = [1.0, 2.0, 3.0, 6.0].map(seconds => trace_color(tab, seconds, 750.0, 8.0).a > 0)
+  expect lined == [false, true, false, true]
+}
+
 test "the trace doesn't shade a thief's depths" {
   tab = open_night(8)
   expect [615.0, 790.0].map(depth => trace_color(tab, 1.0, depth, 8.0).a > 0) == [false, true]

@@ -16,14 +16,22 @@ pub fn paint(pen: Pen, frame: Frame, chart: Chart, forecast: Forecast) {
   paint_lines(pen, frame, forecast)
   paint_gauge(pen, frame, chart.sea, forecast)
   for depth in forecast.resting_depths {
-    name_line(pen, frame, chart, depth, -10.0, "settles at {depth} m", resting_color)
+    name_line(pen, frame, chart, depth, -10.0, resting_label(depth), resting_color)
   }
 
   if forecast.no_return is some(depth) {
-    text = if depth == 0 { "too heavy" } else { "no return from {depth} m" }
-    name_line(pen, frame, chart, depth, 12.0, text, doomed_color)
+    name_line(pen, frame, chart, depth, 12.0, no_return_label(depth), doomed_color)
   }
 }
+
+fn resting_label(depth: Int) -> Text { "settles at {depth} m" }
+
+fn no_return_label(depth: Int) -> Text {
+  if depth == 0 { "too heavy" } else { "no return from {depth} m" }
+}
+
+expect resting_label(371) == "settles at 371 m"
+expect no_return_label(555) == "no return from 555 m" and no_return_label(0) == "too heavy"
 
 // The name goes `drop` pixels below the line's right end, or its left if an animal is in the way.
 fn name_line(pen: Pen, frame: Frame, chart: Chart, depth: Int, drop: F64, text: Str, color: Str) {

@@ -74,13 +74,22 @@ fn paint_grid(pen: Pen, axes: Axes) {
     }
   }
 
-  seconds_apart = if axes.span > 12 * ticks_per_second { 5 } else { 2 }
-  for second in 1..=axes.span / ticks_per_second {
-    if second % seconds_apart != 0 { continue }
-    (x, bottom) = (axes.x(second * ticks_per_second), frame.y(F64(seabed)))
+  for (tick, text) in time_marks(axes.span) {
+    (x, bottom) = (axes.x(tick), frame.y(F64(seabed)))
     stroke(pen, "M{x} {frame.surface()} V{bottom}", grid_color)
-    label(pen, "{second}s", Spot { x: x - 3.0, y: bottom - 9.0 }, axis_color, align: :right)
+    label(pen, text, Spot { x: x - 3.0, y: bottom - 9.0 }, axis_color, align: :right)
   }
+}
+
+// The ticks that get a line on a time axis of this span, and their names.
+fn time_marks(span: Int) -> List<(Int, Text)> {
+  seconds_apart = if span > 12 * ticks_per_second { 5 } else { 2 }
+  var marks = List<(Int, Text)>()
+  for second in 1..=span / ticks_per_second {
+    if second % seconds_apart == 0 { marks.push((second * ticks_per_second, "{second}s")) }
+  }
+
+  marks
 }
 
 fn paint_feeding_depths(pen: Pen, frame: Frame, guest: Animal) {
@@ -133,14 +142,8 @@ fn paint_point_of_no_return(pen: Pen, axes: Axes, playback: Playback, tick: Int,
 
   // The line comes from the upper left and leaves to the lower right, so the words go in one of the
   // other corners.
-  lines: List<Text> = if depth == 0 {
-    ["too heavy", "to float"]
-  } else {
-    ["past recovery", "at {depth} m"]
-  }
-
   fits_right = at.x < axes.frame.width - 115.0
-  for row, text in lines {
+  for row, text in doom_label(depth) {
     if fits_right {
       top = max(at.y - 26.0, axes.frame.surface() + 14.0)
       label(pen, text, Spot { x: at.x + 12.0, y: top + 14.0 * F64(row) }, doomed_color)
@@ -149,4 +152,8 @@ fn paint_point_of_no_return(pen: Pen, axes: Axes, playback: Playback, tick: Int,
       label(pen, text, spot, doomed_color, align: :right)
     }
   }
+}
+
+fn doom_label(depth: Int) -> List<Text> {
+  if depth == 0 { ["too heavy", "to float"] } else { ["past recovery", "at {depth} m"] }
 }
