@@ -9,6 +9,15 @@ It's written in Stet, whose pages are experimental. It has only been tried in Ch
     stet test --thorough    # the page's tests need Chromium
     stet release            # writes the site to site/dist
 
+## Open questions
+
+The brief doesn't settle these.
+
+- **Should a night in progress be kept?** A reload or a click on another night ends it without asking. In open water that loses the sea for good, and so does a click on the compass. The page could save the attempt, or ask first.
+- **Should the skipper charge when the attempt can't be won?** Advice costs a star even with too few pods left, and the price lasts through starting over, until you sail elsewhere. It's only charged once, though the page names it at each asking. It could be waived, or cleared by starting over.
+- **Should a night end as soon as it can't be won?** It goes on until the pods run out, with a warning if there are too few, but none if there's too little ballast.
+- **Should a guest that has eaten take later pods?** It ignores them, so "the first animal" means the first that's hungry. If it took them, the order of feeding would matter, and some nights would need new plans.
+
 ## How to play
 
 1. **Load a pod** with ballast and air. A gold line shows where it will settle, and a red line its point of no return, where its air is squeezed too small for any deeper water to hold it up.
@@ -31,7 +40,7 @@ These are proved, for every sea, pod and throw:
 - **The skipper's advice works.** It's a throw that can be made now, and feeds a guest who is waiting. There's none just when none of the night's written plans would, though some other throw might.
 - **The rings agree with the meal.** The share of a ring to fill grows evenly over that animal's own wait. None is full before a dive's last tick, and the diner's is full then. A lost pod's longest stay beside any waiting animal is shorter than that animal's wait.
 - **The dive to show is the one under way,** or else the last of this attempt to land. The dives that are kept for the trace are at most four, and end with this attempt's latest. Starting over keeps them, apart from one that's still under way.
-- **No dive runs off the end of the trace's time axis.**
+- **No dive runs off the trace.** Each tick that's drawn is within the time axis. Turning it into pixels is only tested.
 - **Stars are only saved for a night that was won, and for that night,** once each of its guests has eaten in one attempt. They're three, less the wasted pods and the skipper's price, and at least one. None are saved for open water. Recording them changes no other night, and never replaces a better result.
 - **No sound is started while the sound is off.**
 
@@ -46,6 +55,7 @@ These are only tested:
 - That each night can be won without waste, as can the seas of open water that the tests draw, and that none of the eight nights balances a pod all through a layer.
 - That the page plays a dive at the right pace, and lands it just at its last tick, which is checked after every event of every page test.
 - That each sound's notes reach the speaker, and that turning the sound off, in any tab, cuts short what's playing.
+- That a drag only lasts while its pod can be thrown, and that starting over puts no ballast back on a pod but what the last one had. These are also checked after every event.
 - That a win does get saved, and is added to what's there, even with two tabs open. The proof only rules out saving at other times.
 - What the page says and draws, and its controls: the readings, the reports, the lines, the rings, the trace with its cross and its earlier dives, dragging and the keys. The drawings are sampled at a few pixels, so a canvas's words can't be read back. The labels of the lines, the cross and the time axis are tested before they're drawn.
 
@@ -57,12 +67,14 @@ The few lines that have the browser play a note aren't tested, and nor is how it
 - One pod is in the water at a time. It's lost if it comes back to the surface, drifts out of sight, sinks to the seabed or goes uneaten for 25 seconds. A pod that hits the seabed and still has lift comes back up.
 - A pod that's past recovery can still feed an animal, if it sinks by slowly enough.
 - A pod has to stay for 1.5 seconds beside a gulper eel or a Humboldt squid, 2 beside a lanternfish or an anglerfish, 2.5 beside a hatchetfish, a barreleye or the oarfish, and 3 beside a vampire squid.
-- A guest that has eaten ignores later pods.
+- A pod that's very nearly balanced moves so slowly that it can dissolve well short of its gold line.
+- A pod gets no more ballast than is left. Starting over keeps the aim and the load that was last thrown, unless you've changed them since.
+- A drag ends if a key throws its pod, or the boat sails.
 - The trace keeps the last four dives at a place. Its time axis stretches to fit the longest, but counts a dive that's under way only as far as it has got.
 - Every night is open from the start.
 
 ## The code
 
-It's all in site/src. rules/ has the physics, the feeding, the stock and the nights, with their claims, and knows nothing of the page. A dive is worked out in whole numbers at the throw, and the page plays it back. The parts of the state that have to agree are one record, in rules/station.stet. game.stet holds that, with the load, the aim and the clock. paint/ draws on the canvases, and app.stet puts the views together.
+It's all in site/src. rules/ has the physics, the feeding, the stock and the nights, with their claims, and knows nothing of the page. A dive is worked out in whole numbers at the throw, and the page plays it back. The parts of the state that have to agree are one record, in rules/station.stet. game.stet holds that, with the load, the aim and the clock. paint/ draws on the canvases, speaker.stet has the browser play notes, and app.stet puts the views together.
 
 The page uses Stet's look, icons, dialog, shortcuts, toasts and tooltips. It leaves out the tabs widget for picking a night, because tabs select as the arrow keys pass over them, which would abandon the night in progress.
