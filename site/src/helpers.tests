@@ -41,6 +41,11 @@ pub fn throw_and_wait(tab: BrowserTab) {
   expect becomes_true(8s, () => not is_diving(tab))
 }
 
+pub fn play(tab: BrowserTab, pieces: Int, air: Int, splash: Int, force: Int) {
+  load(tab, pieces, air, splash, force)
+  throw_and_wait(tab)
+}
+
 pub fn is_diving(tab: BrowserTab) -> Bool { tab.count(css("#throw[aria-disabled=true]")) == 1 }
 
 pub fn stores(tab: BrowserTab) -> List<Text> { tab.texts(css(".stores .left")) }
