@@ -164,3 +164,7 @@ pub const nights: List<Chart> = [
     advice: [Plan { pod: Pod { ballast: 3, air: 100 }, throw: Throw { splash: 680, force: 90 } }],
   },
 ]
+
+// The build works this out, by playing every plan.
+const advice_works: Bool = nights.all(chart => chart.advice_works())
+claim advice_works

@@ -54,12 +54,16 @@ test "whichever guest is fed first, the skipper can advise on the rest" {
   }
 }
 
-// The page blames the ballast whenever there's no advice.
-test "the skipper is only at a loss if there's too little ballast for any of the plans" {
+test "whatever is aboard, the skipper advises just when following him will win" {
   chart = nights[each(0..8)]
-  lightest = chart.advice.map(plan => Int(plan.pod.ballast)).min() else panic("it has a plan")
-  expect Voyage(Chart { ..chart, ballast: lightest }).advice() is not none
-  expect Voyage(Chart { ..chart, ballast: lightest - 1 }).advice() is none
+  needed = chart.advice.sum(plan => Int(plan.pod.ballast))
+  (spare_pods, spare_pieces) = (each(-1, 0, 1), each(-1, 0, 1))
+  var voyage =
+    Voyage(Chart { ..chart, pods: chart.advice.size + spare_pods, ballast: needed + spare_pieces })
+  expect (voyage.advice() is not none) == (spare_pods >= 0 and spare_pieces >= 0)
+  if voyage.advice() is none { return }
+  voyage.follow_advice()
+  expect voyage.outcome() == :all_fed
 }
 
 // Such a pod would stop anywhere in the layer, and not at the depth that's forecast.

@@ -3,7 +3,6 @@
 import random { Rng }
 import ./animal { Animal, Species }
 import ./chart { Chart, Plan, throwing_range }
-import ./dive { Dive }
 import ./plunge { Throw, least_force, most_force, per_meter, plunge, ticks_per_second }
 import ./pod { Pod, most_air, most_pieces }
 import ./sea { Layer, Sea, sea_width }
@@ -18,6 +17,8 @@ const spare_ballast = 5
 const margin = 220
 
 pub fn chart(seed: Int) -> Chart {
+  claim if result.advice_works() returns works { works }
+
   // A pod without air is never balanced all through a layer.
   claim every layer in result.sea.layers {
     every ballast in 0..=most_pieces { layer.density != Pod { ballast, air: 0 }.grams() }
@@ -41,6 +42,7 @@ fn pick(edit rng: Rng, low: Int, high: Int, step: Int = 1) -> Int {
 // would stop anywhere in it, and not at the depth that's forecast.
 fn empty_chart(edit rng: Rng) -> Chart {
   claim every layer in result.sea.layers { layer.density % 2 == 1 }
+  claim result.animals.is_empty()
 
   var layers = List<Layer>(), top = 0, density = pick(edit rng, 1021, 1045, step: 2)
   var direction = if rng.chance(0.5) { 1 } else { -1 }
@@ -70,6 +72,8 @@ fn random_plan(boat: Int, edit rng: Rng) -> Plan {
 }
 
 fn try_guest(edit draft: Chart, edit rng: Rng) {
+  claim identical(draft, old draft) or draft.advice_works()
+
   plan = random_plan(draft.boat, edit rng)
   path = plunge(draft.sea, plan.pod, plan.throw).path
   seat = path.get(pick(edit rng, 6, 11) * ticks_per_second) else return
@@ -81,7 +85,7 @@ fn try_guest(edit draft: Chart, edit rng: Rng) {
     else return
   animals = draft.animals + [Animal { species, x, depth }]
   proposal = Chart { ..draft, animals, advice: draft.advice + [plan] }
-  if advice_works(proposal) { draft = proposal }
+  if proposal.advice_works() { draft = proposal }
 }
 
 fn found_at(depth: Int) -> List<Species> {
@@ -92,24 +96,18 @@ fn found_at(depth: Int) -> List<Species> {
 
 // In most seas a thief lurks upstream of a guest, but never where it would spoil the advice.
 fn with_thief(take draft: Chart, edit rng: Rng) -> Chart {
+  claim if old draft.advice_works() { result.advice_works() }
+
   if not rng.chance(thief_chance) { return draft }
   for guest in rng.sample(draft.animals, guest_count) {
     x = if draft.sea.current_at(guest.depth) > 0 { guest.x - 240 } else { guest.x + 240 }
     if not (margin <= x <= sea_width - margin) { continue }
     thief = Animal { species: :humboldt_squid, x, depth: guest.depth }
     proposal = Chart { ..draft, animals: draft.animals + [thief] }
-    if advice_works(proposal) { return proposal }
+    if proposal.advice_works() { return proposal }
   }
 
   draft
-}
-
-// Each plan feeds its own guest with all the others still hungry, so the order doesn't matter.
-fn advice_works(draft: Chart) -> Bool {
-  every index in 0..draft.advice.size {
-    plan = draft.advice[index]
-    Dive(draft.sea, draft.animals, plan.pod, plan.throw).guest() == draft.animals[index]
-  }
 }
 
 fn stocked(take draft: Chart) -> Chart {

@@ -61,7 +61,7 @@ pub fn Station.on_night(night: Size) -> Station {
 }
 
 pub fn Station.in_open_water(seed: Int) -> Station {
-  claim result.night is none and result.voyage == Voyage(result.voyage.chart)
+  claim result.night is none and result.voyage == Voyage(open_water.chart(seed))
   claim result.dives.is_empty() and not result.was_advised
 
   Station { night: none, voyage: Voyage(open_water.chart(seed)) }

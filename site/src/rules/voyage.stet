@@ -151,3 +151,18 @@ pub fn Voyage.advice(self) -> Plan? {
 fn Voyage.would_feed(self, plan: Plan) -> Bool {
   fed_a_guest(Dive(@chart.sea, @waiting, plan.pod, plan.throw))
 }
+
+// Plays as someone would who throws just what the skipper advises, for as long as he does. The page
+// never calls this. It's here for its claims.
+pub fn Voyage.follow_advice(edit self) {
+  require @chart.advice_works() and @advice() is not none
+  claim succeeds and @outcome() == :all_fed and @wasted() == old @wasted()
+
+  while @advice() is some(plan) {
+    invariant identical(@chart, old @chart) and @wasted() == old @wasted()
+    invariant @hungry_guests() == 0 or @advice() is not none
+
+    @throw(plan)
+    @land()
+  }
+}
