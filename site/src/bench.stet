@@ -135,8 +135,8 @@ view ThrowButtons() {
 fn ask_the_skipper() {
   if game.take_advice() {
     toasts.show("The skipper has loaded and aimed a pod, for the price of a star.")
-  } else {
-    toasts.show("The skipper needs more ballast than you have left. Start over.", kind: :warning)
+  } else if game.voyage.shortage() is some(shortage) {
+    toasts.show(words.no_advice(shortage), kind: :warning)
   }
 }
 

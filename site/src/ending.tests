@@ -133,7 +133,7 @@ test "the skipper can't help without ballast" {
   throw_and_wait(tab)
   throw_and_wait(tab)
   tab.click("Ask the skipper")
-  expect tab.is_visible("The skipper needs more ballast than you have left. Start over.")
+  expect tab.is_visible("The skipper can't help: too little ballast.")
   expect tab.value("Force") == "100"
 }
 

@@ -68,7 +68,7 @@ pub fn start_over() {
   @clock = F64(@dives.last()?.last_tick() else 0) + afterglow_ticks
 }
 
-// Loads and aims a pod that will feed someone. Returns false if there's too little ballast for one.
+// Loads and aims a pod that will feed someone. Returns false if the skipper has no advice.
 pub fn take_advice() -> Bool {
   plan = @station.take_advice() else return false
   @wanted = plan.pod

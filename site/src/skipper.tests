@@ -12,6 +12,7 @@ test "with too little ballast for his plans the skipper charges nothing, and lig
   expect stores(tab) == ["4 left", "8 left"]
   tab.click("Ask the skipper")
   expect load_and_aim(tab) == ["1,190 g in all", "400 ml", "by the boat", "10%"]
+  expect tab.is_visible("The skipper can't help: too little ballast.")
   play(tab, 2, 60, 60, 45)
   play(tab, 2, 0, -200, 10)
   play(tab, 3, 0, -200, 10)
@@ -24,6 +25,7 @@ test "with too few pods the skipper charges nothing" {
   play(tab, 0, 80, 0, 30)
   tab.click("Ask the skipper")
   expect load_and_aim(tab) == ["950 g in all", "80 ml", "by the boat", "30%"]
+  expect tab.is_visible("The skipper can't help: too few pods.")
   tab.click("Start over")
   play(tab, 2, 60, -40, 30)
   play(tab, 3, 100, -160, 20)

@@ -2,7 +2,7 @@
 import ./rules/dive { Dive }
 import ./rules/plunge { ticks_per_second }
 import ./rules/pod { Forecast }
-import ./rules/voyage { Voyage }
+import ./rules/voyage { Shortage, Voyage }
 
 // The picture of the sea, for someone who can't see it.
 pub fn describe(voyage: Voyage) -> Text {
@@ -96,6 +96,13 @@ fn near_miss(dive: Dive, voyage: Voyage) -> Text {
   tenth = ticks_per_second / 10
   " It was beside the {guest.species.title} for {seconds(stay / tenth * tenth)}"
     + " of the {seconds(guest.species.patience)} needed."
+}
+
+pub fn no_advice(shortage: Shortage) -> Text {
+  match shortage {
+    :pods => "The skipper can't help: too few pods."
+    :ballast(_) => "The skipper can't help: too little ballast."
+  }
 }
 
 pub fn score(voyage: Voyage, was_advised: Bool) -> Text {

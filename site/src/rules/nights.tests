@@ -54,6 +54,20 @@ test "whichever guest is fed first, the skipper can advise on the rest" {
   }
 }
 
+test "the skipper gives the first hungry guest's own plan, and counts only the hungry" {
+  chart = nights[6]
+  (fed, next, needed) = each((0, 1, 7), (1, 0, 6), (2, 0, 5))
+  is_short = each(false, true)
+  var voyage = Voyage(Chart { ..chart, ballast: if is_short { 8 } else { 9 } })
+  voyage.throw(chart.advice[fed])
+  voyage.land()
+  if is_short {
+    expect voyage.advice() is none and voyage.shortage() == :ballast(needed)
+  } else {
+    expect voyage.advice() == chart.advice[next] and voyage.shortage() is none
+  }
+}
+
 test "whatever is aboard, the skipper advises just when following him will win" {
   chart = nights[each(0..8)]
   needed = chart.advice.sum(plan => Int(plan.pod.ballast))

@@ -102,7 +102,7 @@ pub fn Station.start_over(edit self) {
   @voyage = Voyage(@voyage.chart)
 }
 
-// A plan that will feed someone. The skipper charges nothing if there isn't one.
+// The next plan on the way to a win. The skipper charges nothing if there isn't one.
 pub fn Station.take_advice(edit self) -> Plan? {
   claim result == @voyage.advice() and @was_advised == (old @was_advised or result is not none)
   claim @voyage == old @voyage and @dives == old @dives

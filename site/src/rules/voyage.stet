@@ -1,9 +1,13 @@
 // A night in progress: what's left aboard, and who is still hungry.
 import ./animal { Animal }
-import ./chart { Chart, Plan, throwing_range }
+import ./chart { Chart, Plan, plan_feeds_its_guest, throwing_range }
 import ./dive { Dive }
+import ./pod { Pieces }
 
 pub type Refusal = pod_in_the_water | night_is_over | short_of_ballast | out_of_range
+
+// `needed` is how many pieces the plans of the hungry guests take in all.
+pub type Shortage = pods | ballast(needed: Int)
 
 pub type Outcome = all_fed | out_of_pods
 
@@ -137,19 +141,58 @@ pub fn Voyage.wasted(self) -> Size {
   @finished.count(dive => not fed_a_guest(dive))
 }
 
-// One of the chart's plans that would feed a hungry guest now, if there's ballast left for any.
-pub fn Voyage.advice(self) -> Plan? {
-  spec good = @chart.advice.filter(
-    plan => @refusal(plan) is none
-      and Dive(@chart.sea, @waiting, plan.pod, plan.throw).guest() is not none
-  )
-  claim if result is some(plan) { good.has(plan) } else { good.is_empty() }
+// What the skipper lacks to feed everyone, if anything.
+pub fn Voyage.shortage(self) -> Shortage? {
+  claim (result == :pods) == (@pods < hungry(self).size)
+  claim (result is none) == can_feed_everyone(self)
+  claim if result is some(:ballast(pieces)) { pieces == pieces_to_feed_everyone(self) }
 
-  @chart.advice.first_where(plan => @refusal(plan) is none and @would_feed(plan))
+  if @pods < @hungry_guests() { return :pods }
+  needed = @waiting.sum(animal => planned_pieces(@chart, animal))
+  if @ballast < needed { :ballast(needed) } else { none }
 }
 
-fn Voyage.would_feed(self, plan: Plan) -> Bool {
-  fed_a_guest(Dive(@chart.sea, @waiting, plan.pod, plan.throw))
+fn planned_pieces(chart: Chart, animal: Animal) -> Pieces {
+  chart.plan_for(animal)?.pod.ballast else 0
+}
+
+spec fn hungry(voyage: Voyage) -> [Animal] { voyage.waiting.filter(animal => animal.is_guest()) }
+
+spec fn pieces_to_feed_everyone(voyage: Voyage) -> Int {
+  hungry(voyage).sum(guest => Int(voyage.chart.plan_for(guest)?.pod.ballast else 0))
+}
+
+spec fn can_feed_everyone(voyage: Voyage) -> Bool {
+  voyage.pods >= hungry(voyage).size and voyage.ballast >= pieces_to_feed_everyone(voyage)
+}
+
+// The first hungry guest's plan, if a pod can be thrown and the stores will see everyone fed.
+pub fn Voyage.advice(self) -> Plan? {
+  claim if @under_way is none and @outcome() is none and can_feed_everyone(self) {
+    result == @chart.plan_for(hungry(self)[0])
+  } else {
+    result is none
+  }
+
+  if @under_way is not none or @shortage() is not none { return none }
+  @chart.plan_for(try @waiting.first_where(animal => animal.is_guest()))
+}
+
+// Advice is a throw that can be made now, and that feeds the first hungry guest.
+pub proof fn advice_feeds_a_guest(voyage: Voyage, plan: Plan) {
+  require voyage.chart.advice_works() and voyage.advice() == plan
+  claim voyage.refusal(plan) is none
+  claim Dive(voyage.chart.sea, voyage.waiting, plan.pod, plan.throw).guest() is some(diner)
+    and voyage.chart.plan_for(diner) == plan
+
+  guest = voyage.waiting.first_where(animal => animal.is_guest()) else return
+  prove every animal in voyage.waiting { voyage.chart.animals.has(animal) }
+  plan_feeds_its_guest(voyage.chart, voyage.waiting, guest)
+  prove plan.pod.ballast == planned_pieces(voyage.chart, guest)
+  prove planned_pieces(voyage.chart, guest)
+    <= voyage.waiting.sum(animal => planned_pieces(voyage.chart, animal))
+  prove voyage.hungry_guests() > 0
+  prove voyage.outcome() is none
 }
 
 // Plays as someone would who throws just what the skipper advises, for as long as he does. The page
@@ -162,7 +205,16 @@ pub fn Voyage.follow_advice(edit self) {
     invariant identical(@chart, old @chart) and @wasted() == old @wasted()
     invariant @hungry_guests() == 0 or @advice() is not none
 
+    proof advice_feeds_a_guest(self, plan)
     @throw(plan)
+    spec earlier = @waiting
     @land()
+    prove @hungry_guests() == earlier.count(animal => animal.is_guest()) - 1
+    prove @waiting.sum(animal => planned_pieces(@chart, animal)) + plan.pod.ballast
+      == earlier.sum(animal => planned_pieces(@chart, animal))
+    prove @shortage() is none
+    prove if @waiting.first_where(animal => animal.is_guest()) is some(next) {
+      @chart.animals.has(next)
+    }
   }
 }
