@@ -133,8 +133,9 @@ view ThrowButtons() {
 }
 
 fn ask_the_skipper() {
+  was_paid = game.was_advised
   if game.take_advice() {
-    toasts.show("The skipper has loaded and aimed a pod, for the price of a star.")
+    toasts.show(words.advice(was_paid))
   } else if game.voyage.shortage() is some(shortage) {
     toasts.show(words.no_advice(shortage), kind: :warning)
   }
@@ -143,8 +144,8 @@ fn ask_the_skipper() {
 view Extras() {
   voyage = game.voyage
 
-  if game.can_throw and voyage.pods < voyage.hungry_guests() {
-    <p class="limit notice">"Too few pods are left to feed everyone."</p>
+  if game.can_throw and voyage.shortage() is some(shortage) {
+    <p class="limit notice">{words.warning(shortage, voyage)}</p>
   }
   <div class="extras">
     <button class="ghost" disabled={voyage.pods == voyage.chart.pods} on.click={game.start_over()}>
@@ -154,7 +155,7 @@ view Extras() {
     if voyage.outcome() is none {
       <button
         class="ghost"
-        data-tip="The skipper loads and aims a pod for you. It costs a star."
+        data-tip={words.skipper_tip(game.was_advised)}
         disabled={not game.can_throw}
         on.click={ask_the_skipper()}
       >

@@ -1,20 +1,28 @@
-import test_tabs { BrowserTab, css }
-import ./helpers { open_night, play, stores }
+import test_tabs { BrowserTab, css, wait }
+import ./helpers { open_night, play, stores, throw_and_wait }
 
 with test_tabs
 
+const priced = "The skipper has loaded and aimed a pod, for the price of a star."
+const free = "The skipper has loaded and aimed a pod. More advice is free."
+
 fn load_and_aim(tab: BrowserTab) -> List<Text> { tab.texts(css("#weight, #air, #splash, #force")) }
+
+fn warnings(tab: BrowserTab) -> List<Text> { tab.texts(css(".notice")) }
 
 test "with too little ballast for his plans the skipper charges nothing, and lighter pods can win" {
   set_time_limit(120s)
   tab = open_night(7)
   play(tab, 3, 400, 0, 10)
   expect stores(tab) == ["4 left", "8 left"]
+  expect warnings(tab) == ["The skipper would need 9 pieces to feed everyone, and you have 8."]
   tab.click("Ask the skipper")
   expect load_and_aim(tab) == ["1,190 g in all", "400 ml", "by the boat", "10%"]
   expect tab.is_visible("The skipper can't help: too little ballast.")
   play(tab, 2, 60, 60, 45)
+  expect warnings(tab) == ["The skipper would need 7 pieces to feed everyone, and you have 6."]
   play(tab, 2, 0, -200, 10)
+  expect warnings(tab).is_empty()
   play(tab, 3, 0, -200, 10)
   expect tab.count(css(".earned")) == 2 and tab.texts(css("#score")) == ["1 pod was wasted."]
 }
@@ -30,4 +38,49 @@ test "with too few pods the skipper charges nothing" {
   play(tab, 2, 60, -40, 30)
   play(tab, 3, 100, -160, 20)
   expect tab.count(css(".earned")) == 3
+}
+
+test "the warning is only shown between dives, and is about pods if they're short too" {
+  tab = open_night(4)
+  play(tab, 5, 0, 0, 100)
+  expect warnings(tab) == ["The skipper would need 5 pieces to feed everyone, and you have 3."]
+  tab.click("Throw the pod")
+  expect warnings(tab).is_empty()
+  wait(8s)
+  expect stores(tab) == ["1 left", "0 left"]
+  expect warnings(tab) == ["Too few pods are left to feed everyone."]
+}
+
+test "with just enough ballast the skipper feeds everyone, and names his price once" {
+  set_time_limit(120s)
+  tab = open_night(7)
+  play(tab, 2, 400, 0, 10)
+  expect stores(tab) == ["4 left", "9 left"] and warnings(tab).is_empty()
+  plans: List<List<Text>> = [
+    ["1,110 g in all", "60 ml", "60 m right", "45%"],
+    ["1,190 g in all", "95 ml", "180 m left", "40%"],
+    ["1,270 g in all", "140 ml", "160 m left", "20%"],
+  ]
+  for turn, plan in plans {
+    tab.click("Ask the skipper")
+    expect load_and_aim(tab) == plan
+    expect tab.is_visible(if turn == 0 { priced } else { free })
+    throw_and_wait(tab)
+  }
+
+  expect tab.name_of(css(".stars")) == "1 of 3 stars"
+}
+
+test "once he's paid, more advice is said to be free until the boat sails" {
+  tab = open_night(1)
+  tip = "The skipper loads and aims a pod for you."
+  expect tab.attribute("Ask the skipper", "data-tip") == "{tip} It costs a star."
+  tab.click("Ask the skipper")
+  throw_and_wait(tab)
+  tab.click("Start over")
+  expect tab.attribute("Ask the skipper", "data-tip") == "{tip} More advice is free."
+  tab.click("Ask the skipper")
+  expect tab.is_visible(free)
+  tab.click("Night 2")
+  expect tab.attribute("Ask the skipper", "data-tip") == "{tip} It costs a star."
 }

@@ -98,6 +98,27 @@ fn near_miss(dive: Dive, voyage: Voyage) -> Text {
     + " of the {seconds(guest.species.patience)} needed."
 }
 
+pub fn warning(shortage: Shortage, voyage: Voyage) -> Text {
+  match shortage {
+    :pods => "Too few pods are left to feed everyone."
+    :ballast(needed) => "The skipper would need {needed.with_noun("piece", "pieces")} to feed "
+      + "everyone, and you have {voyage.ballast}."
+  }
+}
+
+pub fn advice(was_paid: Bool) -> Text {
+  if was_paid {
+    "The skipper has loaded and aimed a pod. More advice is free."
+  } else {
+    "The skipper has loaded and aimed a pod, for the price of a star."
+  }
+}
+
+pub fn skipper_tip(was_paid: Bool) -> Text {
+  price = if was_paid { "More advice is free." } else { "It costs a star." }
+  "The skipper loads and aims a pod for you. {price}"
+}
+
 pub fn no_advice(shortage: Shortage) -> Text {
   match shortage {
     :pods => "The skipper can't help: too few pods."
