@@ -1,4 +1,4 @@
-import test_tabs { BrowserTab, css, wait }
+import test_tabs { BoundingBox, BrowserTab, css, role, wait }
 import ./helpers { open_night, play, stores, throw_and_wait }
 
 with test_tabs
@@ -83,4 +83,15 @@ test "once he's paid, more advice is said to be free until the boat sails" {
   expect tab.is_visible(free)
   tab.click("Night 2")
   expect tab.attribute("Ask the skipper", "data-tip") == "{tip} It costs a star."
+}
+
+fn message_box(tab: BrowserTab, message: Str) -> BoundingBox {
+  tab.bounding_boxes(css("*", text: message))[0]
+}
+
+test "on a phone, the skipper's message leaves all of the throw button free" {
+  tab = open_night(7)
+  tab.resize(390, 800)
+  tab.click("Ask the skipper")
+  expect not message_box(tab, priced).overlaps(tab.bounding_box("Throw the pod"))
 }
