@@ -1,5 +1,5 @@
 import test_tabs { BoundingBox, BrowserTab, css, role, wait }
-import ./helpers { open_night, play, stores, throw_and_wait }
+import ./helpers { is_diving, open_night, play, stores, throw_and_wait }
 
 with test_tabs
 
@@ -94,4 +94,38 @@ test "on a phone, the skipper's message leaves all of the throw button free" {
   tab.resize(390, 800)
   tab.click("Ask the skipper")
   expect not message_box(tab, priced).overlaps(tab.bounding_box("Throw the pod"))
+}
+
+// Scrolls the page, or the bench, until the skipper's button is at the bottom of the window.
+fn scroll_to_the_skipper(tab: BrowserTab, height: Int) {
+  button = tab.bounding_box("Ask the skipper")
+  tab.scroll_by(css(".stores"), 0.0, button.y + button.height - F64(height))
+}
+
+test "whatever the skipper says can be read whole, and covers no control" {
+  set_time_limit(120s)
+  (width, height) = each((320, 640), (390, 800), (800, 1100), (1000, 600), (1366, 768))
+  is_short = each(false, true)
+  tab = open_night(7)
+  if is_short { play(tab, 4, 85, 0, 100) }
+  tab.resize(width, height)
+  scroll_to_the_skipper(tab, height)
+  tab.click("Ask the skipper")
+  said = if is_short { "The skipper can't help: too little ballast." } else { priced }
+  message = message_box(tab, said)
+  expect 0.0 <= message.y and message.y + message.height <= F64(height)
+  expect 0.0 <= message.x and message.x + message.width <= F64(width)
+  expect tab.bounding_boxes(css(".game :is(button, input, canvas)"))
+    .all(it => not it.overlaps(message))
+
+  // His tooltip covers neither his message nor the way to the throw button.
+  tab.hover("Start over")
+  tab.hover("Ask the skipper")
+  wait(1s)
+  expect not tab.bounding_box(role(:tooltip)).overlaps(message_box(tab, said))
+  button = tab.bounding_box("Throw the pod")
+  tab.point_at("Throw the pod", button.width - 5.0, button.height - 5.0)
+  tab.pointer_down()
+  tab.pointer_up()
+  expect is_diving(tab)
 }
