@@ -46,7 +46,10 @@ main {
 .briefing h2 { margin: 0 0 0.25rem; font-size: 1.5rem; font-weight: 500 }
 .briefing p { margin: 0; color: var(--dim); font-size: 0.92rem; line-height: 1.4 }
 
-dialog, .toast, .floating-panel { border-color: var(--seam); background: var(--plate) }
+dialog, .floating-panel { border-color: var(--seam); background: var(--plate) }
+
+/* A tooltip never takes a click that's meant for the control under it. */
+.floating-panel { pointer-events: none }
 
 .tools { display: flex }
 .tools button { background: none; box-shadow: none; color: var(--dim) }

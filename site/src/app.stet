@@ -1,7 +1,6 @@
 // A game of throwing food pods into a layered sea, for animals that only feed at their own depths.
 import icons { Icon }
 import widgets/shortcuts
-import widgets/toasts
 import widgets/tooltips
 import ./aiming
 import ./bench { Bench }
@@ -85,7 +84,6 @@ view Page() {
       <TraceView/>
     </main>
     if @shows_help { <help.Help on.close={@shows_help = false}/> }
-    <toasts.ToastList/>
     <tooltips.Tooltips/>
   </div>
 }

@@ -39,10 +39,13 @@
 .throw { display: grid; grid-template-columns: 1fr auto; gap: 0.5rem }
 .throw button { min-height: 2.8rem }
 #throw { font-size: 1.05rem; font-weight: 600 }
+/* If it shrank when pressed, as the look has it, a press at its very edge would slip off. */
+#throw:active { scale: none }
 .throw [aria-pressed] { background: var(--plate) }
 .throw [aria-pressed="true"] { box-shadow: inset 0 0 0 2px var(--gold); color: var(--gold) }
 
-.notice { margin: 0; font-size: 0.9rem; text-align: center }
+.notice, #skipper { margin: 0; font-size: 0.9rem; line-height: 1.3; text-align: center }
+#skipper { scroll-margin-bottom: 0.5rem; text-wrap: balance }
 .extras { display: flex; justify-content: center; gap: 0.3rem }
 .extras button { color: var(--dim) }
 
@@ -58,4 +61,7 @@
   .bench > .controls { grid-column: auto; align-content: space-between; min-width: 0; gap: 0.2rem; padding: 0.5rem 0.6rem }
   .setting, #forecast { font-size: 0.85rem }
   .pieces { gap: 2px }
+
+  /* It keeps room for two lines, so that the trace doesn't jump as he speaks. */
+  #skipper { min-height: 2.6em }
 }

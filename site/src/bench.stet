@@ -1,6 +1,5 @@
 // The controls for making a pod ready, and throwing it.
 import icons { Icon }
-import widgets/toasts
 import ./ending { Ending }
 import ./game
 import ./rules/chart { throwing_range }
@@ -132,16 +131,30 @@ view ThrowButtons() {
   </div>
 }
 
-fn ask_the_skipper() {
-  was_paid = game.was_advised
-  if game.take_advice() {
-    toasts.show(words.advice(was_paid))
-  } else if game.voyage.shortage() is some(shortage) {
-    toasts.show(words.no_advice(shortage), kind: :warning)
-  }
-}
-
 view Extras() {
+  // What the skipper last said. It has a place of its own, since a toast would lie over the controls.
+  var message = ""
+
+  action ask_the_skipper() {
+    restart if running
+
+    was_paid = game.was_advised
+    if game.take_advice() {
+      @message = words.advice(was_paid)
+    } else if game.voyage.shortage() is some(shortage) {
+      @message = words.no_advice(shortage)
+    }
+
+    await next_draw()
+    Window.scroll_into_view("skipper")
+  }
+
+  task forget_message {
+    restart on game.voyage
+
+    @message = ""
+  }
+
   voyage = game.voyage
 
   if game.can_throw and voyage.shortage() is some(shortage) {
@@ -156,6 +169,7 @@ view Extras() {
       <button
         class="ghost"
         data-tip={words.skipper_tip(game.was_advised)}
+        data-tip-side={if @message.is_empty() { "bottom" } else { "top" }}
         disabled={not game.can_throw}
         on.click={ask_the_skipper()}
       >
@@ -164,4 +178,5 @@ view Extras() {
       </button>
     }
   </div>
+  <p id="skipper" role="status">{@message}</p>
 }

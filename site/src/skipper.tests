@@ -129,3 +129,17 @@ test "whatever the skipper says can be read whole, and covers no control" {
   tab.pointer_up()
   expect is_diving(tab)
 }
+
+test "what the skipper said goes once it's out of date" {
+  tab = open_night(1)
+  play(tab, 5, 0, 0, 100)
+  play(tab, 1, 400, 0, 10)
+  tab.click("Ask the skipper")
+  expect tab.has_text(css(".bench"), "The skipper can't help")
+  tab.click("Start over")
+  expect not tab.has_text(css(".bench"), "The skipper")
+  tab.click("Ask the skipper")
+  expect tab.is_visible(priced)
+  tab.click(each("Throw the pod", "Night 2"))
+  expect not tab.is_visible(priced)
+}
