@@ -1,0 +1,27 @@
+import test_tabs { BrowserTab, css }
+import ./helpers { open_night, play, stores }
+
+with test_tabs
+
+const empty_trace = "Throw a pod, and its depth is traced here."
+
+fn click_compass(tab: BrowserTab) { tab.click(css(".nights [aria-label='Open water']")) }
+
+// The layers, and where each animal is from the boat.
+fn sea(tab: BrowserTab) -> Text { tab.name_of(css("#sea")) }
+
+test "the compass leaves an attempt alone, and goes back to the same sea after a reload" {
+  tab = open_night(1)
+  click_compass(tab)
+  (first, full) = (sea(tab), stores(tab))
+  play(tab, 1, 400, 0, 10)
+  spent = stores(tab)
+  click_compass(tab)
+  expect sea(tab) == first and stores(tab) == spent and not tab.is_visible(empty_trace)
+
+  tab.click("Night 2")
+  tab.reload()
+  expect tab.texts(css("h2")) == ["First supper"]
+  click_compass(tab)
+  expect sea(tab) == first and stores(tab) == full and tab.is_visible(empty_trace)
+}
