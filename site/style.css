@@ -45,6 +45,7 @@ main {
 .briefing small { color: var(--dim); font-size: 0.75rem; letter-spacing: 0.08em; text-transform: uppercase }
 .briefing h2 { margin: 0 0 0.25rem; font-size: 1.5rem; font-weight: 500 }
 .briefing p { margin: 0; color: var(--dim); font-size: 0.92rem; line-height: 1.4 }
+.briefing button { margin-top: 0.5rem; background: var(--plate) }
 
 dialog, .floating-panel { border-color: var(--seam); background: var(--plate) }
 

@@ -4,6 +4,7 @@ import widgets/shortcuts
 import widgets/tooltips
 import ./aiming
 import ./bench { Bench }
+import ./ending { NewSeaButton }
 import ./game
 import ./help
 import ./rules/nights { nights }
@@ -18,7 +19,11 @@ claim before game.save(win) {
   any Station.win returned found { found == win }
 }
 
-claim never uses Storage.set except [game.save, sound.toggle]
+claim never uses Storage.set except [game.save, game.find_new_sea, sound.toggle]
+
+// A new sea is only made when its button asks for one, or when none is kept.
+claim never uses game.find_new_sea except [NewSeaButton, game.find_first_sea]
+claim before game.find_first_sea() { game.read_kept_seed returned none }
 
 // Every note goes by way of sound.play, which is silent while the sound is off.
 claim never uses Speaker.play except [sound.play]
@@ -78,6 +83,10 @@ view Page() {
         </small>
         <h2>{game.voyage.chart.title}</h2>
         <p>{game.voyage.chart.briefing}</p>
+        // Once the sea is won, the button is on the closing card.
+        if game.night is none and game.voyage.outcome() != :all_fed {
+          <NewSeaButton class="small"/>
+        }
       </section>
       <SeaView/>
       <Bench/>
@@ -104,7 +113,7 @@ view NightPicker() {
     }
     <button
       aria-label="Open water"
-      data-tip="Open water: a new sea each time"
+      data-tip="Open water"
       aria-current={if game.night is none { "step" } else { "false" }}
       on.click={game.sail_to_open_water()}
     >

@@ -132,7 +132,8 @@ view ThrowButtons() {
 }
 
 view Extras() {
-  // What the skipper last said. It has a place of its own, since a toast would lie over the controls.
+  // What the skipper last said. It has a place of its own, since a toast would lie over the
+  // controls.
   var message = ""
 
   action ask_the_skipper() {

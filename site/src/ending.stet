@@ -33,11 +33,23 @@ view Success() {
   </div>
   <p id="score">{words.score(game.voyage, game.was_advised)}</p>
   <p class="fact">{field_guide.fact(guest.species)}</p>
-  if game.night is some(night) and night + 1 < nights.size {
-    <button class="primary" autofocus on.click={game.sail_to(night + 1)}>"Next night"</button>
-  } else {
-    <button class="primary" autofocus on.click={game.sail_to_open_water()}>"Find a new sea"</button>
+  match game.night {
+    some(night) if night + 1 < nights.size => <button
+      class="primary"
+      autofocus
+      on.click={game.sail_to(night + 1)}
+    >
+      "Next night"
+    </button>
+    some(_) => <button class="primary" autofocus on.click={game.sail_to_open_water()}>
+      "Open water"
+    </button>
+    none => <NewSeaButton class="primary" autofocus/>
   }
+}
+
+pub view NewSeaButton(...button) {
+  <button on.click={game.find_new_sea()} ...>"Find a new sea"</button>
 }
 
 view Failure() {

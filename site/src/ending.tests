@@ -143,7 +143,8 @@ test "open water follows the oarfish, and leaves the logbook alone" {
   throw_and_wait(tab)
   logbook = tab.stored(:local, "logbook")
   expect logbook == `{"best":[0,0,0,0,0,0,0,2]}`
-  tab.click("Find a new sea")
+  expect not tab.is_visible("Find a new sea")
+  tab.click(css(".ending button", text: "Open water"))
   expect tab.texts(css("h2")) == ["Uncharted water"]
   first_sea = tab.name_of(css("#sea"))
   for _ in 0..3 {

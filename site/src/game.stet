@@ -16,6 +16,9 @@ const hurried_pace = 4.0
 live saved = storage.slot("logbook", Logbook())
 pub live log = @saved.value
 
+// The latest sea that was made for open water, by any tab. A seed always makes the same sea.
+live kept_seed = storage.slot<Int?>("sea", none)
+
 var station = Station.on_night(@log.next_night(nights.size))
 pub live night = @station.night
 pub live voyage = @station.voyage
@@ -54,7 +57,26 @@ pub fn sail_to(night: Size) {
   if night != @night { arrive(Station.on_night(night)) }
 }
 
-pub fn sail_to_open_water() { arrive(Station.in_open_water(Random.below(1_000_000_000))) }
+pub fn sail_to_open_water() {
+  if @night is none { return }
+  seed = read_kept_seed() else return find_first_sea()
+  arrive(Station.in_open_water(seed))
+}
+
+// A tab that has been asleep may not have heard of another's new sea.
+fn read_kept_seed() -> Int? {
+  @kept_seed.read_again()
+  @kept_seed.value
+}
+
+// It has a name of its own so that a claim in app.stet can say when it's allowed.
+fn find_first_sea() { find_new_sea() }
+
+pub fn find_new_sea() {
+  seed = Random.below(1_000_000_000)
+  @kept_seed.set(seed)
+  arrive(Station.in_open_water(seed))
+}
 
 fn arrive(station: Station) {
   @station = station

@@ -1,4 +1,4 @@
-import test_tabs { BrowserTab, css }
+import test_tabs { BrowserTab, css, open_blank_tab }
 import ./helpers { open_night, play, stores }
 
 with test_tabs
@@ -24,18 +24,25 @@ test "the compass leaves an attempt alone, and goes back to the same sea after a
   expect tab.texts(css("h2")) == ["First supper"]
   click_compass(tab)
   expect sea(tab) == first and stores(tab) == full and tab.is_visible(empty_trace)
+
+  tab.click("Find a new sea")
+  second = sea(tab)
+  expect second != first
+  tab.reload()
+  click_compass(tab)
+  expect sea(tab) == second
 }
 
 // Everything that the player can do, short of asking for a new sea.
 type Step = compass | night | reload | throw | start_over | other_tab
-type Steps = List<Step> where it.size <= 6
 
-test "whatever else the player does, open water is the same sea" (steps: Steps) {
+test "whatever else the player does, open water is the same sea" {
   set_time_limit(120s)
   tab = open_night(1)
   click_compass(tab)
   first = sea(tab)
-  for step in steps + [:compass] {
+  every_pair = Step.all.flat_map(one => Step.all.flat_map(next => [one, next]))
+  for step in every_pair + [:compass] {
     match step {
       :compass => click_compass(tab)
       :night => tab.click("Night 2")
@@ -52,4 +59,79 @@ test "whatever else the player does, open water is the same sea" (steps: Steps) 
 
     expect (sea(tab) == first) == (tab.texts(css("h2")) == ["Uncharted water"])
   }
+}
+
+test "a new sea can be asked for during a dive, or with no pods left" {
+  tab = open_night(1)
+  expect not tab.is_visible("Find a new sea")
+  click_compass(tab)
+  first = sea(tab)
+  if each(false, true) {
+    for _ in 0..5 { play(tab, 0, 400, 0, 10) }
+    expect tab.is_visible("Out of pods")
+  } else {
+    tab.click("Throw the pod")
+  }
+
+  tab.click("Find a new sea")
+  expect sea(tab) != first and stores(tab)[0] == "5 left" and tab.is_visible(empty_trace)
+}
+
+test "the oarfish's closing button goes to the sea that's kept" {
+  tab = open_night(1)
+  click_compass(tab)
+  kept = sea(tab)
+  tab.click("Night 8")
+  play(tab, 3, 100, 160, 90)
+  tab.click(css(".ending button", text: "Open water"))
+  expect sea(tab) == kept
+}
+
+test "another tab's new sea doesn't disturb an attempt, and is the one that's kept" {
+  (tab, other) = (open_night(1), open_night(1))
+  click_compass(tab)
+  click_compass(other)
+  first = sea(tab)
+  tab.click("Throw the pod")
+  spent = stores(tab)
+  other.click("Find a new sea")
+  click_compass(tab)
+  expect sea(tab) == first and stores(tab) == spent and sea(other) != first
+  tab.click("Start over")
+  expect sea(tab) == first
+  tab.click("Night 2")
+  click_compass(tab)
+  expect sea(tab) == sea(other)
+}
+
+test "a sea that another tab kept unheard isn't replaced" {
+  tab = open_night(1)
+  tab.store(:local, "sea", "7", is_heard: false)
+  click_compass(tab)
+  expect sea(tab).contains("The gulper eel waits at 667 m, 10 m left.")
+  expect tab.stored(:local, "sea") == "7"
+}
+
+test "a kept sea that can't be read gives way to a new one, and the stars stay" {
+  tab = open_blank_tab()
+  tab.store(:local, "logbook", `{"best":[3,1]}`)
+  tab.store(:local, "sea", each("", "null", "1.5", `{"seed":`, "99999999999999999999"))
+  tab.visit("/")
+  click_compass(tab)
+  made = sea(tab)
+  expect tab.texts(css("h2")) == ["Uncharted water"]
+  tab.reload()
+  expect tab.texts(css("h2")) == ["The squeeze"]
+  click_compass(tab)
+  expect sea(tab) == made and tab.stored(:local, "logbook") == `{"best":[3,1]}`
+}
+
+test "a sea that can't be saved still lasts until the page is closed" {
+  tab = open_night(1)
+  tab.set_storage_full(true)
+  click_compass(tab)
+  made = sea(tab)
+  tab.click("Night 2")
+  click_compass(tab)
+  expect sea(tab) == made
 }

@@ -18,3 +18,17 @@ test "seas differ, and some of them have a thief" {
   expect charts[0].sea != charts[1].sea and charts[0] == chart(0)
   expect charts.any(it => it.animals.size == 3) and charts.any(it => it.animals.size == 4)
 }
+
+// The browser keeps a sea as its seed, so a change that fails this would replace players' seas.
+test "a seed makes the same sea that it always has" {
+  made = chart(7)
+  expect made.sea.layers.map(it => (Int(it.top), Int(it.density), Int(it.current)))
+    == [(0, 1039, 30), (250, 1109, 11), (410, 1153, -23), (640, 1221, -21)]
+  expect made.animals == [
+    Animal { species: :gulper_eel, x: 410, depth: 667 },
+    Animal { species: :hatchetfish, x: 413, depth: 443 },
+    Animal { species: :lanternfish, x: 295, depth: 294 },
+    Animal { species: :humboldt_squid, x: 650, depth: 667 },
+  ]
+  expect (made.boat, made.pods, made.ballast) == (420, 5, 15)
+}
