@@ -25,6 +25,14 @@ test "a near miss says how near it was" {
     .ends_with("It was beside the gulper eel for 1.1 s of the 1.5 s needed.")
 }
 
+test "a graze isn't said to have taken no time" {
+  // These are in the ring for 4 ticks and for 6.
+  expect report_of(1, 5, 0, 550, 100)
+    .ends_with(" It was beside the lanternfish for less than 0.1 s of the 2.0 s needed.")
+  expect report_of(1, 5, 0, 560, 50)
+    .ends_with(" It was beside the lanternfish for 0.1 s of the 2.0 s needed.")
+}
+
 // The seventh night, once its lanternfish has eaten. A barreleye, a vampire squid and a thief wait.
 fn after_one_meal() -> Voyage {
   var voyage = Voyage(nights[6])
