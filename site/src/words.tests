@@ -55,6 +55,21 @@ test "a near miss is the longest with a hungry guest, and never reads as long en
   expect near_miss(Dive { ..dive, path: beside(thief, 80) }, after_one_meal()) == ""
 }
 
+test "every stay is given in whole tenths, and no time in a report reads as none" {
+  ticks = each(1..180)
+  Plan { pod, throw } = nights[6].advice[0]
+  path = beside(nights[6].animals[2], ticks)
+  dive = Dive { pod, throw, path, ending: :lost(:dissolved), doomed_at: none }
+  stay = if ticks < 6 { "less than 0.1" } else { "{ticks / 60}.{ticks % 60 / 6}" }
+  expect near_miss(dive, after_one_meal()).ends_with(" for {stay} s of the 3.0 s needed.")
+  expect not doom(14, ticks).contains(" 0.0 s")
+}
+
+test "a point of no return that's passed at once isn't said to be passed at the splash" {
+  expect report_of(3, 2, 80, 380, 100)
+    == "Its air was squeezed past recovery at 14 m, less than 0.1 s after the splash."
+}
+
 test "a guest that has eaten isn't said to wait, and a thief isn't said to go hungry" {
   voyage = after_one_meal()
   expect still_hungry(voyage) == "The barreleye and the vampire squid went hungry."
