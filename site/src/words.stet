@@ -50,7 +50,11 @@ pub fn thousandths(amount: Int) -> Text {
   "{(tenths / 10).with_commas()}.{tenths % 10}"
 }
 
-fn seconds(ticks: Int) -> Text { "{(F64(ticks) / F64(ticks_per_second)).to_fixed(1)} s" }
+// It's only for times that did pass, so none reads as 0.0.
+fn seconds(ticks: Int) -> Text {
+  rounded = (F64(ticks) / F64(ticks_per_second)).to_fixed(1)
+  if rounded == "0.0" { "less than 0.1 s" } else { "{rounded} s" }
+}
 
 // What became of a pod, and what to try next.
 pub fn report(dive: Dive, voyage: Voyage) -> Text {
