@@ -1,6 +1,6 @@
 import math { tau }
 import test_tabs { BrowserTab, css, wait }
-import ./helpers { is_diving, load, open_night, sea_color, sea_pixel, throw_and_wait }
+import ./helpers { is_diving, load, open_night, play, sea_color, sea_pixel, throw_and_wait }
 import ./rules/animal { Animal }
 import ./rules/dive { Dive }
 import ./rules/nights { nights }
@@ -133,4 +133,13 @@ test "a layer's arrowhead points the way that it flows" {
   (left, right) =
     (tab.color_at(css("#sea"), 78.0, y - 0.5), tab.color_at(css("#sea"), 81.5, y - 0.5))
   expect (right.r > left.r) == flows_right
+}
+
+test "the report of a pod that sank doesn't hide it" {
+  tab = open_night(7)
+  (width, height) = each((390, 800), (1366, 768))
+  tab.resize(width, height)
+  play(tab, 4, 85, 0, 100)
+  expect tab.has_text(css(".report"), "past recovery at 970 m, 3.4 s after the splash.")
+  expect not tab.bounding_box(css(".report")).overlaps(tab.bounding_box(css("#sea")))
 }
