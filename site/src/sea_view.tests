@@ -143,3 +143,32 @@ test "the report of a pod that sank doesn't hide it" {
   expect tab.has_text(css(".report"), "past recovery at 970 m, 3.4 s after the splash.")
   expect not tab.bounding_box(css(".report")).overlaps(tab.bounding_box(css("#sea")))
 }
+
+// Where the sea and the stores are, measured from the title so that scrolling is left out.
+fn layout(tab: BrowserTab) -> List<(F64, F64)> {
+  top = tab.bounding_box(css("h1")).y
+  tab.bounding_boxes(css("#sea, .stores")).map(box => (box.y - top, box.height))
+}
+
+test "in any window, a report is clear of both pictures, and nothing moves as it comes and goes" {
+  set_time_limit(120s)
+  (width, height) = each((320, 640), (390, 800), (800, 1100), (961, 600), (1366, 768))
+  tab = open_night(8)
+  tab.resize(width, height)
+  at_first = layout(tab)
+
+  // This pod's report is as long as any that a search of the last two nights found.
+  load(tab, 4, 235, 120, 100)
+  tab.click("Hurry")
+  tab.click("Throw the pod")
+  expect layout(tab) == at_first
+  wait(8s)
+  expect tab.has_text(css(".report"), "less than 0.1 s after the splash. It was beside the oarfish")
+  expect layout(tab) == at_first
+  report = tab.bounding_box(css(".report"))
+  expect tab.bounding_boxes(css("canvas, .bench")).all(box => not box.overlaps(report))
+
+  // Side by side, the two pictures have the same depths.
+  (sea, trace) = (tab.bounding_box(css("#sea")), tab.bounding_box(css("#trace")))
+  expect width < 961 or (sea.y, sea.height) == (trace.y, trace.height)
+}
