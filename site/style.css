@@ -20,7 +20,7 @@ body, .game { background: var(--hull) }
   display: grid;
   grid-template-rows: auto minmax(0, 1fr);
   height: 100dvh;
-  min-height: 34rem;
+  min-height: 37rem;
 }
 
 .game > header {
@@ -38,7 +38,11 @@ h1 em { color: var(--coral) }
 
 main {
   display: grid;
-  grid-template: "briefing sea trace" auto "bench sea trace" minmax(0, 1fr) / 20.5rem minmax(0, 1fr) clamp(13rem, 19vw, 22rem);
+  grid-template:
+    "briefing sea trace" auto
+    "bench sea trace" minmax(0, 1fr)
+    "bench report report" auto
+    / 20.5rem minmax(0, 1fr) clamp(13rem, 19vw, 22rem);
 }
 
 .briefing { grid-area: briefing; padding: 0.9rem 1.1rem 0 }

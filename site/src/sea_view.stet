@@ -50,6 +50,6 @@ pub view SeaView() {
       on.pointercancel={aiming.cancel()}
       on.mount={await animate(element)}
     ></canvas>
-    <p class="report" role="status">{caption()}</p>
   </div>
+  <p class="report" role="status">{caption()}</p>
 }
