@@ -1,6 +1,6 @@
 // The expected depths and times come from a separate model of the sea, in floating point.
 import test_tabs { BrowserTab, TestColor, css, wait }
-import ./helpers { load, open_night, reddest_along, sea_color, throw_and_wait }
+import ./helpers { load, open_night, play, reddest_along, sea_color, throw_and_wait }
 
 with test_tabs
 
@@ -144,4 +144,22 @@ test "too soft a plunge floats back" {
   load(tab, 2, 140, 0, 25)
   throw_and_wait(tab)
   expect tab.texts(css(".report")) == ["It floated back up from 96 m, and a gull took it."]
+}
+
+test "a cross near the seabed is drawn where there are no words" {
+  tab = open_night(7)
+  (width, height) = each((1366, 768), (390, 800))
+  tab.resize(width, height)
+  wait(400ms)
+
+  // The grid is faint, and the labels aren't.
+  for step in -4..=4 {
+    for depth in [960.0, 970.0, 980.0] {
+      expect trace_color(tab, 3.4 + 0.07 * F64(step), depth, 8.0).a < 100
+    }
+  }
+
+  play(tab, 4, 85, 0, 100)
+  wait(1s)
+  expect is_red(trace_color(tab, 3.4, 970.0, 8.0))
 }
