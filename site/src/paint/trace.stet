@@ -20,6 +20,15 @@ const grid_color = "rgb(163 177 209 / 0.12)"
 // The time axis starts at this many ticks, and stretches once a dive outlasts it.
 const shortest_span = 8 * ticks_per_second
 
+// A line of words is this many pixels high, and the cross's label is at most this wide.
+const line_height = 14.0
+const doom_label_width = 100.0
+
+// The cross reaches this many pixels from its middle.
+const cross_reach = 7.5
+
+data Area { left: F64, top: F64, right: F64, bottom: F64 }
+
 data Axes { frame: Frame, span: Int }
 
 fn Axes.x(self, tick: Int) -> F64 {
@@ -70,15 +79,30 @@ fn paint_grid(pen: Pen, axes: Axes) {
     stroke(pen, "M{left_margin} {y} H{frame.width}", grid_color)
     if depth % 200 == 0 {
       text = if depth == 0 { "0 m" } else { "{depth}" }
-      label(pen, text, Spot { x: left_margin - 7.0, y }, axis_color, align: :right)
+      label(pen, text, Spot { x: depth_labels(frame).right, y }, axis_color, align: :right)
     }
   }
 
   for (tick, text) in time_marks(axes.span) {
     (x, bottom) = (axes.x(tick), frame.y(F64(seabed)))
     stroke(pen, "M{x} {frame.surface()} V{bottom}", grid_color)
-    label(pen, text, Spot { x: x - 3.0, y: bottom - 9.0 }, axis_color, align: :right)
+    y = time_labels(frame).top + line_height / 2.0
+    label(pen, text, Spot { x: x - 3.0, y }, axis_color, align: :right)
   }
+}
+
+fn depth_labels(frame: Frame) -> Area {
+  Area {
+    left: 0.0,
+    top: 0.0,
+    right: left_margin - 7.0,
+    bottom: frame.y(F64(seabed)) + line_height / 2.0,
+  }
+}
+
+fn time_labels(frame: Frame) -> Area {
+  top = frame.y(F64(seabed)) - 16.0
+  Area { left: left_margin, top, right: frame.width, bottom: top + line_height }
 }
 
 // The ticks that get a line on a time axis of this span, and their names.
@@ -140,18 +164,60 @@ fn paint_point_of_no_return(pen: Pen, axes: Axes, playback: Playback, tick: Int,
   at = axes.spot(playback.dive, tick)
   paint_doom(pen, at, playback.seconds_since(tick))
 
-  // The line comes from the upper left and leaves to the lower right, so the words go in one of the
-  // other corners.
-  fits_right = at.x < axes.frame.width - 115.0
-  for row, text in doom_label(depth) {
-    if fits_right {
-      top = max(at.y - 26.0, axes.frame.surface() + 14.0)
-      label(pen, text, Spot { x: at.x + 12.0, y: top + 14.0 * F64(row) }, doomed_color)
-    } else {
-      spot = Spot { x: at.x - 12.0, y: at.y + 14.0 + 14.0 * F64(row) }
-      label(pen, text, spot, doomed_color, align: :right)
-    }
+  area = doom_label_area(axes.frame, at)
+  (x, align): (F64, CanvasTextAlign) = if area.left > at.x {
+    (area.left, :left)
+  } else {
+    (area.right, :right)
   }
+
+  for row, text in doom_label(depth) {
+    label(
+      pen,
+      text,
+      Spot { x, y: area.top + line_height * (F64(row) + 0.5) },
+      doomed_color,
+      align: align,
+    )
+  }
+}
+
+// The line comes from the upper left and leaves to the lower right, so the words go in one of the
+// other corners.
+fn doom_label_area(frame: Frame, cross: Spot) -> Area {
+  fits_right = cross.x < frame.width - 115.0
+  left = if fits_right { cross.x + 12.0 } else { cross.x - 12.0 - doom_label_width }
+  top = if fits_right { max(cross.y - 33.0, frame.surface() + 7.0) } else { cross.y + 7.0 }
+  Area { left, top, right: left + doom_label_width, bottom: top + 2.0 * line_height }
+}
+
+// Wherever the cross is, it, its label and both axes' labels are apart, and all on the canvas.
+pub proof fn labels_stay_apart(frame: Frame, at: Spot) {
+  require 200.0 <= frame.width <= 10_000.0 and 300.0 <= frame.height <= 10_000.0
+  require left_margin <= at.x <= frame.width - right_margin
+  require frame.surface() <= at.y <= frame.y(F64(seabed))
+
+  spec cross = Area {
+    left: at.x - cross_reach,
+    top: at.y - cross_reach,
+    right: at.x + cross_reach,
+    bottom: at.y + cross_reach,
+  }
+
+  spec words = doom_label_area(frame, at)
+  spec depths = depth_labels(frame)
+  spec times = time_labels(frame)
+  claim are_apart(cross, words) and are_apart(cross, depths) and are_apart(cross, times)
+  claim are_apart(words, depths) and are_apart(words, times) and are_apart(depths, times)
+  claim is_whole(cross, frame) and is_whole(words, frame) and is_whole(times, frame)
+}
+
+spec fn are_apart(a: Area, b: Area) -> Bool {
+  a.right < b.left or b.right < a.left or a.bottom < b.top or b.bottom < a.top
+}
+
+spec fn is_whole(area: Area, frame: Frame) -> Bool {
+  0.0 <= area.left and area.right <= frame.width and 0.0 <= area.top and area.bottom <= frame.height
 }
 
 fn doom_label(depth: Int) -> List<Text> {
