@@ -10,10 +10,15 @@ pub fn open_night(number: Int) -> BrowserTab {
   tab
 }
 
-// Where a place in the sea is on its canvas. The sky takes 15% of the height, and the water 82%.
+// How far down a canvas a depth is. The sky takes 15% of the height, and the seabed 24 pixels.
+pub fn depth_pixel(height: F64, depth: F64) -> F64 {
+  0.15 * height + (0.85 * height - 24.0) * depth / 1000.0
+}
+
+// Where a place in the sea is on its canvas.
 pub fn sea_pixel(tab: BrowserTab, across: F64, depth: F64) -> (F64, F64) {
   box = tab.bounding_box(css("#sea"))
-  (box.width * across / 1200.0, box.height * (0.15 + 0.82 * depth / 1000.0))
+  (box.width * across / 1200.0, depth_pixel(box.height, depth))
 }
 
 pub fn sea_color(tab: BrowserTab, across: F64, depth: F64) -> TestColor {

@@ -1,6 +1,6 @@
 // The expected depths and times come from a separate model of the sea, in floating point.
 import test_tabs { BrowserTab, TestColor, css, wait }
-import ./helpers { load, open_night, play, reddest_along, sea_color, throw_and_wait }
+import ./helpers { depth_pixel, load, open_night, play, reddest_along, sea_color, throw_and_wait }
 
 with test_tabs
 
@@ -10,7 +10,7 @@ fn readings(tab: BrowserTab) -> List<Text> { tab.texts(css(".readings dd")) }
 fn trace_color(tab: BrowserTab, seconds: F64, depth: F64, span: F64) -> TestColor {
   box = tab.bounding_box(css("#trace"))
   x = 46.0 + (box.width - 60.0) * seconds / span
-  tab.color_at(css("#trace"), x, box.height * (0.15 + 0.82 * depth / 1000.0))
+  tab.color_at(css("#trace"), x, depth_pixel(box.height, depth))
 }
 
 fn is_red(color: TestColor) -> Bool { color.r > 200 and color.g < 130 and color.a > 150 }

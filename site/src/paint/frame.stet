@@ -2,9 +2,11 @@
 import ../rules/plunge { Point, per_meter }
 import ../rules/sea { sea_width, seabed }
 
-// These are shares of the canvas's height.
+// It's a share of the canvas's height.
 const sky_share = 0.15
-const water_share = 0.82
+
+// However small the canvas, this many pixels lie below the seabed, for a sunk pod and for labels.
+const floor_height = 24.0
 
 // The size is in CSS pixels. `seconds` drives the waves, the fins and other scenery.
 pub data Frame { width: F64, height: F64, seconds: F64 = 0.0 }
@@ -13,15 +15,15 @@ pub data Spot { x: F64, y: F64 }
 
 pub fn Frame.x(self, meters: F64) -> F64 { meters * @width / F64(sea_width) }
 
-pub fn Frame.y(self, depth: F64) -> F64 {
-  @height * (sky_share + water_share * depth / F64(seabed))
-}
+pub fn Frame.y(self, depth: F64) -> F64 { @surface() + @water_height() * depth / F64(seabed) }
 
 // These two undo `x` and `y`.
 pub fn Frame.meters_at(self, x: F64) -> F64 { x * F64(sea_width) / @width }
-pub fn Frame.depth_at(self, y: F64) -> F64 { (y / @height - sky_share) * F64(seabed) / water_share }
+pub fn Frame.depth_at(self, y: F64) -> F64 { (y - @surface()) * F64(seabed) / @water_height() }
 
-pub fn Frame.surface(self) -> F64 { @y(0.0) }
+pub fn Frame.surface(self) -> F64 { @height * sky_share }
+
+fn Frame.water_height(self) -> F64 { @height - @surface() - floor_height }
 
 pub fn Frame.spot(self, point: Point) -> Spot {
   Spot { x: @x(F64(point.x) / F64(per_meter)), y: @y(F64(point.y) / F64(per_meter)) }

@@ -87,7 +87,7 @@ fn paint_grid(pen: Pen, axes: Axes) {
     (x, bottom) = (axes.x(tick), frame.y(F64(seabed)))
     stroke(pen, "M{x} {frame.surface()} V{bottom}", grid_color)
     y = time_labels(frame).top + line_height / 2.0
-    label(pen, text, Spot { x: x - 3.0, y }, axis_color, align: :right)
+    label(pen, text, Spot { x, y }, axis_color, align: :center)
   }
 }
 
@@ -95,13 +95,13 @@ fn depth_labels(frame: Frame) -> Area {
   Area {
     left: 0.0,
     top: 0.0,
-    right: left_margin - 7.0,
+    right: left_margin - 9.0,
     bottom: frame.y(F64(seabed)) + line_height / 2.0,
   }
 }
 
 fn time_labels(frame: Frame) -> Area {
-  top = frame.y(F64(seabed)) - 16.0
+  top = frame.y(F64(seabed)) + 9.0
   Area { left: left_margin, top, right: frame.width, bottom: top + line_height }
 }
 
@@ -185,10 +185,17 @@ fn paint_point_of_no_return(pen: Pen, axes: Axes, playback: Playback, tick: Int,
 // The line comes from the upper left and leaves to the lower right, so the words go in one of the
 // other corners.
 fn doom_label_area(frame: Frame, cross: Spot) -> Area {
-  fits_right = cross.x < frame.width - 115.0
-  left = if fits_right { cross.x + 12.0 } else { cross.x - 12.0 - doom_label_width }
-  top = if fits_right { max(cross.y - 33.0, frame.surface() + 7.0) } else { cross.y + 7.0 }
-  Area { left, top, right: left + doom_label_width, bottom: top + 2.0 * line_height }
+  height = 2.0 * line_height
+  (left, top) = if cross.x + 12.0 + doom_label_width < frame.width {
+    (cross.x + 12.0, max(cross.y - 33.0, frame.surface() + 7.0))
+  } else if cross.y + 9.0 + height < frame.y(F64(seabed)) {
+    (max(cross.x - 12.0 - doom_label_width, left_margin), cross.y + 9.0)
+  } else {
+    // Neither corner has room, so they go above it, as far from the line as they can.
+    (frame.width - 3.0 - doom_label_width, cross.y - 9.0 - height)
+  }
+
+  Area { left, top, right: left + doom_label_width, bottom: top + height }
 }
 
 // Wherever the cross is, it, its label and both axes' labels are apart, and all on the canvas.
