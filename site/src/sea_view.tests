@@ -172,3 +172,27 @@ test "in any window, a report is clear of both pictures, and nothing moves as it
   (sea, trace) = (tab.bounding_box(css("#sea")), tab.bounding_box(css("#trace")))
   expect width < 961 or (sea.y, sea.height) == (trace.y, trace.height)
 }
+
+// The columns of the sea's canvas that have red words in them, just under the line at 970 m.
+fn red_columns(tab: BrowserTab) -> List<F64> {
+  (width, y) = sea_pixel(tab, 1200.0, 970.0)
+  List.filled_by(130, step => width * F64(step) / 130.0).filter(x => {
+    color = tab.color_at(css("#sea"), x, y + 13.0)
+    color.r > 200 and color.g < 130
+  })
+}
+
+test "on a phone, a sunk pod doesn't lie on the red line's label" {
+  set_time_limit(120s)
+  splash = each(0, -200, 200)
+  tab = open_night(7)
+  tab.resize(each(390, 320), 800)
+  play(tab, 4, 85, splash, 100)
+  wait(1s)
+  throw = Throw { splash: nights[6].boat + splash, force: 100 }
+  dive = Dive(nights[6].sea, nights[6].animals, Pod { ballast: 4, air: 85 }, throw)
+  (pod, _) = sea_pixel(tab, F64(dive.path[dive.last_tick()].x) / 1000.0, 1000.0)
+  columns = red_columns(tab)
+  expect dive.ending == :lost(:sank) and columns.size > 10
+  expect columns.all(x => (x - pod).abs() > 14.0)
+}
