@@ -23,6 +23,11 @@ pub fn Playback.doomed_at(self) -> Int? {
   if @dive.doomed_at is some(tick) and F64(tick) <= @clock { tick } else { none }
 }
 
+// Where the pod lies, once it has sunk to the seabed.
+pub fn Playback.sunk_at(self) -> Point? {
+  if @dive.ending == :lost(:sank) and @tick() == @dive.last_tick() { @point() } else { none }
+}
+
 // It's negative before the tick.
 pub fn Playback.seconds_since(self, tick: Int) -> F64 {
   (@clock - F64(tick)) / F64(ticks_per_second)

@@ -12,7 +12,6 @@
   background: var(--plate);
   line-height: 1.3;
   text-align: center;
-  text-wrap: balance;
 }
 
 /* A finger can scroll the page from the sea, except when it would be aiming. */

@@ -12,15 +12,15 @@ pub const doomed_color = "#ff6b66"
 pub const rising_color = "#8fe3ff"
 pub const sinking_color = "#c9a7ff"
 
-pub fn paint(pen: Pen, frame: Frame, chart: Chart, forecast: Forecast) {
+pub fn paint(pen: Pen, frame: Frame, chart: Chart, forecast: Forecast, sunk_pod: Spot?) {
   paint_lines(pen, frame, forecast)
   paint_gauge(pen, frame, chart.sea, forecast)
   for depth in forecast.resting_depths {
-    name_line(pen, frame, chart, depth, -10.0, resting_label(depth), resting_color)
+    name_line(pen, frame, chart, sunk_pod, depth, -10.0, resting_label(depth), resting_color)
   }
 
   if forecast.no_return is some(depth) {
-    name_line(pen, frame, chart, depth, 12.0, no_return_label(depth), doomed_color)
+    name_line(pen, frame, chart, sunk_pod, depth, 12.0, no_return_label(depth), doomed_color)
   }
 }
 
@@ -33,14 +33,28 @@ fn no_return_label(depth: Int) -> Text {
 expect resting_label(371) == "settles at 371 m"
 expect no_return_label(555) == "no return from 555 m" and no_return_label(0) == "too heavy"
 
-// The name goes `drop` pixels below the line's right end, or its left if an animal is in the way.
-fn name_line(pen: Pen, frame: Frame, chart: Chart, depth: Int, drop: F64, text: Str, color: Str) {
+// The name goes `drop` pixels below the line's right end, or its left if something's in the way.
+fn name_line(
+  pen: Pen,
+  frame: Frame,
+  chart: Chart,
+  sunk_pod: Spot?,
+  depth: Int,
+  drop: F64,
+  text: Str,
+  color: Str,
+) {
   y = frame.y(F64(depth)) + drop
   is_blocked = chart.animals.any(
     animal => frame.x(F64(animal.x + reach_across)) > frame.width - 150.0
       and (frame.y(F64(animal.depth)) - y).abs() < 45.0
   )
-  if is_blocked {
+
+  // A pod in the left half would be nearer to the name if it moved.
+  is_under_pod = sunk_pod is some(pod)
+    and pod.x > max(frame.width - 190.0, frame.width / 2.0)
+    and (pod.y - y).abs() < 20.0
+  if is_blocked or is_under_pod {
     label(pen, text, Spot { x: 10.0, y }, color)
   } else {
     label(pen, text, Spot { x: frame.width - 26.0, y }, color, align: :right)

@@ -30,7 +30,11 @@ pub fn paint(pen: Pen, frame: Frame, scene: Scene) {
   playback = scene.playback()
   sky.paint(pen, frame)
   water.paint(pen, frame, sea)
-  if scene.forecast is some(forecast) { marks.paint(pen, frame, scene.voyage.chart, forecast) }
+  if scene.forecast is some(forecast) {
+    sunk_pod = playback?.sunk_at().map(point => frame.spot(point))
+    marks.paint(pen, frame, scene.voyage.chart, forecast, sunk_pod)
+  }
+
   for dive in scene.earlier_dives() {
     pods.paint_wake(pen, frame, dive.path, "rgb(200 225 255 / 0.2)")
   }
