@@ -74,6 +74,14 @@ test "leaving the window in the middle of a drag keeps the pod" {
   expect stores(tab) == untouched
 }
 
+test "a context menu ends a drag, so the next release keeps the pod" {
+  tab = start_drag()
+  tab.fire_event(css("#sea"), "contextmenu")
+  point(tab, 350.0, 100.0)
+  tab.pointer_up()
+  expect stores(tab) == untouched
+}
+
 test "Escape keeps the pod" {
   tab = start_drag()
   tab.press("escape")
