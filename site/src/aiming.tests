@@ -82,6 +82,20 @@ test "a context menu ends a drag, so the next release keeps the pod" {
   expect stores(tab) == untouched
 }
 
+// A test's mouse can't click while its button is held, so a finger does the dragging.
+test "a context menu ends a drag wherever it's opened, and the next drag throws" {
+  tab = open_night(1)
+  (x, y) = sea_pixel(tab, 300.0, 180.0)
+  tab.finger_down(css("#sea"), x, y - 60.0)
+  tab.finger_move(css("#sea"), x, y)
+  tab.right_click(each(css("#sea"), css("#trace"), css("h1"), "Hurry"))
+  tab.finger_up()
+  expect stores(tab) == untouched
+  drag(tab)
+  tab.pointer_up()
+  expect stores(tab) == ["2 left", "5 left"]
+}
+
 test "Escape keeps the pod" {
   tab = start_drag()
   tab.press("escape")
