@@ -45,10 +45,10 @@ pub fn release(event: PointerEvent) {
 
 pub fn cancel() { @grip = none }
 
-// A button that's let go while another window has the focus may never be reported.
-task cancel_on_blur {
+// A button that's let go while another window or a menu has the focus may never be reported.
+task cancel_on_interruption {
   loop {
-    await Window.wait_for(["blur"])
+    await Window.wait_for(["blur", "contextmenu"])
     cancel()
   }
 }
