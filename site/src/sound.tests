@@ -12,6 +12,7 @@ shared port Room = Air { set, rings }
 type FakeSpeaker {}
 
 FakeSpeaker is Speaker {
+  fn wake(self) {}
   fn play(self, _note: Note) { Room.set(true) }
   fn hush(self) { Room.set(false) }
 }
@@ -58,4 +59,11 @@ test "no sound outlasts the switch, even if that's pressed in another tab" {
   expect Room.rings()
   if each(false, true) { tab.store(:local, "muted", "true") } else { tab.click("Sound") }
   expect not Room.rings()
+}
+
+test "the speaker is woken by the click that throws, before there's anything to play" {
+  tab = open_night(1)
+  earlier = Speaker.wake.calls.size
+  tab.click("Throw the pod")
+  expect Speaker.wake.calls.size > earlier and heard().is_empty()
 }

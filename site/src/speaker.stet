@@ -6,6 +6,9 @@ import ./sound
 pub data Note { from: F64, to: F64, seconds: F64, delay: F64 = 0.0 }
 
 pub port Speaker {
+  // Starts the audio, or resumes it. Safari allows that only within a click or a key press.
+  wake()
+
   play(note: Note)
 
   // Cuts off the notes that are playing, and those that are waiting their turn.
@@ -24,6 +27,7 @@ tested claim not sound.is_muted or @mixer is none
 pub data BrowserSpeaker {}
 
 pub BrowserSpeaker is Speaker {
+  fn wake(self) {}
   fn play(self, note: Note) { sound_note(note) }
   fn hush(self) { unplug() }
 }
