@@ -1,4 +1,4 @@
-import test_tabs { wait }
+import test_tabs { css, wait }
 import ./helpers { load, open_night, throw_and_wait }
 
 // Whether a note has been played since the last hush.
@@ -66,4 +66,44 @@ test "the speaker is woken by the click that throws, before there's anything to 
   earlier = Speaker.wake.calls.size
   tab.click("Throw the pod")
   expect Speaker.wake.calls.size > earlier and heard().is_empty()
+}
+
+type Gesture = click | key | release | touch
+
+test "each click, release or key press wakes the speaker unless the sound is off, and no frame does" {
+  set_time_limit(120s)
+  (gesture, is_off) = (each(Gesture.click, :key, :release, :touch), each(false, true))
+  tab = open_night(1)
+  if is_off { tab.click("Sound") }
+  earlier = Speaker.wake.calls.size
+  match gesture {
+    :click => tab.fire_event("Throw the pod", "click")
+    :key => tab.press("t")
+    :release => {
+      // It ends outside the sea.
+      tab.point_at(css("#sea"), 200.0, 200.0)
+      tab.pointer_down()
+      tab.point_at(css("#sea"), -40.0, 200.0)
+      tab.pointer_up()
+    }
+    :touch => {
+      // A finger that has moved makes no click.
+      tab.finger_down(css("#sea"), 200.0, 200.0)
+      tab.finger_move(css("#sea"), 200.0, 300.0)
+      tab.finger_up()
+    }
+  }
+
+  woken = Speaker.wake.calls.size
+  expect (woken == earlier) == is_off
+  wait(2s)
+  expect Speaker.wake.calls.size == woken
+}
+
+test "the click that turns the sound on wakes the speaker" {
+  tab = open_night(1)
+  tab.click("Sound")
+  earlier = Speaker.wake.calls.size
+  tab.click("Sound")
+  expect Speaker.wake.calls.size > earlier
 }
