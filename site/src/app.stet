@@ -25,8 +25,9 @@ claim never uses Storage.set except [game.save, game.find_new_sea, sound.toggle]
 claim never uses game.find_new_sea except [NewSeaButton, game.find_first_sea]
 claim before game.find_first_sea() { game.read_kept_seed returned none }
 
-// Every note goes by way of sound.play, which is silent while the sound is off.
+// The speaker is only played or woken by way of these, which do nothing while the sound is off.
 claim never uses Speaker.play except [sound.play]
+claim never uses Speaker.wake except [sound.wake]
 
 with Speaker = BrowserSpeaker {}
 
@@ -34,6 +35,7 @@ var shows_help = false
 var listener = shortcuts.Listener()
 
 fn press_key(event: KeyEvent) {
+  sound.wake()
   if event.key == "Escape" { aiming.cancel() }
 
   // A key that's held down would throw every pod aboard.
@@ -48,7 +50,12 @@ fn press_key(event: KeyEvent) {
 }
 
 view Page() {
-  <div class="game dark" on.keydown={press_key(event)}>
+  <div
+    class="game dark"
+    on.keydown={press_key(event)}
+    on.click={sound.wake()}
+    on.pointerup={sound.wake()}
+  >
     <header>
       <h1>"Supper for the " <em>"Oarfish"</em></h1>
       <NightPicker/>

@@ -15,6 +15,13 @@ task hush_when_muted {
   Speaker.hush()
 }
 
+// It has to be called within the player's own click, release or key press.
+pub fn wake() {
+  claim if old @is_muted { Speaker.wake never called } else { Speaker.wake called }
+
+  if not @is_muted { Speaker.wake() }
+}
+
 pub fn play(cue: Cue) {
   claim if old @is_muted { Speaker.play never called } else { Speaker.play called }
 

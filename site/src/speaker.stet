@@ -15,7 +15,7 @@ pub port Speaker {
   hush()
 }
 
-// A browser allows sound only after a click or a key press, so this is made for the first note.
+// It's made when the speaker is first woken.
 var audio: AudioContext? = none
 
 // Every note since the last hush goes through this.
@@ -27,13 +27,25 @@ tested claim not sound.is_muted or @mixer is none
 pub data BrowserSpeaker {}
 
 pub BrowserSpeaker is Speaker {
-  fn wake(self) {}
+  fn wake(self) { start_audio() }
   fn play(self, note: Note) { sound_note(note) }
   fn hush(self) { unplug() }
 }
 
-fn sound_note(note: Note) {
+// All of it up to the wait runs within the event. A browser that refuses may never answer, so one
+// try mustn't hold up the next.
+action start_audio() {
+  overlap if running
+
   if @audio is none and window.supports("AudioContext") { @audio = AudioContext() }
+  context = @audio else return
+  if context.state == :running { return }
+
+  // If it fails, the next click or key press tries again.
+  await context.resume() catch _ { return }
+}
+
+fn sound_note(note: Note) {
   context = @audio else return
   output = @mixer else GainNode(context)
   output.connect(context.destination)
