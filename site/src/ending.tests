@@ -1,5 +1,5 @@
 import test_tabs { BrowserTab, css, open_blank_tab, wait }
-import ./helpers { load, open_night, stores, throw_and_wait }
+import ./helpers { load, open_night, play, stores, throw_and_wait }
 
 with test_tabs
 
@@ -38,6 +38,16 @@ test "a wasted pod costs a star, and a worse result doesn't replace a better" {
   expect stars_in_picker(tab) == ["1 ★★", "2"]
   tab.click("Next night")
   expect tab.texts(css("h2")) == ["Weigh it down"]
+}
+
+test "a win of one star is saved, and a reload picks up after it" {
+  tab = open_night(1)
+  play(tab, 0, 80, 0, 30)
+  play(tab, 0, 80, 0, 30)
+  play(tab, 2, 80, 0, 30)
+  expect tab.name_of(css(".stars")) == "1 of 3 stars"
+  tab.reload()
+  expect tab.texts(css("h2")) == ["Weigh it down"] and stars_in_picker(tab) == ["1 ★", "2"]
 }
 
 test "running out of pods ends the night with no stars, and trying again restocks the boat" {

@@ -25,6 +25,9 @@ pub live voyage = @station.voyage
 pub live dives = @station.dives
 pub live was_advised = @station.was_advised
 
+// Every win of a numbered night is in the logbook, whatever it's worth.
+tested claim if @station.win() is some(win) { @log.stars(win.night) >= win.stars }
+
 var wanted = first_pod
 pub var throw = Throw { splash: @voyage.chart.boat, force: first_force }
 
