@@ -1,5 +1,5 @@
 import math { tau }
-import test_tabs { BrowserTab, css, wait }
+import test_tabs { BrowserTab, TestColor, css, wait }
 import ./helpers { is_diving, load, open_night, play, sea_color, sea_pixel, throw_and_wait }
 import ./rules/animal { Animal }
 import ./rules/dive { Dive }
@@ -102,20 +102,44 @@ test "an earlier dive leaves a faint wake in the sea" {
   expect 25 < sea_color(tab, 500.0, 229.0).r - water.r < 60
 }
 
-// Whether the gauge's arrowhead at this depth is blue, for rising, and not violet.
-fn points_up(tab: BrowserTab, depth: F64) -> Bool {
+// The brightest pixel of the gauge's arrowhead at this depth, `inset` pixels from the right edge,
+// and how far down it is.
+fn arrowhead_at(tab: BrowserTab, depth: F64, inset: F64) -> (TestColor, Int) {
   (right, y) = sea_pixel(tab, 1200.0, depth)
-  column = List.filled_by(11, row => tab.color_at(css("#sea"), right - 12.0, y - 5.0 + F64(row)))
-  brightest = column.max_by(color => color.b) else panic("the column has pixels")
-  brightest.g > brightest.r
+  column =
+    List.filled_by(13, row => (tab.color_at(css("#sea"), right - inset, y - 6.0 + F64(row)), row))
+  column.max_by(((color, _)) => color.b) else panic("the column has pixels")
+}
+
+// Whether the arrowhead is blue, for rising, and not violet.
+fn is_blue(tab: BrowserTab, depth: F64) -> Bool {
+  (tip, _) = arrowhead_at(tab, depth, 12.0)
+  tip.g > tip.r
+}
+
+// It's 1 if the arrowhead's tip is above both its ends, and -1 if it's below them.
+fn heading(tab: BrowserTab, depth: F64) -> Int {
+  [left, tip, right] =
+    [16.5, 12.0, 7.5].map(inset => arrowhead_at(tab, depth, inset).1) else panic("there are three")
+  if tip < min(left, right) { 1 } else if tip > max(left, right) { -1 } else { 0 }
 }
 
 test "the gauge shows where the pod rises and where it sinks" {
   tab = open_night(3)
+  tab.set_reduced_motion(true)
   load(tab, 2, 140, 0, 55)
   wait(400ms)
-  expect [50.0, 320.0, 440.0, 800.0].map(depth => points_up(tab, depth))
-    == [true, false, true, false]
+  expect [50.0, 320.0, 440.0, 800.0].map(depth => is_blue(tab, depth)) == [true, false, true, false]
+  expect [110.0, 320.0, 440.0, 800.0].map(depth => heading(tab, depth)) == [1, -1, 1, -1]
+}
+
+test "every arrowhead points up for a pod that floats, and down for one that sinks" {
+  (pieces, air, way) = each((0, 400, 1), (5, 0, -1))
+  tab = open_night(3)
+  tab.set_reduced_motion(true)
+  load(tab, pieces, air, 0, 55)
+  wait(400ms)
+  for depth in 20..1000 by 90 { expect heading(tab, F64(depth)) == way }
 }
 
 test "the aiming arrow hangs from the splash, as deep as a drag for that force" {
