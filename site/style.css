@@ -51,6 +51,9 @@ main {
 .briefing p { margin: 0; color: var(--dim); font-size: 0.92rem; line-height: 1.4 }
 .briefing button { margin-top: 0.5rem; background: var(--plate) }
 
+/* The closing card has this button too. It keeps its room here, so that the sea doesn't jump. */
+.briefing .won { visibility: hidden }
+
 dialog, .floating-panel { border-color: var(--seam); background: var(--plate) }
 
 /* A tooltip never takes a click that's meant for the control under it. */

@@ -90,9 +90,8 @@ view Page() {
         </small>
         <h2>{game.voyage.chart.title}</h2>
         <p>{game.voyage.chart.briefing}</p>
-        // Once the sea is won, the button is on the closing card.
-        if game.night is none and game.voyage.outcome() != :all_fed {
-          <NewSeaButton class="small"/>
+        if game.night is none {
+          <NewSeaButton class="small" class.won={game.voyage.outcome() == :all_fed}/>
         }
       </section>
       <SeaView/>

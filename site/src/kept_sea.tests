@@ -1,5 +1,5 @@
 import test_tabs { BrowserTab, css, open_blank_tab }
-import ./helpers { open_night, play, stores }
+import ./helpers { open_night, play, stores, throw_and_wait }
 
 with test_tabs
 
@@ -134,4 +134,18 @@ test "a sea that can't be saved still lasts until the page is closed" {
   tab.click("Night 2")
   click_compass(tab)
   expect sea(tab) == made
+}
+
+test "a sea that's won still offers a new one, just once, and doesn't jump on a phone" {
+  tab = open_night(1)
+  tab.resize(390, 800)
+  click_compass(tab)
+  below_title = tab.bounding_box(css("#sea")).y - tab.bounding_box(css("h1")).y
+  for _ in 0..3 {
+    tab.click("Ask the skipper")
+    throw_and_wait(tab)
+  }
+
+  expect tab.is_visible("Supper is served") and tab.texts("Find a new sea").size == 1
+  expect tab.bounding_box(css("#sea")).y - tab.bounding_box(css("h1")).y == below_title
 }
