@@ -1,6 +1,6 @@
 # Supper for the Oarfish
 
-A game in a web page. Deep animals will only feed at their own depths, and your research boat has a few pods of food to send down through a sea that grows denser in layers. There are eight nights, which end with the oarfish, and then open water, which makes up a new sea each time.
+A game in a web page. Deep animals will only feed at their own depths, and your research boat has a few pods of food to send down through a sea that grows denser in layers. There are eight nights, which end with the oarfish, and then open water, where the seas are made up.
 
 It's written in Stet, whose pages are experimental. It has only been tried in Chromium.
 
@@ -9,22 +9,23 @@ It's written in Stet, whose pages are experimental. It has only been tried in Ch
     stet test --thorough    # the page's tests need Chromium
     stet release            # writes the site to site/dist
 
-## Open questions
-
-The brief doesn't settle these.
-
-- **Should a night in progress be kept?** A reload or a click on another night ends it without asking. In open water that loses the sea for good, and so does a click on the compass. The page could save the attempt, or ask first.
-- **Should the skipper charge when the attempt can't be won?** Advice costs a star even with too few pods left, and the price lasts through starting over, until you sail elsewhere. It's only charged once, though the page names it at each asking. It could be waived, or cleared by starting over.
-- **Should a night end as soon as it can't be won?** It goes on until the pods run out, with a warning if there are too few, but none if there's too little ballast.
-- **Should a guest that has eaten take later pods?** It ignores them, so "the first animal" means the first that's hungry. If it took them, the order of feeding would matter, and some nights would need new plans.
-
 ## How to play
 
 1. **Load a pod** with ballast and air. A gold line shows where it will settle, and a red line its point of no return, where its air is squeezed too small for any deeper water to hold it up.
 2. **Throw it,** by dragging in the water or with the sliders. It overshoots, rebounds and drifts, and the trace beside the sea draws its depth.
 3. **Keep it in an animal's ring** until the ring fills. A Humboldt squid steals pods, and is never full.
 
-A night is worth three stars, less one for each wasted pod and one for asking the skipper, and never fewer than one if you win. The browser keeps your best stars, but not a night that's in progress. T throws, H hurries, R starts over and ? opens the help.
+A guest that has eaten ignores pods, and a night ends only when it's won or out of pods. It's worth three stars, less one for each wasted pod and one for asking the skipper, and never fewer than one if you win. The browser keeps your best stars, but not an attempt, and the page opens on the first night that you haven't won. T throws, H hurries, R starts over and ? opens the help.
+
+### The skipper
+
+He has a written plan for each guest. He advises just when a pod can be thrown, there's a pod for each hungry guest, and there's ballast for all of those guests' plans. He then loads and aims the first hungry guest's. Otherwise he changes and charges nothing, and says what's short. His price is paid once, and lasts through starting over, until you sail elsewhere.
+
+Between dives, the page warns if there are too few pods, or else if there's too little ballast for his plans. **That warning counts only his plans.** Lighter pods may still win, so you can go on throwing, and nothing tells you whether they will.
+
+### Open water
+
+The browser keeps the latest sea that any tab made. The compass and night 8's closing button go to it, and make one only if none is kept or it can't be read. In open water the compass does nothing. Only "Find a new sea" replaces it, and that's offered there whether or not the sea is won. Another tab's new sea never disturbs an attempt.
 
 ## The rules that it keeps
 
@@ -37,29 +38,31 @@ These are proved, for every sea, pod and throw:
 - **The forecast is exact.** The point of no return is the first depth from which the pod sinks all the way down. The resting depths are just those where it stops being heavier than the water, and the forecast's sentence names them all. No sea in open water has a layer that weighs exactly what a pod without air does, which would let it stop anywhere.
 - **Ballast comes in whole pieces from a limited stock.** Every piece and every pod is either aboard or was thrown. A throw is refused just when there's no pod or too little ballast for it, it's out of range, a pod is still in the water or every guest is fed. A refused throw changes nothing.
 - **A pod feeds only the first animal that it stays beside for long enough.** The stay is unbroken, and inside an ellipse that reaches 90 m to each side and 40 m up and down, in whole meters. If any animal that is still hungry gets such a stay, the pod is eaten then, and a tie goes to the one that's listed first. The guest that ate it stops waiting, and no other animal does. A thief is never full.
-- **The skipper's advice works.** It's a throw that can be made now, and feeds a guest who is waiting. There's none just when none of the night's written plans would, though some other throw might.
+- **Following the skipper wins.** Once he has advised, throwing just what he advises wins that attempt, and wastes no more pods. He advises, and charges, just when the rule above says. This rests on each plan feeding its own guest: the build plays the eight nights' plans, and open water plays a sea's as it makes it, and is proved to use no sea that fails.
+- **A sea is only made when it's asked for,** by "Find a new sea", or when no kept sea could be read.
 - **The rings agree with the meal.** The share of a ring to fill grows evenly over that animal's own wait. None is full before a dive's last tick, and the diner's is full then. A lost pod's longest stay beside any waiting animal is shorter than that animal's wait.
 - **The dive to show is the one under way,** or else the last of this attempt to land. The dives that are kept for the trace are at most four, and end with this attempt's latest. Starting over keeps them, apart from one that's still under way.
 - **No dive runs off the trace.** Each tick that's drawn is within the time axis. Turning it into pixels is only tested.
+- **The trace's cross, its label and both axes' labels have places that don't touch,** wherever the cross is, on a trace from 200 by 300 pixels to 10,000 each way. That they're drawn there is only sampled, and that the words fit was only checked by eye.
 - **Stars are only saved for a night that was won, and for that night,** once each of its guests has eaten in one attempt. They're three, less the wasted pods and the skipper's price, and at least one. None are saved for open water. Recording them changes no other night, and never replaces a better result.
-- **No sound is started while the sound is off.**
+- **No sound is started while the sound is off,** and the audio isn't woken.
 
-The proofs about dives cover the calls that return, so they don't rule out a panic. Those about saving and sound rest on Stet's experimental model of a page. Apart from the time axis, no proof says what a view or a canvas shows.
-
-This is checked as the game runs: a sea in open water is only used if each guest's plan feeds it.
+The proofs about dives cover the calls that return, so they don't rule out a panic. Those about saving and sound rest on Stet's experimental model of a page. Apart from those about the trace, no proof says what a view or a canvas shows.
 
 These are only tested:
 
 - How large the push and the drag are, and so the overshoot, the rebound, and that a pod does settle where the forecast says. Whole dives in generated seas are compared, down and across, with a plain model in floating point that's told which meter the pod is in. A dive's first second is also compared with one that isn't.
 - How long each species waits, and that a second has 60 ticks.
-- That each night can be won without waste, as can the seas of open water that the tests draw, and that none of the eight nights balances a pod all through a layer.
+- That each night starts with enough aboard for the skipper, as do the seas of open water that the tests draw, and that none of the eight nights balances a pod all through a layer.
 - That the page plays a dive at the right pace, and lands it just at its last tick, which is checked after every event of every page test.
-- That each sound's notes reach the speaker, and that turning the sound off, in any tab, cuts short what's playing.
+- That each sound's notes reach the speaker, that each click, release or key press wakes it unless the sound is off, and that turning the sound off, in any tab, cuts short what's playing.
 - That a drag only lasts while its pod can be thrown, and that starting over puts no ballast back on a pod but what the last one had. These are also checked after every event.
-- That a win does get saved, and is added to what's there, even with two tabs open. The proof only rules out saving at other times.
-- What the page says and draws, and its controls: the readings, the reports, the lines, the rings, the trace with its cross and its earlier dives, dragging and the keys. The drawings are sampled at a few pixels, so a canvas's words can't be read back. The labels of the lines, the cross and the time axis are tested before they're drawn.
+- That every win of a numbered night does get saved, which is checked after every event, and is added to what's there, even with two tabs open. The proof only rules out saving at other times.
+- That a sea does get kept, that the compass returns to it, and that neither the compass nor another tab disturbs an attempt there.
+- That the skipper's message covers no control and isn't under his tooltip, and that the report covers neither picture and doesn't move the sea. Each is tried in five sizes of window, from 320 pixels wide.
+- What the page says and draws, and its controls: the readings, the reports, the warnings, the load that the skipper sets, the lines, the arrowheads, the rings, the trace with its cross and its earlier dives, dragging and the keys. The drawings are sampled at a few pixels, so a canvas's words can't be read back. The labels of the lines, the cross and the time axis are tested before they're drawn.
 
-The few lines that have the browser play a note aren't tested, and nor is how it sounds. Nor is the wording of the canvases' other labels: the layers' densities, the animals' depths, the aim and the depth axis.
+The few lines that have the browser start its audio and play a note aren't tested, and nor is how it sounds. Nor is the wording of the canvases' other labels: the layers' densities, the animals' depths, the aim and the depth axis.
 
 ## Choices that the brief left open
 
@@ -69,7 +72,10 @@ The few lines that have the browser play a note aren't tested, and nor is how it
 - A pod has to stay for 1.5 seconds beside a gulper eel or a Humboldt squid, 2 beside a lanternfish or an anglerfish, 2.5 beside a hatchetfish, a barreleye or the oarfish, and 3 beside a vampire squid.
 - A pod that's very nearly balanced moves so slowly that it can dissolve well short of its gold line.
 - A pod gets no more ballast than is left. Starting over keeps the aim and the load that was last thrown, unless you've changed them since.
-- A drag ends if a key throws its pod, or the boat sails.
+- A drag ends without a throw if a key throws its pod, the boat sails or a context menu opens.
+- If pods and ballast are both short, the skipper names the pods. What he says stays until you throw, start over or sail.
+- A stay of under a tenth of a second reads "less than 0.1 s", and so does any other time that would round to 0.0.
+- A sea is kept as its seed, so a change to how seas are made would replace it. A test pins one seed's sea.
 - The trace keeps the last four dives at a place. Its time axis stretches to fit the longest, but counts a dive that's under way only as far as it has got.
 - Every night is open from the start.
 
@@ -77,4 +83,4 @@ The few lines that have the browser play a note aren't tested, and nor is how it
 
 It's all in site/src. rules/ has the physics, the feeding, the stock and the nights, with their claims, and knows nothing of the page. A dive is worked out in whole numbers at the throw, and the page plays it back. The parts of the state that have to agree are one record, in rules/station.stet. game.stet holds that, with the load, the aim and the clock. paint/ draws on the canvases, speaker.stet has the browser play notes, and app.stet puts the views together.
 
-The page uses Stet's look, icons, dialog, shortcuts, toasts and tooltips. It leaves out the tabs widget for picking a night, because tabs select as the arrow keys pass over them, which would abandon the night in progress.
+The page uses Stet's look, icons, dialog, shortcuts and tooltips. It leaves out toasts, because on a phone one lies over the controls wherever it's put. It also leaves out the tabs widget for picking a night, because tabs select as the arrow keys pass over them, which would abandon the night in progress.
