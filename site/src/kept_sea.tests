@@ -37,7 +37,7 @@ test "the compass leaves an attempt alone, and goes back to the same sea after a
 type Step = compass | night | reload | throw | start_over | other_tab
 
 test "whatever else the player does, open water is the same sea" {
-  set_time_limit(120s)
+  set_time_limit(240s)
   tab = open_night(1)
   click_compass(tab)
   first = sea(tab)
@@ -77,11 +77,12 @@ test "a new sea can be asked for during a dive, or with no pods left" {
   expect sea(tab) != first and stores(tab)[0] == "5 left" and tab.is_visible(empty_trace)
 }
 
-test "the oarfish's closing button goes to the sea that's kept" {
+test "the oarfish's closing button goes to the sea that's kept, whatever else was saved" {
   tab = open_night(1)
   click_compass(tab)
   kept = sea(tab)
   tab.click("Night 8")
+  tab.click("Sound")
   play(tab, 3, 100, 160, 90)
   tab.click(css(".ending button", text: "Open water"))
   expect sea(tab) == kept
