@@ -17,6 +17,24 @@ It's written in Stet, whose pages are experimental. It has only been tried in Ch
 
 A guest that has eaten ignores pods, and a night ends only when it's won or out of pods. It's worth three stars, less one for each wasted pod and one for asking the skipper, and never fewer than one if you win. The browser keeps your best stars, but not an attempt, and the page opens on the first night that you haven't won. T throws, H hurries, R starts over and ? opens the help.
 
+### Hints
+
+The report of a pod that's lost or stolen ends with the first of these that applies:
+
+1. Splash further left or right, if this load and force would have fed a guest from another splash. It points to the nearest, and left in a tie.
+2. Throw softer or harder, if this load would have fed one at another force, from any splash. It points to the nearest, and softer in a tie.
+3. No throw of this load would have fed a guest.
+
+Only the sliders' throws count, and only the guests who were hungry at that throw. Thieves steal as ever, and what's left aboard makes no difference. A hint is free, and never shows before its dive ends.
+
+### The log, and looking back
+
+The log lists the latest 12 finished dives at this place, newest first, numbered in the order thrown. Starting over keeps it, and sailing elsewhere or reloading empties it. A dive that's under way or was taken back has no row and uses no number.
+
+Whenever no pod is in the water, you can pick a row. The pictures then show that dive alone, with its own lines, report and hint, and the animals as they were. A time slider starts at its end, and moves by single ticks, silently. Looking back changes nothing aboard. It ends with Escape, "Back to the deck", setting a load or an aim, throwing, starting over or sailing.
+
+While a pod can be thrown, "Load this again" puts that dive's load and aim on deck, and ends looking back. If too little ballast is left, it says so and changes nothing.
+
 ### The skipper
 
 He has a written plan for each guest. He advises just when a pod can be thrown, there's a pod for each hungry guest, and there's ballast for all of those guests' plans. He then loads and aims the first hungry guest's. Otherwise he changes and charges nothing, and says what's short. His price is paid once, and lasts through starting over, until you sail elsewhere.
@@ -25,7 +43,7 @@ Between dives, the page warns if there are too few pods, or else if there's too 
 
 ### Open water
 
-The browser keeps the latest sea that any tab made. The compass and night 8's closing button go to it, and make one only if none is kept or it can't be read. In open water the compass does nothing. Only "Find a new sea" replaces it, and that's offered there whether or not the sea is won. Another tab's new sea never disturbs an attempt.
+The browser keeps the latest sea that any tab made. The compass and night 8's closing button go to it, and make one only if none is kept or it can't be read. In open water the compass does nothing. Only "Find a new sea" replaces it, and that's offered there whether or not the sea is won. Winning doesn't give that button the focus. Another tab's new sea never disturbs an attempt.
 
 ## The rules that it keeps
 
