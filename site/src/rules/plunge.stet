@@ -163,6 +163,91 @@ pub fn plunge(sea: Sea, pod: Pod, throw: Throw) -> Plunge {
   Plunge { path, loss: :dissolved }
 }
 
+// Where a pod would be at each tick, measured from its splash, if the sea had no sides. Currents
+// depend on depth alone, so one course stands for every splash at this force.
+pub fn course(sea: Sea, pod: Pod, force: Force) -> List<Point> {
+  claim every tick, point in result {
+    point == motion_after(tick, sea, pod, Throw { splash: 0, force }).at
+  }
+
+  claim result.size == longest_dive + 1
+    or (result.size > 1 and result.last() is some(end) and (end.y == 0 or has_sunk(end, sea, pod)))
+
+  var motion = Motion { at: Point { x: 0, y: 0 }, drifting: 0, sinking: force * 10 * per_meter }
+  var path: List<Point> = [motion.at]
+  for ticks in 0..longest_dive {
+    spec throw = Throw { splash: 0, force }
+
+    invariant path.size == ticks + 1 and motion == motion_after(ticks, sea, pod, throw)
+    invariant every tick, point in path { point == motion_after(tick, sea, pod, throw).at }
+
+    motion = motion.after_tick(sea, pod)
+    path.push(motion.at)
+    if loss_at(motion.at, sea, pod) is some(:surfaced | :sank) { break }
+  }
+
+  path
+}
+
+// A point of a course, for a pod that splashed here.
+pub fn Point.from(self, splash: Across) -> Point { Point { x: @x + splash * per_meter, y: @y } }
+
+// A pod follows its course for as long as it's in the water.
+pub proof fn plunge_follows_its_course(sea: Sea, pod: Pod, throw: Throw) {
+  spec path = plunge(sea, pod, throw).path
+  spec whole = course(sea, pod, throw.force)
+  claim path.size <= whole.size
+  claim every tick, point in path { point == whole[tick].from(throw.splash) }
+
+  prove every tick in 0..=longest_dive { is_on_course(tick, sea, pod, throw) } by {
+    stays_on_course(tick, sea, pod, throw)
+  }
+}
+
+spec fn is_shifted(motion: Motion, base: Motion, splash: Across) -> Bool {
+  motion.at.x == base.at.x + splash * 1000
+    and motion.at.y == base.at.y
+    and motion.drifting == base.drifting
+    and motion.sinking == base.sinking
+}
+
+// These bounds are loose. They're only there to show that a tick's sums can't overflow.
+spec fn is_bounded(motion: Motion, ticks: Int) -> Bool {
+  motion.at.x.abs() <= 1000 * ticks
+    and motion.drifting.abs() <= 60_000
+    and motion.sinking.abs() <= 1_000_000 * (ticks + 1)
+}
+
+spec fn is_on_course(ticks: Int, sea: Sea, pod: Pod, throw: Throw) -> Bool {
+  base = motion_after(ticks, sea, pod, Throw { splash: 0, force: throw.force })
+  is_shifted(motion_after(ticks, sea, pod, throw), base, throw.splash) and is_bounded(base, ticks)
+}
+
+proof fn stays_on_course(ticks: Int, sea: Sea, pod: Pod, throw: Throw) {
+  require 0 <= ticks <= longest_dive
+  claim is_on_course(ticks, sea, pod, throw)
+
+  if ticks == 0 { return }
+  stays_on_course(ticks - 1, sea, pod, throw)
+  motion = motion_after(ticks - 1, sea, pod, throw)
+  base = motion_after(ticks - 1, sea, pod, Throw { splash: 0, force: throw.force })
+  tick_keeps_the_shift(motion, base, throw.splash, ticks - 1, sea, pod)
+}
+
+proof fn tick_keeps_the_shift(
+  motion: Motion,
+  base: Motion,
+  splash: Across,
+  ticks: Int,
+  sea: Sea,
+  pod: Pod,
+) {
+  require is_shifted(motion, base, splash) and is_bounded(base, ticks) and ticks < longest_dive
+  claim motion.after_tick(sea, pod) returns _ and base.after_tick(sea, pod) returns _
+  claim is_shifted(motion.after_tick(sea, pod), base.after_tick(sea, pod), splash)
+  claim is_bounded(base.after_tick(sea, pod), ticks + 1)
+}
+
 pub spec fn never_rises_from(path: [Point], depth: Depth) -> Bool {
   every tick in 1..path.size {
     if path[tick - 1].depth() >= depth { path[tick].y >= path[tick - 1].y }
