@@ -1,8 +1,13 @@
 // The boat's time at one place: which night it is, the attempt in progress, and the dives on show.
-import ./chart { Plan }
+import ./animal { Animal }
+import ./chart { Chart, Plan }
 import ./dive { Dive }
+import ./dive_log { DiveLog, Entry }
+import ./hint { Search, is_right }
 import ./nights { nights }
 import ./open_water
+import ./pod { Pod }
+import ./setup { Setup }
 import ./voyage { Voyage }
 
 const dives_kept = 4
@@ -28,6 +33,9 @@ pub type Station {
   pub readonly dives: List<Dive> = [],
   // It's only cleared by sailing elsewhere, since starting over keeps the load that was advised.
   pub readonly was_advised: Bool = false,
+  pub readonly dive_log: DiveLog = DiveLog(),
+  // The hint for a miss that's under way. It's private, so nothing can show it early.
+  search: Search? = none,
 }
   // A night is played on its own chart.
   claim if @night is some(night) { night < nights.size and @voyage.chart == nights[night] }
@@ -38,6 +46,16 @@ pub type Station {
   }
   // The dives on show end with this attempt's, as many as four of them.
   claim @dives.size <= 4 and @dives.ends_with(last_four(thrown(@voyage)))
+  // The page reports on the top row of the log.
+  claim if @voyage.finished.last() is some(dive) { @dive_log.entries.first()?.dive == dive }
+  claim every entry in @dive_log.entries { has_right_hint(entry, @voyage.chart) }
+  claim match @search {
+    some(search) => @voyage.under_way is some(dive)
+      and dive.guest() is none
+      and is_setup_for(search.setup, @voyage.chart, @voyage.waiting, dive.pod)
+      and search.miss == dive.throw
+    none => @voyage.under_way is none or @voyage.under_way?.guest() is not none
+  }
   // Only sailing elsewhere, which makes a new Station, changes the place or clears the skipper's
   // price.
   claim every method {
@@ -45,6 +63,20 @@ pub type Station {
       and @voyage.chart == old @voyage.chart
       and (@was_advised or not old @was_advised)
   }
+
+// Just the pods that fed no guest have a hint, and it's right for those who were waiting then.
+spec fn has_right_hint(entry: Entry, chart: Chart) -> Bool {
+  hint = entry.hint else return entry.dive.guest() is not none
+  setup = Setup { sea: chart.sea, boat: chart.boat, waiting: entry.waiting, pod: entry.dive.pod }
+  entry.dive.guest() is none and is_right(hint, setup, entry.dive.throw)
+}
+
+spec fn is_setup_for(setup: Setup, chart: Chart, waiting: [Animal], pod: Pod) -> Bool {
+  setup.sea == chart.sea
+    and setup.boat == chart.boat
+    and setup.waiting == waiting
+    and setup.pod == pod
+}
 
 spec fn thrown(voyage: Voyage) -> [Dive] {
   if voyage.under_way is some(dive) { voyage.finished + [dive] } else { voyage.finished }
@@ -55,14 +87,14 @@ spec fn last_four(dives: [Dive]) -> [Dive] { dives[max(dives.size - 4, 0)..] }
 pub fn Station.on_night(night: Size) -> Station {
   require night < nights.size
   claim result.night == night and result.voyage == Voyage(nights[night])
-  claim result.dives.is_empty() and not result.was_advised
+  claim result.dives.is_empty() and not result.was_advised and result.dive_log.total == 0
 
   Station { night, voyage: Voyage(nights[night]) }
 }
 
 pub fn Station.in_open_water(seed: Int) -> Station {
   claim result.night is none and result.voyage == Voyage(open_water.chart(seed))
-  claim result.dives.is_empty() and not result.was_advised
+  claim result.dives.is_empty() and not result.was_advised and result.dive_log.total == 0
 
   Station { night: none, voyage: Voyage(open_water.chart(seed)) }
 }
@@ -76,22 +108,58 @@ pub fn Station.throw(edit self, plan: Plan) {
   }
 
   claim @voyage.finished == old @voyage.finished and @was_advised == old @was_advised
+  claim @dive_log == old @dive_log
 
   @voyage.throw(plan)
   if @dives.size == dives_kept { _ = @dives.remove(0) }
-  @dives.push(@voyage.under_way else panic("a throw starts a dive"))
+  dive = @voyage.under_way else panic("a throw starts a dive")
+  @dives.push(dive)
+  if dive.guest() is none {
+    chart = @voyage.chart
+    setup = Setup { sea: chart.sea, boat: chart.boat, waiting: @voyage.waiting, pod: plan.pod }
+    @search = Search(setup, plan.throw)
+  }
+}
+
+pub fn Station.needs_hint(self) -> Bool { @search is some(search) and search.hint is none }
+
+// Gets on with the hint, so that landing has less of it left to do.
+pub fn Station.work_on_hint(edit self, steps: Size) {
+  claim @voyage == old @voyage and @dives == old @dives
+  claim @dive_log == old @dive_log and @was_advised == old @was_advised
+
+  if edit @search is some(search) {
+    for _ in 0..steps { search.step() }
+  }
 }
 
 pub fn Station.land(edit self) {
   claim @voyage.under_way is none and @voyage.finished == thrown(old @voyage)
   claim @dives == old @dives and @was_advised == old @was_advised
 
+  // The dive gets the top row of the log, and the others move down as they are.
+  claim if old @voyage.under_way is some(dive) {
+    @dive_log.total == old @dive_log.total + 1
+      and @dive_log.entries[0].dive == dive
+      and @dive_log.entries[0].waiting == old @voyage.waiting
+      and every row in 1..@dive_log.entries.size {
+        @dive_log.entries[row] == (old @dive_log.entries)[row - 1]
+      }
+  } else {
+    @dive_log == old @dive_log
+  }
+
+  dive = @voyage.under_way else return
+  hint = if edit @search is some(search) { search.finish() } else { none }
+  @dive_log.add(dive, @voyage.waiting, hint)
+  @search = none
   @voyage.land()
 }
 
 // The earlier dives stay, for the player to improve on, but one that's under way is taken back.
 pub fn Station.start_over(edit self) {
   claim @voyage == Voyage(@voyage.chart) and @was_advised == old @was_advised
+  claim @dive_log == old @dive_log
   claim if old @voyage.under_way is some(dive) {
     @dives + [dive] == old @dives
   } else {
@@ -100,12 +168,13 @@ pub fn Station.start_over(edit self) {
 
   if @voyage.under_way is not none { _ = @dives.pop() }
   @voyage = Voyage(@voyage.chart)
+  @search = none
 }
 
 // The next plan on the way to a win. The skipper charges nothing if there isn't one.
 pub fn Station.take_advice(edit self) -> Plan? {
   claim result == @voyage.advice() and @was_advised == (old @was_advised or result is not none)
-  claim @voyage == old @voyage and @dives == old @dives
+  claim @voyage == old @voyage and @dives == old @dives and @dive_log == old @dive_log
 
   plan = try @voyage.advice()
   @was_advised = true

@@ -49,3 +49,39 @@ test "there's a win only once the last guest's pod has landed, and it goes on st
   station.start_over()
   expect station.win() is none
 }
+
+fn numbers(station: Station) -> List<Int> { station.dive_log.entries.map(entry => entry.number) }
+
+test "the log keeps twelve dives through starting over, and none that's taken back" {
+  var station = Station.on_night(0)
+  for force in 11..=23 {
+    if station.voyage.pods == 0 { station.start_over() }
+    send(edit station, floater(force))
+  }
+
+  expect numbers(station) == [13, 12, 11, 10, 9, 8, 7, 6, 5, 4, 3, 2]
+  expect station.dive_log.entries.all(entry => entry.dive.throw.force == 10 + entry.number)
+  earlier = station.dive_log
+  station.throw(floater(99))
+  expect station.dive_log == earlier
+  station.start_over()
+  station.land()
+  expect station.dive_log == earlier
+  send(edit station, good)
+  expect numbers(station) == [14, 13, 12, 11, 10, 9, 8, 7, 6, 5, 4, 3]
+  expect station.dive_log.entries[0].hint is none and station.dive_log.entry(2) is none
+}
+
+test "a hint is for those who were hungry then, however much of it was done before landing" {
+  steps = each(0, 1, 40, 200)
+  stolen = Plan { pod: Pod { ballast: 3, air: 95 }, throw: Throw { splash: 700, force: 40 } }
+  var station = Station.on_night(6)
+  for plan in [stolen, nights[6].advice[1], stolen] {
+    station.throw(plan)
+    station.work_on_hint(steps)
+    station.land()
+  }
+
+  expect station.dive_log.entries.map(entry => entry.hint) == [:no_throw, none, :further_left]
+  expect station.dive_log.entries.map(entry => entry.waiting.size) == [3, 4, 4]
+}
