@@ -13,6 +13,9 @@ const first_pod = Pod { ballast: 2, air: 80 }
 const first_force = 30
 const hurried_pace = 4.0
 
+// A whole hint can take longer than a frame, so it's spread over the pod's time in the air.
+const hint_steps_per_frame = 5
+
 live saved = storage.slot("logbook", Logbook())
 pub live log = @saved.value
 
@@ -23,6 +26,7 @@ var station = Station.on_night(@log.next_night(nights.size))
 pub live night = @station.night
 pub live voyage = @station.voyage
 pub live dives = @station.dives
+pub live dive_log = @station.dive_log
 pub live was_advised = @station.was_advised
 
 // Every win of a numbered night is in the logbook, whatever it's worth.
@@ -117,6 +121,7 @@ pub fn advance(seconds: F64) {
   pace = if @is_diving and @is_hurrying { hurried_pace } else { 1.0 }
   @clock = min(earlier + seconds * pace * F64(ticks_per_second), end + afterglow_ticks)
   for cue in (Playback { dive, clock: @clock }).cues_since(earlier) { sound.play(cue) }
+  if @station.needs_hint() { @station.work_on_hint(hint_steps_per_frame) }
   if @is_diving and @clock >= end { land() }
 }
 

@@ -54,3 +54,5 @@ pub fn play(tab: BrowserTab, pieces: Int, air: Int, splash: Int, force: Int) {
 pub fn is_diving(tab: BrowserTab) -> Bool { tab.count(css("#throw[aria-disabled=true]")) == 1 }
 
 pub fn stores(tab: BrowserTab) -> List<Text> { tab.texts(css(".stores .left")) }
+
+pub fn report(tab: BrowserTab) -> Text { tab.texts(css(".report")).join("") }

@@ -17,11 +17,19 @@
 /* A finger can scroll the page from the sea, except when it would be aiming. */
 .ready { cursor: crosshair; touch-action: none }
 
+@media (max-width: 72rem) {
+  .report { --lines: 3 }
+}
+
 @media (max-width: 60rem) {
   .sea { height: max(50svh, 19rem) }
   .report { padding: 0 0.5rem; font-size: 0.85rem }
 }
 
 @media (max-width: 36rem) {
-  .report { --lines: 3 }
+  .report { --lines: 4 }
+}
+
+@media (max-width: 23.5rem) {
+  .report { font-size: 0.75rem }
 }

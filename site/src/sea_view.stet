@@ -33,8 +33,8 @@ fn caption() -> Text {
   }
 
   if aiming.is_dragging { return "Let go here to keep the pod." }
-  dive = game.voyage.finished.last() else return "Drag in the water to aim, and let go to throw."
-  words.report(dive, game.voyage)
+  if game.voyage.finished.is_empty() { return "Drag in the water to aim, and let go to throw." }
+  words.report(game.dive_log.entries[0], game.voyage.chart.sea)
 }
 
 pub view SeaView() {

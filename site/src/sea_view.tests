@@ -188,6 +188,7 @@ test "in any window, a report is clear of both pictures, and nothing moves as it
   expect layout(tab) == at_first
   wait(8s)
   expect tab.has_text(css(".report"), "less than 0.1 s after the splash. It was beside the oarfish")
+  expect tab.has_text(css(".report"), "needed. No throw of this load would have fed a guest.")
   expect layout(tab) == at_first
   report = tab.bounding_box(css(".report"))
   expect tab.bounding_boxes(css("canvas, .bench")).all(box => not box.overlaps(report))

@@ -29,7 +29,7 @@ test "too hard a plunge is traced to the seabed, and marked where it was lost" {
   wait(1s)
   expect not tab.is_visible("Throw a pod, and its depth is traced here.")
   expect tab.texts(css(".report"))
-    == ["Its air was squeezed past recovery at 555 m, 2.2 s after the splash."]
+    == ["Its air was squeezed past recovery at 555 m, 2.2 s after the splash. Try a softer throw."]
 
   // The air is 140 ml × 300 / 1,300, and the pod displaces 1.0323 liters at 1,058 g.
   expect readings(tab) == ["1,000 m", "32.3 ml", "1,110.0 g", "1,092.2 g"]
@@ -143,7 +143,8 @@ test "too soft a plunge floats back" {
   tab = open_night(3)
   load(tab, 2, 140, 0, 25)
   throw_and_wait(tab)
-  expect tab.texts(css(".report")) == ["It floated back up from 96 m, and a gull took it."]
+  expect tab.texts(css(".report"))
+    == ["It floated back up from 96 m, and a gull took it. Try a harder throw."]
 }
 
 test "a cross near the seabed is drawn where there are no words" {

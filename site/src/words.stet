@@ -1,7 +1,11 @@
 // What the page says about a night, as plain functions.
+import ./rules/animal { Animal }
 import ./rules/dive { Dive }
+import ./rules/dive_log { Entry }
+import ./rules/hint { Hint }
 import ./rules/plunge { ticks_per_second }
 import ./rules/pod { Forecast }
+import ./rules/sea { Sea }
 import ./rules/voyage { Shortage, Voyage }
 
 // The picture of the sea, for someone who can't see it.
@@ -57,7 +61,20 @@ fn seconds(ticks: Int) -> Text {
 }
 
 // What became of a pod, and what to try next.
-pub fn report(dive: Dive, voyage: Voyage) -> Text {
+pub fn report(entry: Entry, sea: Sea) -> Text {
+  text = ending(entry.dive, sea, entry.waiting)
+  if entry.hint is some(hint) { "{text} {suggestion(hint)}" } else { text }
+}
+
+table suggestion(hint: Hint) -> Str {
+  :further_left  => "Try a splash further left."
+  :further_right => "Try a splash further right."
+  :softer        => "Try a softer throw."
+  :harder        => "Try a harder throw."
+  :no_throw      => "No throw of this load would have fed a guest."
+}
+
+fn ending(dive: Dive, sea: Sea, waiting: [Animal]) -> Text {
   depth = dive.path[dive.last_tick()].depth()
   loss = match dive.ending {
     :eaten(diner) if diner.is_guest() => return "The {diner.species.title} ate it at {depth} m."
@@ -65,9 +82,9 @@ pub fn report(dive: Dive, voyage: Voyage) -> Text {
     :lost(loss) => loss
   }
 
-  no_return = dive.pod.point_of_no_return(voyage.chart.sea)
+  no_return = dive.pod.point_of_no_return(sea)
   if dive.doomed_at is some(tick) and no_return is some(point) {
-    return doom(point, tick) + near_miss(dive, voyage)
+    return doom(point, tick) + near_miss(dive, waiting)
   }
 
   deepest = dive.path.map(point => point.depth()).max() else depth
@@ -78,7 +95,7 @@ pub fn report(dive: Dive, voyage: Voyage) -> Text {
     :sank => panic("a pod that sank is always doomed")
   }
 
-  story + near_miss(dive, voyage)
+  story + near_miss(dive, waiting)
 }
 
 fn doom(depth: Int, tick: Int) -> Text {
@@ -90,8 +107,8 @@ fn doom(depth: Int, tick: Int) -> Text {
 }
 
 // It names the hungry guest that the pod stayed longest beside, if there was one.
-fn near_miss(dive: Dive, voyage: Voyage) -> Text {
-  guests = voyage.waiting.filter(animal => animal.is_guest())
+fn near_miss(dive: Dive, waiting: [Animal]) -> Text {
+  guests = waiting.filter(animal => animal.is_guest())
   guest = guests.max_by(animal => animal.longest_stay(dive.path)) else return ""
   stay = guest.longest_stay(dive.path)
   if stay == 0 { return "" }

@@ -1,4 +1,3 @@
-import ./rules/animal { Animal }
 import ./rules/chart { Plan }
 import ./rules/nights { nights }
 import ./rules/plunge { Point, Throw }
@@ -9,7 +8,7 @@ fn report_of(night: Int, ballast: Int, air: Int, splash: Int, force: Int) -> Tex
   var voyage = Voyage(nights[night - 1])
   voyage.throw(Plan { pod: Pod { ballast, air }, throw: Throw { splash, force } })
   voyage.land()
-  report(voyage.finished[0], voyage)
+  ending(voyage.finished[0], voyage.chart.sea, voyage.waiting)
 }
 
 test "each way for a dive to end has its own report" {
@@ -50,9 +49,9 @@ test "a near miss is the longest with a hungry guest, and never reads as long en
   path = beside(fed, 300) + beside(barreleye, 30) + beside(vampire, 179) + beside(barreleye, 20)
   Plan { pod, throw } = nights[6].advice[0]
   dive = Dive { pod, throw, path, ending: :lost(:dissolved), doomed_at: none }
-  expect near_miss(dive, after_one_meal())
+  expect near_miss(dive, after_one_meal().waiting)
     == " It was beside the vampire squid for 2.9 s of the 3.0 s needed."
-  expect near_miss(Dive { ..dive, path: beside(thief, 80) }, after_one_meal()) == ""
+  expect near_miss(Dive { ..dive, path: beside(thief, 80) }, after_one_meal().waiting) == ""
 }
 
 test "every stay is given in whole tenths, and no time in a report reads as none" {
@@ -61,7 +60,7 @@ test "every stay is given in whole tenths, and no time in a report reads as none
   path = beside(nights[6].animals[2], ticks)
   dive = Dive { pod, throw, path, ending: :lost(:dissolved), doomed_at: none }
   stay = if ticks < 6 { "less than 0.1" } else { "{ticks / 60}.{ticks % 60 / 6}" }
-  expect near_miss(dive, after_one_meal()).ends_with(" for {stay} s of the 3.0 s needed.")
+  expect near_miss(dive, after_one_meal().waiting).ends_with(" for {stay} s of the 3.0 s needed.")
   expect not doom(14, ticks).contains(" 0.0 s")
 }
 
