@@ -20,7 +20,7 @@ body, .game { background: var(--hull) }
   display: grid;
   grid-template-rows: auto minmax(0, 1fr);
   height: 100dvh;
-  min-height: 37rem;
+  min-height: 45rem;
 }
 
 .game > header {
@@ -42,6 +42,7 @@ main {
     "briefing sea trace" auto
     "bench sea trace" minmax(0, 1fr)
     "bench report report" auto
+    "bench log log" auto
     / 20.5rem minmax(0, 1fr) clamp(13rem, 19vw, 22rem);
 }
 

@@ -7,6 +7,7 @@ import ./bench { Bench }
 import ./ending { NewSeaButton }
 import ./game
 import ./help
+import ./log_view { LogView }
 import ./rules/nights { nights }
 import ./rules/station { Station }
 import ./sea_view { SeaView }
@@ -96,6 +97,7 @@ view Page() {
       </section>
       <SeaView/>
       <Bench/>
+      <LogView/>
       <TraceView/>
     </main>
     if @shows_help { <help.Help on.close={@shows_help = false}/> }

@@ -56,3 +56,8 @@ pub fn is_diving(tab: BrowserTab) -> Bool { tab.count(css("#throw[aria-disabled=
 pub fn stores(tab: BrowserTab) -> List<Text> { tab.texts(css(".stores .left")) }
 
 pub fn report(tab: BrowserTab) -> Text { tab.texts(css(".report")).join("") }
+
+// The numbers of the log's rows, from the top.
+pub fn log_numbers(tab: BrowserTab) -> Text {
+  tab.texts(css(".log tbody td:first-child:not(:only-child)")).join(" ")
+}

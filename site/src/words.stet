@@ -119,6 +119,19 @@ fn near_miss(dive: Dive, waiting: [Animal]) -> Text {
     + " of the {seconds(guest.species.patience)} needed."
 }
 
+// The report in a few words, for the log.
+pub fn fate(dive: Dive) -> Text {
+  match dive.ending {
+    :eaten(diner) if diner.is_guest() => "Fed the {diner.species.title}"
+    :eaten(thief) => "Stolen by the {thief.species.title}"
+    :lost(_) if dive.doomed_at is not none => "Sank for good"
+    :lost(:surfaced) => "Floated back up"
+    :lost(:swept_away) => "Swept out of sight"
+    :lost(:dissolved) => "Dissolved"
+    :lost(:sank) => panic("a pod that sank is always doomed")
+  }
+}
+
 pub fn warning(shortage: Shortage, voyage: Voyage) -> Text {
   match shortage {
     :pods => "Too few pods are left to feed everyone."

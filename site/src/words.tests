@@ -19,6 +19,20 @@ test "each way for a dive to end has its own report" {
   expect report_of(2, 2, 80, 640, 30) == "It dissolved at 229 m, uneaten."
 }
 
+fn fate_of(night: Int, ballast: Int, air: Int, splash: Int, force: Int) -> Text {
+  chart = nights[night - 1]
+  fate(Dive(chart.sea, chart.animals, Pod { ballast, air }, Throw { splash, force }))
+}
+
+test "each way for a dive to end has its own words in the log" {
+  expect fate_of(1, 2, 80, 400, 30) == "Fed the lanternfish"
+  expect fate_of(5, 2, 65, 250, 30) == "Stolen by the Humboldt squid"
+  expect fate_of(1, 5, 0, 400, 30) == "Sank for good"
+  expect fate_of(1, 0, 80, 400, 30) == "Floated back up"
+  expect fate_of(5, 2, 0, 450, 100) == "Swept out of sight"
+  expect fate_of(2, 2, 80, 640, 30) == "Dissolved"
+}
+
 test "a near miss says how near it was" {
   expect report_of(6, 2, 10, 600, 58)
     .ends_with("It was beside the gulper eel for 1.1 s of the 1.5 s needed.")
