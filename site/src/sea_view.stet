@@ -17,7 +17,8 @@ fn animate(canvas: HTMLCanvasElement) {
     game.advance(min(now - last_frame, longest_frame_ms) / 1000.0)
     last_frame = now
     scene.paint(pen, begin_frame(pen, now), Scene {
-      voyage: game.voyage,
+      chart: game.voyage.chart,
+      waiting: game.voyage.waiting,
       forecast: if game.can_throw { game.forecast } else { game.dive_forecast },
       plan: if game.can_throw { Plan { pod: game.pod, throw: game.throw } } else { none },
       dives: game.dives,
@@ -42,7 +43,7 @@ pub view SeaView() {
     <canvas
       id="sea"
       role="img"
-      aria-label={words.describe(game.voyage)}
+      aria-label={words.describe(game.voyage.chart, game.voyage.waiting)}
       class.ready={game.can_throw}
       on.pointerdown={aiming.press(event)}
       on.pointermove={aiming.move(event)}

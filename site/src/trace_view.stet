@@ -12,7 +12,8 @@ fn animate(canvas: HTMLCanvasElement) {
   loop {
     _ = await Window.next_frame()
     trace.paint(pen, begin_frame(pen, 0.0), Scene {
-      voyage: game.voyage,
+      chart: game.voyage.chart,
+      waiting: game.voyage.waiting,
       forecast: game.dive_forecast,
       plan: none,
       dives: game.dives,

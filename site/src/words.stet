@@ -1,5 +1,6 @@
 // What the page says about a night, as plain functions.
 import ./rules/animal { Animal }
+import ./rules/chart { Chart }
 import ./rules/dive { Dive }
 import ./rules/dive_log { Entry }
 import ./rules/hint { Hint }
@@ -9,14 +10,14 @@ import ./rules/sea { Sea }
 import ./rules/voyage { Shortage, Voyage }
 
 // The picture of the sea, for someone who can't see it.
-pub fn describe(voyage: Voyage) -> Text {
+pub fn describe(chart: Chart, waiting: [Animal]) -> Text {
   var text = "The sea."
-  for layer in voyage.chart.sea.layers {
+  for layer in chart.sea.layers {
     text.add(" From {layer.top} m it flows {side(layer.current)} at {layer.current.abs()} m/s.")
   }
 
-  for animal in voyage.waiting {
-    place = offset(animal.x - voyage.chart.boat)
+  for animal in waiting {
+    place = offset(animal.x - chart.boat)
     text.add(" The {animal.species.title} waits at {animal.depth} m, {place}.")
   }
 

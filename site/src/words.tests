@@ -86,9 +86,10 @@ test "a point of no return that's passed at once isn't said to be passed at the 
 test "a guest that has eaten isn't said to wait, and a thief isn't said to go hungry" {
   voyage = after_one_meal()
   expect still_hungry(voyage) == "The barreleye and the vampire squid went hungry."
-  expect describe(Voyage(nights[6])).contains("lanternfish")
-    and not describe(voyage).contains("lanternfish")
-  expect describe(voyage).ends_with("The Humboldt squid waits at 435 m, 80 m left.")
+  expect describe(nights[6], nights[6].animals).contains("lanternfish")
+    and not describe(nights[6], voyage.waiting).contains("lanternfish")
+  expect describe(nights[6], voyage.waiting)
+    .ends_with("The Humboldt squid waits at 435 m, 80 m left.")
 }
 
 test "any throw on any night gets a report" (pod: Pod, splash: Int, force: u8) {

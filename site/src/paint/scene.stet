@@ -1,9 +1,9 @@
 // The main picture, from back to front.
 import ../playback { Playback }
-import ../rules/chart { Plan }
+import ../rules/animal { Animal }
+import ../rules/chart { Chart, Plan }
 import ../rules/dive { Dive }
 import ../rules/pod { Forecast }
-import ../rules/voyage { Voyage }
 import ./animals
 import ./forecast as marks
 import ./frame { Frame }
@@ -13,7 +13,9 @@ import ./strokes { Pen }
 import ./water
 
 pub data Scene {
-  voyage: read Voyage,
+  chart: read Chart,
+  // The chart's other animals have eaten.
+  waiting: [Animal],
   forecast: read Forecast?,
   // The throw that's being lined up, if one can be made.
   plan: Plan?,
@@ -26,24 +28,24 @@ pub fn Scene.playback(self) -> Playback? { Playback { dive: try @dives.last(), c
 pub fn Scene.earlier_dives(self) -> [Dive] { @dives[..max(@dives.size - 1, 0)] }
 
 pub fn paint(pen: Pen, frame: Frame, scene: Scene) {
-  (sea, boat) = (scene.voyage.chart.sea, scene.voyage.chart.boat)
+  (sea, boat) = (scene.chart.sea, scene.chart.boat)
   playback = scene.playback()
   sky.paint(pen, frame)
   water.paint(pen, frame, sea)
   if scene.forecast is some(forecast) {
     sunk_pod = playback?.sunk_at().map(point => frame.spot(point))
-    marks.paint(pen, frame, scene.voyage.chart, forecast, sunk_pod)
+    marks.paint(pen, frame, scene.chart, forecast, sunk_pod)
   }
 
   for dive in scene.earlier_dives() {
     pods.paint_wake(pen, frame, dive.path, "rgb(200 225 255 / 0.2)")
   }
 
-  for dive in scene.voyage.finished {
-    if dive.guest() is some(guest) { animals.paint_fed(pen, frame, sea, guest, playback) }
+  for guest in scene.chart.guests() {
+    if not scene.waiting.has(guest) { animals.paint_fed(pen, frame, sea, guest, playback) }
   }
 
-  for animal in scene.voyage.waiting { animals.paint_waiting(pen, frame, sea, animal, playback) }
+  for animal in scene.waiting { animals.paint_waiting(pen, frame, sea, animal, playback) }
   sky.paint_boat(pen, frame, boat)
   sky.paint_waves(pen, frame)
   if playback is some(shown) { pods.paint_dive(pen, frame, boat, shown) }

@@ -55,7 +55,7 @@ pub fn paint(pen: Pen, frame: Frame, scene: Scene) {
   playback = scene.playback()
   axes = Axes { frame, span: span_of(scene) }
   paint_grid(pen, axes)
-  for guest in scene.voyage.chart.guests() { paint_feeding_depths(pen, frame, guest) }
+  for guest in scene.chart.guests() { paint_feeding_depths(pen, frame, guest) }
 
   pen.save()
   pen.clip(Path2D("M{left_margin} 0 H{frame.width} V{frame.height} H{left_margin}Z"))
@@ -66,7 +66,7 @@ pub fn paint(pen: Pen, frame: Frame, scene: Scene) {
 
   pen.restore()
   shown = playback else return
-  paint_depths(pen, axes, scene.voyage.chart.sea, shown)
+  paint_depths(pen, axes, scene.chart.sea, shown)
   if shown.doomed_at() is some(tick) and scene.forecast?.no_return is some(depth) {
     paint_point_of_no_return(pen, axes, shown, tick, depth)
   }
