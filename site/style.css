@@ -39,11 +39,11 @@ h1 em { color: var(--coral) }
 main {
   display: grid;
   grid-template:
-    "briefing sea trace" auto
-    "bench sea trace" minmax(0, 1fr)
-    "bench report report" auto
-    "bench log log" auto
-    / 20.5rem minmax(0, 1fr) clamp(13rem, 19vw, 22rem);
+    "briefing sea sea trace" auto
+    "bench sea sea trace" minmax(0, 1fr)
+    "bench report report report" auto
+    "bench log time time" auto
+    / 20.5rem minmax(0, 1fr) 3.5rem clamp(13rem, 19vw, 22rem);
 }
 
 .briefing { grid-area: briefing; padding: 0.9rem 1.1rem 0 }

@@ -8,6 +8,8 @@ import ./ending { NewSeaButton }
 import ./game
 import ./help
 import ./log_view { LogView }
+import ./look_back
+import ./look_back_view { LookBackView }
 import ./rules/nights { nights }
 import ./rules/station { Station }
 import ./sea_view { SeaView }
@@ -37,7 +39,10 @@ var listener = shortcuts.Listener()
 
 fn press_key(event: KeyEvent) {
   sound.wake()
-  if event.key == "Escape" { aiming.cancel() }
+  if event.key == "Escape" {
+    aiming.cancel()
+    look_back.end()
+  }
 
   // A key that's held down would throw every pod aboard.
   if event.repeat { return }
@@ -98,6 +103,7 @@ view Page() {
       <SeaView/>
       <Bench/>
       <LogView/>
+      <LookBackView/>
       <TraceView/>
     </main>
     if @shows_help { <help.Help on.close={@shows_help = false}/> }

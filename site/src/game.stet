@@ -1,5 +1,6 @@
 // The night that's being played, the pod that's being made ready, and the dive that's being shown.
 import storage
+import ./look_back
 import ./playback { Playback, afterglow_ticks, toss_ticks }
 import ./rules/chart { Plan }
 import ./rules/logbook { Logbook }
@@ -50,15 +51,24 @@ pub live pod = Pod { ..@wanted, ballast: min(@wanted.ballast, @voyage.ballast) }
 tested claim @wanted.ballast == @pod.ballast or @wanted.ballast == @dives.last()?.pod.ballast
 
 pub live forecast = @pod.forecast(@voyage.chart.sea)
-pub live dive_forecast = @dives.last().map(dive => dive.pod.forecast(@voyage.chart.sea))
 pub live is_diving = @voyage.under_way is not none
 pub live stars = @station.stars()
 pub live can_throw = @voyage.refusal(Plan { pod: @pod, throw: @throw }) is none
 
-pub fn set_ballast(pieces: Pieces) { @wanted.ballast = pieces }
-pub fn set_air(air: Air) { @wanted.air = air }
-pub fn set_splash(x: Int) { @throw.splash = @voyage.chart.within_range(x) }
-pub fn set_force(force: Force) { @throw.force = force }
+pub fn set_ballast(pieces: Pieces) { set_deck(Pod { ..@wanted, ballast: pieces }, @throw) }
+pub fn set_air(air: Air) { set_deck(Pod { ..@wanted, air }, @throw) }
+pub fn set_force(force: Force) { set_deck(@wanted, Throw { ..@throw, force }) }
+
+pub fn set_splash(x: Int) {
+  set_deck(@wanted, Throw { ..@throw, splash: @voyage.chart.within_range(x) })
+}
+
+// Whatever sets the load or the aim ends looking back.
+fn set_deck(pod: Pod, throw: Throw) {
+  @wanted = pod
+  @throw = throw
+  look_back.end()
+}
 
 pub fn sail_to(night: Size) {
   if night != @night { arrive(Station.on_night(night)) }
@@ -87,28 +97,27 @@ pub fn find_new_sea() {
 
 fn arrive(station: Station) {
   @station = station
-  @wanted = first_pod
-  @throw = Throw { splash: @voyage.chart.boat, force: first_force }
+  set_deck(first_pod, Throw { splash: @voyage.chart.boat, force: first_force })
 }
 
 // The load, the aim and the traces of earlier dives stay, for the player to improve on.
 pub fn start_over() {
   @station.start_over()
   @clock = F64(@dives.last()?.last_tick() else 0) + afterglow_ticks
+  look_back.end()
 }
 
 // Loads and aims a pod that will feed someone. Returns false if the skipper has no advice.
 pub fn take_advice() -> Bool {
   plan = @station.take_advice() else return false
-  @wanted = plan.pod
-  @throw = plan.throw
+  set_deck(plan.pod, plan.throw)
   true
 }
 
 pub fn throw_pod() {
   plan = Plan { pod: @pod, throw: @throw }
   @station.throw(plan) catch _ { return }
-  @wanted = plan.pod
+  set_deck(plan.pod, plan.throw)
   @clock = -toss_ticks
 }
 

@@ -61,3 +61,12 @@ pub fn report(tab: BrowserTab) -> Text { tab.texts(css(".report")).join("") }
 pub fn log_numbers(tab: BrowserTab) -> Text {
   tab.texts(css(".log tbody td:first-child:not(:only-child)")).join(" ")
 }
+
+pub fn pick_row(tab: BrowserTab, number: Int) {
+  tab.click("Look back at dive {number}")
+  wait(400ms)
+}
+
+pub fn is_looking_back(tab: BrowserTab) -> Bool { tab.is_visible("Back to the deck") }
+
+pub fn deck(tab: BrowserTab) -> List<Text> { tab.texts(css("#weight, #air, #splash, #force")) }

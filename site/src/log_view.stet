@@ -1,7 +1,9 @@
 // The table of finished dives.
 import fields
 import extra/data_table
+import ./aiming
 import ./game
+import ./look_back
 import ./rules/dive_log { Entry }
 import ./words
 
@@ -19,6 +21,13 @@ fn row_for(entry: Entry, boat: Int) -> Row {
     force: "{dive.throw.force}%",
     fate: words.fate(dive),
   }
+}
+
+fn pick(number: Int) {
+  if game.is_diving { return }
+  aiming.cancel()
+  look_back.pick(number)
+  Window.focus("time")
 }
 
 pub view LogView() {
@@ -39,6 +48,27 @@ pub view LogView() {
       label="Dive log"
       empty="Each dive is logged here once it's over."
       cards={false}
-    />
+    >
+      view cell(row, field) {
+        match field {
+          "number" => <Picker number={row.number}/>
+          else => "{@table.cell_text(row, field)}"
+        }
+      }
+    </data_table.Table>
   </section>
+}
+
+// It covers its whole row. If it were really disabled, it would lose the focus at every throw.
+view Picker(number: Int) {
+  <button
+    id="dive-{number}"
+    class="row-link plain"
+    aria-label="Look back at dive {number}"
+    aria-current={if number == look_back.number { "true" } else { none }}
+    aria-disabled={game.is_diving}
+    on.click={pick(number)}
+  >
+    "{number}"
+  </button>
 }

@@ -1,6 +1,8 @@
 import browser
 import ./aiming
 import ./game
+import ./look_back
+import ./on_show
 import ./paint/scene { Scene }
 import ./paint/strokes { begin_frame }
 import ./rules/chart { Plan }
@@ -18,17 +20,19 @@ fn animate(canvas: HTMLCanvasElement) {
     last_frame = now
     scene.paint(pen, begin_frame(pen, now), Scene {
       chart: game.voyage.chart,
-      waiting: game.voyage.waiting,
-      forecast: if game.can_throw { game.forecast } else { game.dive_forecast },
-      plan: if game.can_throw { Plan { pod: game.pod, throw: game.throw } } else { none },
-      dives: game.dives,
-      clock: game.clock,
+      waiting: on_show.waiting,
+      forecast: if on_show.has_aim { game.forecast } else { on_show.dive_forecast },
+      plan: if on_show.has_aim { Plan { pod: game.pod, throw: game.throw } } else { none },
+      dives: on_show.dives,
+      clock: on_show.clock,
+      is_looking_back: look_back.is_on,
     })
   }
 }
 
 fn caption() -> Text {
   if game.is_diving { return "" }
+  if look_back.entry is some(entry) { return words.report(entry, game.voyage.chart.sea) }
   if aiming.will_throw {
     return "Let go to throw, or drag out of the water to hold on."
   }
@@ -43,7 +47,7 @@ pub view SeaView() {
     <canvas
       id="sea"
       role="img"
-      aria-label={words.describe(game.voyage.chart, game.voyage.waiting)}
+      aria-label={words.describe(game.voyage.chart, on_show.waiting)}
       class.ready={game.can_throw}
       on.pointerdown={aiming.press(event)}
       on.pointermove={aiming.move(event)}

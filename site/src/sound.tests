@@ -1,5 +1,5 @@
 import test_tabs { css, wait }
-import ./helpers { load, open_night, throw_and_wait }
+import ./helpers { load, open_night, pick_row, throw_and_wait }
 
 // Whether a note has been played since the last hush.
 type Air { is_ringing: Bool = false }
@@ -39,6 +39,23 @@ test "nothing is played while the sound is off, or saved up for when it's back o
   tab.click("Sound")
   wait(12s)
   expect heard() == notes(:meal)
+}
+
+test "looking back is silent, through the splash, the squeeze and a meal" {
+  (night, pieces, air, force) = each((7, 4, 85, 100), (1, 2, 80, 30))
+  tab = open_night(night)
+  load(tab, pieces, air, 0, force)
+  throw_and_wait(tab)
+  earlier = heard()
+  pick_row(tab, 1)
+  for tick in ["0", "1", "202", "203", tab.value("Time")] {
+    tab.type("Time", tick)
+    wait(400ms)
+  }
+
+  tab.press("escape")
+  wait(3s)
+  expect not earlier.is_empty() and heard() == earlier
 }
 
 test "turning the sound off cuts a chime short" {

@@ -22,6 +22,10 @@
 .sinking dd { color: #c9a7ff }
 .rising dd { color: #8fe3ff }
 
+@media (max-height: 50rem) {
+  .readings { row-gap: 0; line-height: 1.1 }
+}
+
 @media (max-width: 60rem) {
   .trace { height: 24rem; border-top: 1px solid var(--seam); border-left: none }
   .readings { grid-template-columns: repeat(4, 1fr) }

@@ -1,6 +1,8 @@
 // The depth trace, and the figures that decide whether the pod rises or sinks.
 import browser
 import ./game
+import ./look_back
+import ./on_show
 import ./paint/scene { Scene }
 import ./paint/strokes { begin_frame }
 import ./paint/trace
@@ -13,11 +15,12 @@ fn animate(canvas: HTMLCanvasElement) {
     _ = await Window.next_frame()
     trace.paint(pen, begin_frame(pen, 0.0), Scene {
       chart: game.voyage.chart,
-      waiting: game.voyage.waiting,
-      forecast: game.dive_forecast,
+      waiting: on_show.waiting,
+      forecast: on_show.dive_forecast,
       plan: none,
-      dives: game.dives,
-      clock: game.clock,
+      dives: on_show.dives,
+      clock: on_show.clock,
+      is_looking_back: look_back.is_on,
     })
   }
 }
@@ -31,17 +34,17 @@ pub view TraceView() {
         aria-label="The pod's depth over time"
         on.mount={await animate(element)}
       ></canvas>
-      if game.dives.is_empty() { <p>"Throw a pod, and its depth is traced here."</p> }
+      if on_show.dives.is_empty() { <p>"Throw a pod, and its depth is traced here."</p> }
     </div>
     <Readings/>
   </section>
 }
 
-// They follow the latest dive. Before there's been one, they're for the pod on deck.
+// They follow the dive on show. Before there's been one, they're for the pod on deck.
 view Readings() {
-  live pod = game.dives.last()?.pod else game.pod
+  live pod = on_show.dives.last()?.pod else game.pod
   live depth =
-    game.dives.last().map(dive => Playback { dive, clock: game.clock }.point().depth()) else 0
+    on_show.dives.last().map(dive => Playback { dive, clock: on_show.clock }.point().depth()) else 0
   live displaced = @pod.displaced(game.voyage.chart.sea, @depth)
 
   <dl class="readings">

@@ -61,6 +61,11 @@ fn seconds(ticks: Int) -> Text {
   if rounded == "0.0" { "less than 0.1 s" } else { "{rounded} s" }
 }
 
+// A place on the time slider.
+pub fn moment(tick: Int) -> Text {
+  "{(F64(tick) / F64(ticks_per_second)).to_fixed(2)} s, tick {tick.with_commas()}"
+}
+
 // What became of a pod, and what to try next.
 pub fn report(entry: Entry, sea: Sea) -> Text {
   text = ending(entry.dive, sea, entry.waiting)

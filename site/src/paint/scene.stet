@@ -21,6 +21,7 @@ pub data Scene {
   plan: Plan?,
   dives: [Dive],
   clock: F64,
+  is_looking_back: Bool,
 }
 
 pub fn Scene.playback(self) -> Playback? { Playback { dive: try @dives.last(), clock: @clock } }

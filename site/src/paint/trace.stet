@@ -45,9 +45,12 @@ fn Axes.spot(self, dive: Dive, tick: Int) -> Spot {
 }
 
 // The latest dive counts only as far as it has been shown, or the axis would give its ending away.
+// One that's being looked back at counts whole, so that the axis holds still.
 fn span_of(scene: Scene) -> Int {
   longest_earlier = scene.earlier_dives().map(dive => dive.last_tick()).max() else 0
-  max(shortest_span, max(longest_earlier, scene.playback()?.tick() else 0))
+  shown = scene.playback()
+  latest = if scene.is_looking_back { shown?.dive.last_tick() } else { shown?.tick() }
+  max(shortest_span, max(longest_earlier, latest else 0))
 }
 
 // The scene's forecast has to be for the pod of its latest dive.

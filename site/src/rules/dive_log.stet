@@ -8,6 +8,17 @@ const rows_kept = 12
 // `waiting` is who was still hungry at the throw. A pod that fed a guest has no hint.
 pub data Entry { number: Int, dive: Dive, waiting: List<Animal>, hint: Hint? }
 
+// A guest waits until the tick at which it eats.
+pub fn Entry.waiting_at(self, tick: Int) -> List<Animal> {
+  claim every animal: Animal {
+    has_eaten = tick >= @dive.last_tick() and @dive.guest() == animal
+    result.has(animal) == (@waiting.has(animal) and not has_eaten)
+  }
+
+  diner = if tick < @dive.last_tick() { none } else { @dive.guest() }
+  @waiting.filter(animal => animal != diner)
+}
+
 pub type DiveLog { pub readonly entries: List<Entry> = [], pub readonly total: Size = 0 }
   // It has the latest twelve, newest first, numbered from 1 in the order that they were added.
   claim @entries.size == min(@total, 12)
