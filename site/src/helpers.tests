@@ -70,3 +70,12 @@ pub fn pick_row(tab: BrowserTab, number: Int) {
 pub fn is_looking_back(tab: BrowserTab) -> Bool { tab.is_visible("Back to the deck") }
 
 pub fn deck(tab: BrowserTab) -> List<Text> { tab.texts(css("#weight, #air, #splash, #force")) }
+
+// `span` is how many seconds the time axis covers, between margins of 46 and 14 pixels.
+pub fn trace_color(tab: BrowserTab, seconds: F64, depth: F64, span: F64) -> TestColor {
+  box = tab.bounding_box(css("#trace"))
+  x = 46.0 + (box.width - 60.0) * seconds / span
+  tab.color_at(css("#trace"), x, depth_pixel(box.height, depth))
+}
+
+pub fn is_red(color: TestColor) -> Bool { color.r > 200 and color.g < 130 and color.a > 150 }

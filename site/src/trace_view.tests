@@ -1,19 +1,12 @@
 // The expected depths and times come from a separate model of the sea, in floating point.
-import test_tabs { BrowserTab, TestColor, css, wait }
-import ./helpers { depth_pixel, load, open_night, play, reddest_along, sea_color, throw_and_wait }
+import test_tabs { BrowserTab, css, wait }
+import ./helpers {
+  is_red, load, open_night, play, reddest_along, sea_color, throw_and_wait, trace_color,
+}
 
 with test_tabs
 
 fn readings(tab: BrowserTab) -> List<Text> { tab.texts(css(".readings dd")) }
-
-// `span` is how many seconds the time axis covers, between margins of 46 and 14 pixels.
-fn trace_color(tab: BrowserTab, seconds: F64, depth: F64, span: F64) -> TestColor {
-  box = tab.bounding_box(css("#trace"))
-  x = 46.0 + (box.width - 60.0) * seconds / span
-  tab.color_at(css("#trace"), x, depth_pixel(box.height, depth))
-}
-
-fn is_red(color: TestColor) -> Bool { color.r > 200 and color.g < 130 and color.a > 150 }
 
 test "before any dive, the readings are for the pod on deck" {
   tab = open_night(3)

@@ -77,10 +77,19 @@ pub fn paint_dive(pen: Pen, frame: Frame, boat: Int, playback: Playback) {
 
   paint_wake(pen, frame, playback.path(), "rgb(255 225 170 / 0.6)")
   paint_splash(pen, frame, dive.throw, playback.seconds_since(0))
-  if playback.doomed_at() is some(tick) {
-    paint_doom(pen, frame.spot(dive.path[tick]), playback.seconds_since(tick))
+  doom = playback.doomed_at()
+  if doom is some(tick) {
+    paint_flash(pen, frame.spot(dive.path[tick]), playback.seconds_since(tick))
   }
 
+  paint_pod_or_fate(pen, frame, playback)
+
+  // It goes on top, since at its own tick the pod is in the same place.
+  if doom is some(tick) { paint_cross(pen, frame.spot(dive.path[tick])) }
+}
+
+fn paint_pod_or_fate(pen: Pen, frame: Frame, playback: Playback) {
+  dive = playback.dive
   (at, depth) = (frame.spot(playback.point()), playback.point().depth())
   seconds = playback.seconds_since(dive.last_tick())
   if seconds < 0.0 {
@@ -106,12 +115,14 @@ fn paint_splash(pen: Pen, frame: Frame, throw: Throw, seconds: F64) {
   }
 }
 
-// A cross where the pod passed its point of no return, which flashes as that happens.
-pub fn paint_doom(pen: Pen, at: Spot, seconds: F64) {
+// There's a flash as the pod passes its point of no return, and a cross is left there.
+pub fn paint_flash(pen: Pen, at: Spot, seconds: F64) {
   if seconds < 1.0 {
     glow(pen, at.x, at.y, 20.0 + 60.0 * seconds, "255 70 70", 1.0 - seconds)
   }
+}
 
+pub fn paint_cross(pen: Pen, at: Spot) {
   stroke(pen, "M{at.x - 6.0} {at.y - 6.0} l12 12 m0 -12 l-12 12", doomed_color, width: 3.0)
 }
 

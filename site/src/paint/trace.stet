@@ -8,7 +8,7 @@ import ../rules/pod { Forecast }
 import ../rules/sea { Sea, seabed }
 import ./forecast { doomed_color, paint_lines, rising_color, sinking_color }
 import ./frame { Frame, Spot }
-import ./pods { paint_doom }
+import ./pods { paint_cross, paint_flash }
 import ./scene { Scene }
 import ./strokes { Pen, disc, label, stroke }
 
@@ -165,7 +165,8 @@ fn paint_point_of_no_return(pen: Pen, axes: Axes, playback: Playback, tick: Int,
   proved require 0 <= tick <= axes.span
 
   at = axes.spot(playback.dive, tick)
-  paint_doom(pen, at, playback.seconds_since(tick))
+  paint_flash(pen, at, playback.seconds_since(tick))
+  paint_cross(pen, at)
 
   area = doom_label_area(axes.frame, at)
   (x, align): (F64, CanvasTextAlign) = if area.left > at.x {
