@@ -114,6 +114,13 @@ pub fn take_advice() -> Bool {
   true
 }
 
+// Puts an earlier dive's load and aim on deck. Returns false if too little ballast is left.
+pub fn load_again(plan: Plan) -> Bool {
+  if plan.pod.ballast > @voyage.ballast { return false }
+  set_deck(plan.pod, plan.throw)
+  true
+}
+
 pub fn throw_pod() {
   plan = Plan { pod: @pod, throw: @throw }
   @station.throw(plan) catch _ { return }

@@ -126,6 +126,7 @@ test "what neither throws nor sails doesn't end looking back" {
   tab.click(css("#sea"))
   tab.click("How to play")
   tab.press("escape")
+  expect not tab.is_visible("Load this again")
   expect is_looking_back(tab) and tab.is_visible("Out of pods") and log_numbers(tab) == "3 2 1"
 }
 
@@ -152,4 +153,33 @@ test "looking back at a meal feeds nobody, and costs nothing" {
   expect stores(tab) == ["3 left", "7 left"] and not tab.is_visible("Supper is served")
   play(tab, 2, 80, 0, 30)
   expect tab.name_of(css(".stars")) == "3 of 3 stars"
+}
+
+test "a dive is loaded again only if there's ballast for it, and isn't thrown" {
+  tab = open_night(7)
+  for splash in [100, -180, 100] { play(tab, 3, 95, splash, 40) }
+  load(tab, 1, 200, 30, 77)
+  on_deck = deck(tab)
+  pick_row(tab, 1)
+  tab.click("Load this again")
+  expect tab.is_visible("That pod took 3 pieces, and you have 2.")
+  expect deck(tab) == on_deck and is_looking_back(tab) and stores(tab) == ["2 left", "2 left"]
+
+  tab.click("Start over")
+  expect deck(tab) == on_deck
+  pick_row(tab, 2)
+  expect tab.texts(css("#refusal")).all(text => text.is_empty())
+  tab.click("Load this again")
+  expect deck(tab) == ["1,190 g in all", "95 ml", "180 m left", "40%"]
+  expect not is_looking_back(tab) and tab.is_focused("Look back at dive 2")
+  expect stores(tab) == ["5 left", "11 left"]
+}
+
+test "the last pieces aboard are enough to load a dive again" {
+  tab = open_night(3)
+  play(tab, 4, 0, 0, 100)
+  load(tab, 0, 80, 0, 30)
+  pick_row(tab, 1)
+  tab.click("Load this again")
+  expect deck(tab) == ["1,270 g in all", "0 ml", "by the boat", "100%"]
 }

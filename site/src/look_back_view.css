@@ -9,6 +9,9 @@
 .buttons { display: flex; gap: 0.4rem }
 .buttons button { flex: 1; min-height: 2rem; padding-inline: 0.3rem; background: var(--plate); font-size: inherit; white-space: nowrap }
 
+/* It keeps room for its line, so that nothing jumps. */
+#refusal { min-height: 1.3em; margin: 0; color: var(--coral); line-height: 1.3; text-align: center }
+
 @media (max-width: 60rem) {
   .look-back, .prompt { border-left: none }
 }

@@ -92,6 +92,7 @@ test "the winning dive's ring fills and empties with the slider, and the night s
   play(tab, 0, 80, 0, 30)
   play(tab, 2, 80, 0, 30)
   pick_row(tab, 2)
+  expect is_looking_back(tab) and not tab.is_visible("Load this again")
   end = tab.value("Time").to_int() else panic("a tick")
   slide_to(tab, 0)
   expect tab.name_of(css("#sea")).contains("The lanternfish waits")

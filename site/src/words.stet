@@ -146,6 +146,10 @@ pub fn warning(shortage: Shortage, voyage: Voyage) -> Text {
   }
 }
 
+pub fn too_few_pieces(needed: Int, left: Int) -> Text {
+  "That pod took {needed.with_noun("piece", "pieces")}, and you have {left}."
+}
+
 pub fn advice(was_paid: Bool) -> Text {
   if was_paid {
     "The skipper has loaded and aimed a pod. More advice is free."

@@ -109,3 +109,5 @@ test "every depth that suits a pod is named, from the top down" {
   expect where_it_rests(forecast_of([279, 462], 900)) == "Settles at 279 m or 462 m."
   expect where_it_rests(forecast_of([90, 279, 462], none)) == "Settles at 90 m or 279 m or 462 m."
 }
+
+expect too_few_pieces(1, 0) == "That pod took 1 piece, and you have 0."
