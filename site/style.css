@@ -78,7 +78,7 @@ canvas { position: absolute; inset: 0; width: 100%; height: 100% }
   .game > header { gap: 0.3rem; padding: 0.4rem 0.8rem 0.5rem }
   .nights { order: 1; width: 100%; gap: 0.2rem }
   .nights button { flex: 1; width: auto; min-width: 0 }
-  main { display: block }
+  main { grid-template: "briefing" "sea" "report" "time" "readings" "bench" "log" "prompt" "trace" / minmax(0, 1fr) }
   .briefing { padding: 0.6rem 0.8rem }
   .briefing small { display: none }
   .briefing h2 { font-size: 1.25rem }

@@ -79,3 +79,15 @@ pub fn trace_color(tab: BrowserTab, seconds: F64, depth: F64, span: F64) -> Test
 }
 
 pub fn is_red(color: TestColor) -> Bool { color.r > 200 and color.g < 130 and color.a > 150 }
+
+// It's measured from the title, so that scrolling is left out.
+pub fn sea_in_page(tab: BrowserTab) -> (F64, F64, F64) {
+  sea = tab.bounding_box(css("#sea"))
+  (sea.y - tab.bounding_box(css("h1")).y, sea.width, sea.height)
+}
+
+// Whether all of it is in a window of this size, but for a fraction of a pixel.
+pub fn is_in_sight(tab: BrowserTab, target: Str, width: Int, height: Int) -> Bool {
+  box = tab.bounding_box(target)
+  min(box.x, box.y) > -1.0 and box.x + box.width < F64(width + 1) and box.y + box.height < F64(height + 1)
+}

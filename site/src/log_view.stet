@@ -28,6 +28,10 @@ fn pick(number: Int) {
   aiming.cancel()
   look_back.pick(number)
   Window.focus("time")
+
+  // On a phone, these are a screen above the log.
+  Window.scroll_into_view("readings")
+  Window.scroll_into_view("sea")
 }
 
 pub view LogView() {

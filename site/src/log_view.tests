@@ -1,5 +1,5 @@
 import test_tabs { BrowserTab, css, wait }
-import ./helpers { load, log_numbers, open_night, play, throw_and_wait }
+import ./helpers { load, log_numbers, open_night, play, sea_in_page, throw_and_wait }
 
 with test_tabs
 
@@ -75,10 +75,4 @@ test "in any window, the log covers neither picture, and its rows move nothing" 
   expect tab.bounding_boxes(css("#sea, #trace, .report, .bench")).all(box => not box.overlaps(log))
   expect not tab.overflows_horizontally(css(".data-table"))
   expect not tab.overflows_horizontally(css("html"))
-}
-
-// It's measured from the title, so that scrolling is left out.
-fn sea_in_page(tab: BrowserTab) -> (F64, F64, F64) {
-  sea = tab.bounding_box(css("#sea"))
-  (sea.y - tab.bounding_box(css("h1")).y, sea.width, sea.height)
 }

@@ -1,7 +1,7 @@
 import test_tabs { BrowserTab, css, wait }
 import ./helpers {
-  deck, is_diving, is_looking_back, load, log_numbers, open_night, pick_row, play, report,
-  sea_pixel, stores,
+  deck, is_diving, is_in_sight, is_looking_back, load, log_numbers, open_night, pick_row, play,
+  report, sea_in_page, sea_pixel, stores,
 }
 
 with test_tabs
@@ -182,4 +182,24 @@ test "the last pieces aboard are enough to load a dive again" {
   pick_row(tab, 1)
   tab.click("Load this again")
   expect deck(tab) == ["1,270 g in all", "0 ml", "by the boat", "100%"]
+}
+
+test "picking a row brings the slider, the readings and the sea into sight together" {
+  set_time_limit(240s)
+  (width, height) = each((1366, 768), (390, 800), (320, 640))
+  tab = open_night(7)
+  tab.resize(width, height)
+  play(tab, 4, 85, 0, 100)
+  at_first = sea_in_page(tab)
+  pick_row(tab, 1)
+  parts = [css("#sea"), css(".report"), css(".look-back"), css(".readings")]
+  expect parts.all(part => is_in_sight(tab, part, width, height))
+  boxes = parts.map(part => tab.bounding_box(part))
+  expect boxes.all(box => boxes.count(other => other.overlaps(box)) == 1)
+  expect sea_in_page(tab) == at_first and not tab.overflows_horizontally(css("html"))
+
+  // The sea stays where it is in the window as looking back ends.
+  sea = tab.bounding_box(css("#sea"))
+  tab.click("Back to the deck")
+  expect tab.bounding_box(css("#sea")) == sea
 }

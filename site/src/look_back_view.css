@@ -14,4 +14,7 @@
 
 @media (max-width: 60rem) {
   .look-back, .prompt { border-left: none }
+  .look-back { padding-bottom: 0 }
+  .buttons button { min-height: 2.4rem }
+  .prompt { grid-area: prompt }
 }

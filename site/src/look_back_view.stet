@@ -11,7 +11,7 @@ import ./words
 pub view LookBackView() {
   if look_back.entry is some(entry) {
     <Controls entry={entry} key={entry.number}/>
-  } else if not game.dive_log.entries.is_empty() {
+  } else {
     <p class="prompt">"Between dives, pick a row of the log to look back at it."</p>
   }
 }

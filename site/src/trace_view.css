@@ -27,6 +27,10 @@
 }
 
 @media (max-width: 60rem) {
-  .trace { height: 24rem; border-top: 1px solid var(--seam); border-left: none }
-  .readings { grid-template-columns: repeat(4, 1fr) }
+  .trace { display: contents }
+  .paper { grid-area: trace; position: relative; height: 24rem; border-top: 1px solid var(--seam) }
+  .readings { grid-area: trace; position: relative; grid-template-columns: repeat(4, 1fr); height: 3.4rem }
+
+  /* The trace is a long way down, so the figures come up to join the sea and the time slider. */
+  .looking-back .readings { grid-area: readings; height: 2.8rem; border-bottom: 1px solid var(--seam) }
 }

@@ -26,7 +26,7 @@ fn animate(canvas: HTMLCanvasElement) {
 }
 
 pub view TraceView() {
-  <section class="trace" aria-label="Depth trace">
+  <section class="trace" class.looking-back={look_back.is_on} aria-label="Depth trace">
     <div class="paper">
       <canvas
         id="trace"
@@ -47,7 +47,7 @@ view Readings() {
     on_show.dives.last().map(dive => Playback { dive, clock: on_show.clock }.point().depth()) else 0
   live displaced = @pod.displaced(game.voyage.chart.sea, @depth)
 
-  <dl class="readings">
+  <dl id="readings" class="readings">
     <div><dt>"Depth"</dt><dd>"{@depth.with_commas()} m"</dd></div>
     <div><dt>"Air"</dt><dd>"{words.thousandths(@pod.squeezed_air(@depth))} ml"</dd></div>
     <div class="sinking">
