@@ -83,3 +83,23 @@ canvas { position: absolute; inset: 0; width: 100%; height: 100% }
   .briefing small { display: none }
   .briefing h2 { font-size: 1.25rem }
 }
+
+/* On a phone that's on its side, that column scrolls beside the sea, which stays in sight. */
+@media (max-width: 60rem) and (min-width: 36rem) and (max-height: 30rem) {
+  .game { --header: 2.75rem }
+  .game > header { flex-wrap: nowrap; gap: 0.6rem; height: var(--header); padding-block: 0 }
+  h1 { font-size: 1.1rem; white-space: nowrap }
+  .nights { order: 0; flex: 0 1 24rem }
+  .nights button { height: 2.1rem }
+
+  main {
+    grid-template:
+      "briefing sea" "time sea" "readings sea" "bench sea" "log sea" "prompt sea" "trace sea"
+      / minmax(0, 1fr) minmax(0, 1fr);
+  }
+
+  .briefing { display: grid; grid-template-columns: 1fr auto; align-items: center; padding: 0.3rem 0.8rem 0 }
+  .briefing h2 { margin: 0; font-size: 1.1rem }
+  .briefing p { grid-column: 1 / -1; font-size: 0.8rem; line-height: 1.25 }
+  .briefing button { grid-area: 1 / 2; margin: 0 }
+}

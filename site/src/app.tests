@@ -1,5 +1,5 @@
 import test_tabs { css, wait }
-import ./helpers { is_diving, open_night, sea_color, stores }
+import ./helpers { is_diving, is_in_sight, open_night, sea_color, stores }
 
 with test_tabs
 
@@ -78,6 +78,23 @@ test "on a phone, the sea and the button that throws fit on one screen" {
   (sea, button) = (tab.bounding_box(css("#sea")), tab.bounding_box("Throw the pod"))
   expect sea.width == 360.0 and button.y + button.height - sea.y < 740.0
   expect not tab.overflows_horizontally(css("html"))
+}
+
+test "on a phone that's on its side, all of the sea is in sight with the button that throws" {
+  set_time_limit(120s)
+  (width, height) = each((844, 390), (667, 375), (844, 340))
+  tab = open_night(1)
+  tab.resize(width, height)
+  for place in ["Night 1", "Night 3", "Night 7", "Night 8", "Open water"] {
+    tab.click(place)
+    expect is_in_sight(tab, css("#sea"), width, height)
+    expect is_in_sight(tab, "Throw the pod", width, height)
+    expect not tab.overflows_horizontally(css("html"))
+
+    // At the size that matters most, the button needn't float over anything.
+    button = tab.bounding_box("Throw the pod")
+    expect height < 390 or tab.bounding_boxes(css(".controls")).all(box => not box.overlaps(button))
+  }
 }
 
 test "the scenery holds still if less motion is asked for" {

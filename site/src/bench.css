@@ -65,3 +65,14 @@
   /* It keeps room for two lines, so that the trace doesn't jump as he speaks. */
   #skipper { min-height: 2.6em }
 }
+
+@media (max-width: 60rem) and (min-width: 36rem) and (max-height: 30rem) {
+  .bench { gap: 0.35rem; padding-block: 0.3rem; overflow: visible }
+  .stores { grid-template-columns: auto auto; column-gap: 1rem }
+  .stores > div { grid-template-columns: auto 1fr auto }
+  .bench > .controls { gap: 0; padding-block: 0.3rem }
+
+  /* However long the briefing and however low the window, the button is in sight with the sea. */
+  .throw { position: sticky; bottom: 0; padding-bottom: 0.2rem; background: var(--hull) }
+  .throw button { min-height: 2.4rem }
+}

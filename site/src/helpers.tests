@@ -89,5 +89,7 @@ pub fn sea_in_page(tab: BrowserTab) -> (F64, F64, F64) {
 // Whether all of it is in a window of this size, but for a fraction of a pixel.
 pub fn is_in_sight(tab: BrowserTab, target: Str, width: Int, height: Int) -> Bool {
   box = tab.bounding_box(target)
-  min(box.x, box.y) > -1.0 and box.x + box.width < F64(width + 1) and box.y + box.height < F64(height + 1)
+  min(box.x, box.y) > -1.0
+    and box.x + box.width < F64(width + 1)
+    and box.y + box.height < F64(height + 1)
 }

@@ -186,7 +186,7 @@ test "the last pieces aboard are enough to load a dive again" {
 
 test "picking a row brings the slider, the readings and the sea into sight together" {
   set_time_limit(240s)
-  (width, height) = each((1366, 768), (390, 800), (320, 640))
+  (width, height) = each((1366, 768), (390, 800), (320, 640), (844, 390))
   tab = open_night(7)
   tab.resize(width, height)
   play(tab, 4, 85, 0, 100)

@@ -1,3 +1,4 @@
+.sea-and-report { display: contents }
 .sea { grid-area: sea; position: relative }
 
 /* It always keeps room for the longest report, so that the sea doesn't jump. */
@@ -32,4 +33,18 @@
 
 @media (max-width: 23.5rem) {
   .report { font-size: 0.75rem }
+}
+
+@media (max-width: 60rem) and (min-width: 36rem) and (max-height: 30rem) {
+  .sea-and-report {
+    grid-area: sea;
+    position: sticky;
+    top: 0;
+    display: grid;
+    grid-template: "sea" minmax(0, 1fr) "report" auto / minmax(0, 1fr);
+    height: calc(100svh - var(--header));
+  }
+
+  .sea { height: auto }
+  .report { --lines: 4; min-height: calc(var(--lines) * 1.2em + 0.2rem); font-size: 0.75rem; line-height: 1.2 }
 }

@@ -43,18 +43,20 @@ fn caption() -> Text {
 }
 
 pub view SeaView() {
-  <div class="sea">
-    <canvas
-      id="sea"
-      role="img"
-      aria-label={words.describe(game.voyage.chart, on_show.waiting)}
-      class.ready={game.can_throw}
-      on.pointerdown={aiming.press(event)}
-      on.pointermove={aiming.move(event)}
-      on.pointerup={aiming.release(event)}
-      on.pointercancel={aiming.cancel()}
-      on.mount={await animate(element)}
-    ></canvas>
+  <div class="sea-and-report">
+    <div class="sea">
+      <canvas
+        id="sea"
+        role="img"
+        aria-label={words.describe(game.voyage.chart, on_show.waiting)}
+        class.ready={game.can_throw}
+        on.pointerdown={aiming.press(event)}
+        on.pointermove={aiming.move(event)}
+        on.pointerup={aiming.release(event)}
+        on.pointercancel={aiming.cancel()}
+        on.mount={await animate(element)}
+      ></canvas>
+    </div>
+    <p class="report" role="status">{caption()}</p>
   </div>
-  <p class="report" role="status">{caption()}</p>
 }

@@ -176,7 +176,7 @@ fn layout(tab: BrowserTab) -> List<(F64, F64)> {
 
 test "in any window, a report is clear of both pictures, and nothing moves as it comes and goes" {
   set_time_limit(120s)
-  (width, height) = each((320, 640), (390, 800), (800, 1100), (961, 600), (1366, 768))
+  (width, height) = each((320, 640), (390, 800), (800, 1100), (844, 390), (961, 600), (1366, 768))
   tab = open_night(8)
   tab.resize(width, height)
   at_first = layout(tab)
