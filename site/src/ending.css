@@ -1,5 +1,5 @@
 .ending { display: grid; gap: 0.5rem; padding: 0.8rem; border-radius: 10px; background: var(--plate); text-align: center }
-.ending h3 { margin: 0; font-family: var(--font-heading); font-size: 1.45rem; font-weight: 500 }
+.ending h3 { margin: 0; font-family: var(--font-heading); font-size: 1.45rem; font-weight: 500; outline: none }
 .ending p { margin: 0; font-size: 0.92rem; line-height: 1.35 }
 .ending .fact { color: var(--dim) }
 .ending button { width: 100%; min-height: 2.8rem; margin-top: 0.3rem; font-size: 1.05rem; font-weight: 600 }

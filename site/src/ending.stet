@@ -25,7 +25,8 @@ view Success() {
   guest = game.voyage.finished.last()?.guest() else return
 
   <Portrait species={guest.species}/>
-  <h3>"Supper is served"</h3>
+  // In open water the focus comes here, since a stray Enter on the button would lose the sea.
+  <h3 tabindex="-1" autofocus={game.night is none}>"Supper is served"</h3>
   <div class="stars" role="img" aria-label="{game.stars} of {most_stars} stars">
     for star in 0..most_stars {
       <span class.earned={star < game.stars}><Icon name={icons.star}/></span>
@@ -44,7 +45,7 @@ view Success() {
     some(_) => <button class="primary" autofocus on.click={game.sail_to_open_water()}>
       "Open water"
     </button>
-    none => <NewSeaButton class="primary" autofocus/>
+    none => <NewSeaButton class="primary"/>
   }
 }
 

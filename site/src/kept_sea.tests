@@ -1,5 +1,5 @@
 import test_tabs { BrowserTab, css, open_blank_tab }
-import ./helpers { open_night, play, stores, throw_and_wait }
+import ./helpers { log_numbers, open_night, play, stores, throw_and_wait }
 
 with test_tabs
 
@@ -149,4 +149,21 @@ test "a sea that's won still offers a new one, just once, and doesn't jump on a 
 
   expect tab.is_visible("Supper is served") and tab.texts("Find a new sea").size == 1
   expect tab.bounding_box(css("#sea")).y - tab.bounding_box(css("h1")).y == below_title
+}
+
+test "a stray Enter after winning open water loses neither the sea nor its log" {
+  tab = open_night(1)
+  click_compass(tab)
+  kept = tab.stored(:local, "sea")
+  for _ in 0..3 {
+    tab.click("Ask the skipper")
+    throw_and_wait(tab)
+  }
+
+  expect tab.is_focused(css(".ending h3"))
+  tab.press("enter")
+  expect tab.is_visible("Supper is served") and log_numbers(tab) == "3 2 1"
+  expect tab.stored(:local, "sea") == kept
+  tab.press("tab")
+  expect tab.is_focused("Find a new sea")
 }
