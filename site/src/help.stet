@@ -39,6 +39,11 @@ pub view Help(on.close) {
           <b>"Keep it in a "<span class="mint">"green ring"</span>" until the ring fills. "</b>
           "A pod feeds only the first animal that it stays beside for long enough, even a thief."
         </li>
+        <li>
+          <b>"Learn from a miss. "</b>
+          "Its report ends with a free hint. Pick a row of the log to look back at that dive, and "
+          "press Escape to return to the deck."
+        </li>
       </ol>
       <p>
         "Pods and ballast don't come back. Feed every guest without wasting a pod for three stars."
