@@ -85,7 +85,7 @@ canvas { position: absolute; inset: 0; width: 100%; height: 100% }
 }
 
 /* On a phone that's on its side, that column scrolls beside the sea, which stays in sight. */
-@media (max-width: 60rem) and (min-width: 36rem) and (max-height: 30rem) {
+@media (max-width: 60rem) and (min-width: 40rem) and (max-height: 30rem) {
   .game { --header: 2.75rem }
   .game > header { flex-wrap: nowrap; gap: 0.6rem; height: var(--header); padding-block: 0 }
   h1 { font-size: 1.1rem; white-space: nowrap }

@@ -66,7 +66,7 @@
   #skipper { min-height: 2.6em }
 }
 
-@media (max-width: 60rem) and (min-width: 36rem) and (max-height: 30rem) {
+@media (max-width: 60rem) and (min-width: 40rem) and (max-height: 30rem) {
   .bench { gap: 0.35rem; padding-block: 0.3rem; overflow: visible }
   .stores { grid-template-columns: auto auto; column-gap: 1rem }
   .stores > div { grid-template-columns: auto 1fr auto }

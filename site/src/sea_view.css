@@ -35,7 +35,7 @@
   .report { font-size: 0.75rem }
 }
 
-@media (max-width: 60rem) and (min-width: 36rem) and (max-height: 30rem) {
+@media (max-width: 60rem) and (min-width: 40rem) and (max-height: 30rem) {
   .sea-and-report {
     grid-area: sea;
     position: sticky;
