@@ -5,8 +5,8 @@
 .log :global(tr) { --row-background: var(--hull) }
 .log :global(th) { background: var(--hull); color: var(--dim); font-size: 0.75rem }
 .log :global(td:last-child) { white-space: normal }
-.log :global(tr:has(.row-link[aria-disabled="false"]):hover) { --row-background: var(--plate) }
-.log :global(tr:has(.row-link[aria-current])) { --row-background: var(--seam) !important }
+.log :global(tr:has(.row-link[aria-disabled="false"]:not([aria-current])):hover) { --row-background: var(--plate) }
+.log :global(tr:has(.row-link[aria-current])) { --row-background: var(--seam) }
 .row-link { color: var(--gold); font-weight: 600 }
 
 @media (min-height: 56rem), (max-width: 60rem) {

@@ -24,9 +24,8 @@ fn row_for(entry: Entry, boat: Int) -> Row {
 }
 
 fn pick(number: Int) {
-  if game.is_diving { return }
+  if not look_back.pick(number) { return }
   aiming.cancel()
-  look_back.pick(number)
   Window.focus("time")
 
   // On a phone, these are a screen above the log.

@@ -12,10 +12,12 @@ pub live entry = if @number is some(number) { game.dive_log.entry(number) } else
 tested claim @number is none
   or (@entry is some(shown) and 0 <= @tick <= shown.dive.last_tick() and not game.is_diving)
 
-pub fn pick(number: Int) {
-  if game.is_diving { return }
+// Returns false while a pod is in the water.
+pub fn pick(number: Int) -> Bool {
+  if game.is_diving { return false }
   @number = number
   @tick = @entry?.dive.last_tick() else panic("only a row of the log can be picked")
+  true
 }
 
 pub fn slide_to(tick: Int) { @tick = tick }
