@@ -85,3 +85,15 @@ test "a hint is for those who were hungry then, however much of it was done befo
   expect station.dive_log.entries.map(entry => entry.hint) == [:no_throw, none, :further_left]
   expect station.dive_log.entries.map(entry => entry.waiting.size) == [3, 4, 4]
 }
+
+test "a hint isn't worked out at the throw, but a step at a time, and a meal needs none" {
+  var station = Station.on_night(0)
+  station.throw(floater(10))
+  station.work_on_hint(90)
+  expect station.needs_hint() and station.dive_log.total == 0
+  station.work_on_hint(1)
+  expect not station.needs_hint() and station.dive_log.total == 0
+  station.land()
+  station.throw(good)
+  expect not station.needs_hint()
+}
