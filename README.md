@@ -57,9 +57,12 @@ These are proved, for every sea, pod and throw:
 - **Ballast comes in whole pieces from a limited stock.** Every piece and every pod is either aboard or was thrown. A throw is refused just when there's no pod or too little ballast for it, it's out of range, a pod is still in the water or every guest is fed. A refused throw changes nothing.
 - **A pod feeds only the first animal that it stays beside for long enough.** The stay is unbroken, and inside an ellipse that reaches 90 m to each side and 40 m up and down, in whole meters. If any animal that is still hungry gets such a stay, the pod is eaten then, and a tie goes to the one that's listed first. The guest that ate it stops waiting, and no other animal does. A thief is never full.
 - **Following the skipper wins.** Once he has advised, throwing just what he advises wins that attempt, and wastes no more pods. He advises, and charges, just when the rule above says. This rests on each plan feeding its own guest: the build plays the eight nights' plans, and open water plays a sea's as it makes it, and is proved to use no sea that fails.
+- **A hint is never wrong.** Each pod in the log that fed no guest has the hint that the rule above gives, for the animals that were waiting at its throw, and no other pod has one. If it says that no throw would have fed a guest, none of the sliders' throws would. If one would, then keeping the load and following the hints a slider step at a time feeds a guest, from any of the sliders' throws. Putting a hint into words is only tested.
+- **The log has the latest 12 finished dives,** newest first and numbered in order. A dive gets its row as it lands, and a row never changes. Throwing, starting over and the skipper leave the log alone, and a new place starts with an empty one. In a logged dive, a guest waits until the tick at which it eats.
+- **The time slider and its two buttons** never throw, land, start over, ask the skipper, sail, save or play a sound. That picking a row doesn't either is only tested.
 - **A new sea is only saved when it's asked for,** by "Find a new sea", or when no kept sea could be read. Nothing else is saved but stars and the sound's switch. That saving those leaves the sea alone is only tested.
 - **The rings agree with the meal.** The share of a ring to fill grows evenly over that animal's own wait. None is full before a dive's last tick, and the diner's is full then. A lost pod's longest stay beside any waiting animal is shorter than that animal's wait.
-- **The dive to show is the one under way,** or else the last of this attempt to land. The dives that are kept for the trace are at most four, and end with this attempt's latest. Starting over keeps them, apart from one that's still under way.
+- **Unless you're looking back, the dive to show is the one under way,** or else the last of this attempt to land. The dives that are kept for the trace are at most four, and end with this attempt's latest. Starting over keeps them, apart from one that's still under way.
 - **No dive runs off the trace.** Each tick that's drawn is within the time axis. Turning it into pixels is only tested.
 - **The trace's cross, its label and both axes' labels have places that don't touch,** wherever the cross is, on a trace from 200 by 300 pixels to 10,000 each way. That they're drawn there is only sampled, and that the words fit was only checked by eye.
 - **Stars are only saved for a night that was won, and for that night,** once each of its guests has eaten in one attempt. They're three, less the wasted pods and the skipper's price, and at least one. None are saved for open water. Recording them changes no other night, and never replaces a better result.
@@ -77,8 +80,12 @@ These are only tested:
 - That a drag only lasts while its pod can be thrown, and that starting over puts no ballast back on a pod but what the last one had. These are also checked after every event.
 - That every win of a numbered night does get saved, which is checked after every event, and is added to what's there, even with two tabs open. The proof only rules out saving at other times.
 - That a sea does get kept, that the compass returns to it, and that neither the compass nor another tab disturbs an attempt there.
-- That the skipper's message covers no control and isn't under his tooltip, and that the report covers neither picture and doesn't move the sea. Each is tried in five sizes of window, from 320 pixels wide.
-- What the page says and draws, and its controls: the readings, the reports, the warnings, the load that the skipper sets, the lines, the arrowheads, the rings, the trace with its cross and its earlier dives, dragging and the keys. The drawings are sampled at a few pixels, so a canvas's words can't be read back. The labels of the lines, the cross and the time axis are tested before they're drawn.
+- That the skipper's message covers no control and isn't under his tooltip, and that the report covers neither picture and doesn't move the sea. Each is tried in five or more sizes of window, from 320 pixels wide, and so is the log, for the same things as the report.
+- That picking a row brings the sea, the time slider and the readings into sight together, and that the sea and the throw button are both in sight on a phone that's on its side.
+- That only a dive in the log is looked back at, at one of its own ticks, and never with a pod in the water, which is checked after every event. Also each way that looking back ends, what it shows, and "Load this again".
+- What the page says and draws, and its controls: the readings, the reports, the log's rows, the warnings, the load that the skipper sets, the lines, the arrowheads, the rings, the trace with its cross and its earlier dives, dragging and the keys. The drawings are sampled at a few pixels, so a canvas's words can't be read back. The labels of the lines, the cross and the time axis are tested before they're drawn.
+
+That working out a hint doesn't make the game stutter was measured by hand, in Chromium on a desktop, where no frame's scripts took over 20 ms.
 
 The few lines that have the browser start its audio and play a note aren't tested, and nor is how it sounds. Nor is the wording of the canvases' other labels: the layers' densities, the animals' depths, the aim and the depth axis.
 
@@ -95,10 +102,14 @@ The few lines that have the browser start its audio and play a note aren't teste
 - A stay of under a tenth of a second reads "less than 0.1 s", and so does any other time that would round to 0.0.
 - A sea is kept as its seed, so a change to how seas are made would replace it. A test pins one seed's sea.
 - The trace keeps the last four dives at a place. Its time axis stretches to fit the longest, but counts a dive that's under way only as far as it has got.
+- A row says "Sank for good" of any lost pod that passed its point of no return, even if it dissolved or drifted out of sight on the way down, since its report tells of the squeeze.
+- Looking back shows no gray lines, and its time axis is at least 8 seconds long, as ever. At a meal's last tick the guest has eaten.
+- The skipper's advice and a press in the water set the aim, so they end looking back. A throw or advice that's refused doesn't. Picking a row ends a drag, and moves the focus to the time slider.
+- A wide window that's under 720 pixels high scrolls to show all of the log, so that the pictures don't get too small.
 - Every night is open from the start.
 
 ## The code
 
-It's all in site/src. rules/ has the physics, the feeding, the stock and the nights, with their claims, and knows nothing of the page. A dive is worked out in whole numbers at the throw, and the page plays it back. The parts of the state that have to agree are one record, in rules/station.stet. game.stet holds that, with the load, the aim and the clock. paint/ draws on the canvases, speaker.stet has the browser play notes, and app.stet puts the views together.
+It's all in site/src. rules/ has the physics, the feeding, the stock and the nights, with their claims, and knows nothing of the page. A dive is worked out in whole numbers at the throw, and the page plays it back. A hint is worked out a few forces at each frame, and whatever is left is done as the pod lands. It follows one course for each force, since a dive has the same shape from any splash. The parts of the state that have to agree are one record, in rules/station.stet. game.stet holds that, with the load, the aim and the clock. look_back.stet holds the row and the tick that are picked, and on_show.stet chooses between the two. paint/ draws on the canvases, speaker.stet has the browser play notes, and app.stet puts the views together.
 
-The page uses Stet's look, icons, dialog, shortcuts and tooltips. It leaves out toasts, because on a phone one lies over the controls wherever it's put. It also leaves out the tabs widget for picking a night, because tabs select as the arrow keys pass over them, which would abandon the night in progress.
+The page uses Stet's look, icons, data table, dialog, shortcuts and tooltips. It leaves out toasts, because on a phone one lies over the controls wherever it's put. It also leaves out the tabs widget for picking a night, because tabs select as the arrow keys pass over them, which would abandon the night in progress.

@@ -25,6 +25,7 @@ view Success() {
   guest = game.voyage.finished.last()?.guest() else return
 
   <Portrait species={guest.species}/>
+
   // In open water the focus comes here, since a stray Enter on the button would lose the sea.
   <h3 tabindex="-1" autofocus={game.night is none}>"Supper is served"</h3>
   <div class="stars" role="img" aria-label="{game.stars} of {most_stars} stars">

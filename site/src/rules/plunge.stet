@@ -179,6 +179,8 @@ pub fn course(sea: Sea, pod: Pod, force: Force) -> List<Point> {
     spec throw = Throw { splash: 0, force }
 
     invariant path.size == ticks + 1 and motion == motion_after(ticks, sea, pod, throw)
+
+    // So far, it's the path of a pod that splashed at 0.
     invariant every tick, point in path { point == motion_after(tick, sea, pod, throw).at }
 
     motion = motion.after_tick(sea, pod)
