@@ -43,7 +43,15 @@ Between dives, the page warns if there are too few pods, or else if there's too 
 
 ### Open water
 
-The browser keeps the latest sea that any tab made. The compass and night 8's closing button go to it, and make one only if none is kept or it can't be read. In open water the compass does nothing. Only "Find a new sea" replaces it, and that's offered there whether or not the sea is won. Winning doesn't give that button the focus. Another tab's new sea never disturbs an attempt.
+The browser keeps the latest sea that any tab made or opened from a link. The compass and night 8's closing button go to it, and make one only if none is kept or it can't be read. In open water the compass does nothing. Only a link or "Find a new sea" replaces it. That button is offered there whether or not the sea is won, and winning doesn't give it the focus. Another tab's new sea never disturbs an attempt.
+
+### Links to a sea
+
+Open water always offers "Copy a link to this sea", and the eight nights never do. It copies the page's whole address, with `?sea=` and the number of the sea that this tab is in as its only query, and says "Link copied." If the browser won't copy, the link is shown to copy by hand. Copying disturbs nothing.
+
+Opening or reloading a link starts that sea afresh, with full stores and an empty log, and keeps it for the compass. Sailing anywhere else, or finding a new sea, takes `sea` out of the address, and adds no step for Back.
+
+A sea's number is one to nine plain digits, and may begin with zeros. With anything else as `sea`, the page opens as usual, and says "That link doesn't name a sea." until you throw or sail. The rest of the query is ignored. No link changes any stars.
 
 ## The rules that it keeps
 
