@@ -22,7 +22,7 @@ claim before game.save(win) {
   any Station.win returned found { found == win }
 }
 
-claim never uses Storage.set except [game.save, game.find_new_sea, sound.toggle]
+claim never uses Storage.set except [game.save, game.find_new_sea, game.keep_linked_sea, sound.toggle]
 
 // A new sea is only made when its button asks for one, or when none is kept.
 claim never uses game.find_new_sea except [NewSeaButton, game.find_first_sea]

@@ -1,8 +1,10 @@
 // The night that's being played, the pod that's being made ready, and the dive that's being shown.
 import storage
+import ./address
 import ./look_back
 import ./playback { Playback, afterglow_ticks, toss_ticks }
 import ./rules/chart { Plan }
+import ./rules/link { Seed, sea_count }
 import ./rules/logbook { Logbook }
 import ./rules/nights { nights }
 import ./rules/plunge { Force, Throw, ticks_per_second }
@@ -20,10 +22,14 @@ const hint_steps_per_frame = 5
 live saved = storage.slot("logbook", Logbook())
 pub live log = @saved.value
 
-// The latest sea that was made for open water, by any tab. A seed always makes the same sea.
+// The latest sea that any tab made, or opened from a link. A seed always makes the same sea.
 live kept_seed = storage.slot<Int?>("sea", none)
 
-var station = Station.on_night(@log.next_night(nights.size))
+var station = match address.linked_seed {
+  some(seed) => Station.in_open_water(seed)
+  none => Station.on_night(@log.next_night(nights.size))
+}
+
 pub live night = @station.night
 pub live voyage = @station.voyage
 pub live dives = @station.dives
@@ -81,18 +87,22 @@ pub fn sail_to_open_water() {
 }
 
 // A tab that has been asleep may not have heard of another's new sea.
-fn read_kept_seed() -> Int? {
+fn read_kept_seed() -> Seed? {
   @kept_seed.read_again()
-  @kept_seed.value
+  Seed.of(try @kept_seed.value)
 }
 
 // It has a name of its own so that a claim in app.stet can say when it's allowed.
 fn find_first_sea() { find_new_sea() }
 
 pub fn find_new_sea() {
-  seed = Random.below(1_000_000_000)
+  seed = Random.below(sea_count)
   @kept_seed.set(seed)
   arrive(Station.in_open_water(seed))
+}
+
+task keep_linked_sea {
+  if address.linked_seed is some(seed) { @kept_seed.set(seed) }
 }
 
 fn arrive(station: Station) {

@@ -10,6 +10,19 @@ pub fn open_night(number: Int) -> BrowserTab {
   tab
 }
 
+// Opens an address in the same way. Tabs share what's saved only if they're in the same browser.
+pub fn open_link(address: Str, browser: Str = "tab") -> BrowserTab {
+  tab = open_tab(address, browser: browser)
+  tab.set_frame_rate(5)
+  wait(400ms)
+  tab
+}
+
+pub fn click_compass(tab: BrowserTab) { tab.click(css(".nights [aria-label='Open water']")) }
+
+// The layers, and where each animal is from the boat.
+pub fn sea(tab: BrowserTab) -> Text { tab.name_of(css("#sea")) }
+
 // How far down a canvas a depth is. The sky takes 15% of the height, and the seabed 24 pixels.
 pub fn depth_pixel(height: F64, depth: F64) -> F64 {
   0.15 * height + (0.85 * height - 24.0) * depth / 1000.0

@@ -1,14 +1,9 @@
-import test_tabs { BrowserTab, css, open_blank_tab }
-import ./helpers { log_numbers, open_night, play, stores, throw_and_wait }
+import test_tabs { css, open_blank_tab }
+import ./helpers { click_compass, log_numbers, open_night, play, sea, stores, throw_and_wait }
 
 with test_tabs
 
 const empty_trace = "Throw a pod, and its depth is traced here."
-
-fn click_compass(tab: BrowserTab) { tab.click(css(".nights [aria-label='Open water']")) }
-
-// The layers, and where each animal is from the boat.
-fn sea(tab: BrowserTab) -> Text { tab.name_of(css("#sea")) }
 
 test "the compass leaves an attempt alone, and goes back to the same sea after a reload" {
   tab = open_night(1)
@@ -116,7 +111,8 @@ test "a sea that another tab kept unheard isn't replaced" {
 test "a kept sea that can't be read gives way to a new one, and the stars stay" {
   tab = open_blank_tab()
   tab.store(:local, "logbook", `{"best":[3,1]}`)
-  tab.store(:local, "sea", each("", "null", "1.5", `{"seed":`, "99999999999999999999"))
+  kept = each("", "null", "1.5", `{"seed":`, "99999999999999999999", "-7", "1000000000")
+  tab.store(:local, "sea", kept)
   tab.visit("/")
   click_compass(tab)
   made = sea(tab)

@@ -4,6 +4,7 @@ import ./chart { Chart, Plan }
 import ./dive { Dive }
 import ./dive_log { DiveLog, Entry }
 import ./hint { Search, is_right }
+import ./link { Seed }
 import ./nights { nights }
 import ./open_water
 import ./pod { Pod }
@@ -92,7 +93,7 @@ pub fn Station.on_night(night: Size) -> Station {
   Station { night, voyage: Voyage(nights[night]) }
 }
 
-pub fn Station.in_open_water(seed: Int) -> Station {
+pub fn Station.in_open_water(seed: Seed) -> Station {
   claim result.night is none and result.voyage == Voyage(open_water.chart(seed))
   claim result.dives.is_empty() and not result.was_advised and result.dive_log.total == 0
 

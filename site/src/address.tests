@@ -1,0 +1,96 @@
+import test_tabs { BrowserTab, css, open_blank_tab }
+import ./helpers {
+  click_compass, is_looking_back, log_numbers, open_link, open_night, pick_row, play, report, sea,
+  stores, throw_and_wait,
+}
+
+with test_tabs
+
+const sea_seven =
+  "The sea. From 0 m it flows right at 30 m/s. From 250 m it flows right at 11 m/s. "
+    + "From 410 m it flows left at 23 m/s. From 640 m it flows left at 21 m/s. "
+    + "The gulper eel waits at 667 m, 10 m left. The hatchetfish waits at 443 m, 7 m left. "
+    + "The lanternfish waits at 294 m, 125 m left. The Humboldt squid waits at 667 m, 230 m right."
+
+fn title(tab: BrowserTab) -> Text { tab.texts(css("h2")).join("") }
+
+fn is_fresh_on_sea_seven(tab: BrowserTab) -> Bool {
+  title(tab) == "Uncharted water"
+    and sea(tab) == sea_seven
+    and stores(tab) == ["5 left", "15 left"]
+    and log_numbers(tab) == ""
+}
+
+fn win_sea_seven(tab: BrowserTab) {
+  play(tab, 4, 250, 140, 34)
+  expect report(tab) == "The gulper eel ate it at 678 m."
+  play(tab, 4, 300, 40, 37)
+  expect report(tab).starts_with("The hatchetfish ate it")
+  play(tab, 2, 65, -160, 91)
+  expect report(tab).starts_with("The lanternfish ate it") and tab.is_visible("Supper is served")
+}
+
+test "a link opens its sea, which has hints and a log like any other" {
+  tab = open_link("/?sea=7")
+  expect is_fresh_on_sea_seven(tab) and tab.value("Splash") == "0"
+  play(tab, 2, 65, 0, 91)
+  expect report(tab).starts_with("It dissolved")
+  expect report(tab).ends_with("Try a splash further left.")
+  win_sea_seven(tab)
+  expect log_numbers(tab) == "4 3 2 1"
+  pick_row(tab, 1)
+  expect is_looking_back(tab)
+}
+
+test "the skipper helps on a linked sea, and a reload starts it afresh" {
+  tab = open_link("/?sea=7")
+  tab.click("Ask the skipper")
+  throw_and_wait(tab)
+  expect report(tab).starts_with("The gulper eel ate it")
+  tab.reload()
+  expect is_fresh_on_sea_seven(tab)
+}
+
+test "the least and the greatest numbers name seas" {
+  (number, pieces, guest) =
+    each(("0", 14, "gulper eel waits at 769 m"), ("999999999", 12, "oarfish waits at 610 m"))
+  tab = open_link("/?sea={number}")
+  expect stores(tab) == ["5 left", "{pieces} left"] and sea(tab).contains(guest)
+}
+
+test "leading zeros and the rest of the address make no difference" {
+  query = each("from=mail&sea=007", "sea=000000007&x=%E0%A4%", "sea=7&sea=8", "sea=%37#sea=8")
+  expect is_fresh_on_sea_seven(open_link("/?{query}"))
+}
+
+test "a linked sea takes the kept one's place, but leaves another tab's attempt alone" {
+  other = open_night(1)
+  click_compass(other)
+  other.click("Throw the pod")
+  (first, spent) = (sea(other), stores(other))
+  expect is_fresh_on_sea_seven(open_link("/?sea=7"))
+  expect sea(other) == first and stores(other) == spent
+  other.click("Night 2")
+  click_compass(other)
+  expect is_fresh_on_sea_seven(other)
+}
+
+test "the compass comes back to a linked sea that couldn't be saved" {
+  tab = open_blank_tab()
+  tab.store(:local, "sea", each(none, some("8")))
+  tab.set_storage_full(true)
+  tab.visit("/?sea=7")
+  tab.click("Night 2")
+  click_compass(tab)
+  expect is_fresh_on_sea_seven(tab)
+}
+
+test "winning a linked sea changes no stars" {
+  tab = open_night(1)
+  play(tab, 2, 80, 0, 30)
+  tab.visit("/?sea=7")
+  tab.set_frame_rate(5)
+  win_sea_seven(tab)
+  expect tab.texts(css(".nights button"))[..8] == ["1 ★★★", "2", "3", "4", "5", "6", "7", "8"]
+  expect tab.stored(:local, "logbook") == `{"best":[3]}`
+}
