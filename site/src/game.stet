@@ -107,6 +107,7 @@ task keep_linked_sea {
 
 fn arrive(station: Station) {
   @station = station
+  address.forget_sea()
   set_deck(first_pod, Throw { splash: @voyage.chart.boat, force: first_force })
 }
 
@@ -136,6 +137,7 @@ pub fn throw_pod() {
   @station.throw(plan) catch _ { return }
   set_deck(plan.pod, plan.throw)
   @clock = -toss_ticks
+  address.dismiss_bad_link()
 }
 
 pub fn toggle_hurry() { @is_hurrying = not @is_hurrying }

@@ -15,6 +15,8 @@
   text-align: center;
 }
 
+.report strong { color: var(--coral); font-weight: 600 }
+
 /* A finger can scroll the page from the sea, except when it would be aiming. */
 .ready { cursor: crosshair; touch-action: none }
 

@@ -1,4 +1,5 @@
 import browser
+import ./address
 import ./aiming
 import ./game
 import ./look_back
@@ -57,6 +58,9 @@ pub view SeaView() {
         on.mount={await animate(element)}
       ></canvas>
     </div>
-    <p class="report" role="status">{caption()}</p>
+    <p class="report" role="status">
+      if address.tells_of_bad_link { <strong>"That link doesn't name a sea."</strong> }
+      {caption()}
+    </p>
   </div>
 }
