@@ -46,11 +46,17 @@ main {
     / 20.5rem minmax(0, 1fr) 3.5rem clamp(13rem, 19vw, 22rem);
 }
 
-.briefing { grid-area: briefing; padding: 0.9rem 1.1rem 0 }
-.briefing small { color: var(--dim); font-size: 0.75rem; letter-spacing: 0.08em; text-transform: uppercase }
+.briefing { grid-area: briefing; display: flex; flex-wrap: wrap; column-gap: 0.4rem; padding: 0.9rem 1.1rem 0 }
+.briefing > :not(button) { width: 100% }
+.briefing small { color: var(--dim); font-size: 0.75rem; line-height: 1.4rem; letter-spacing: 0.08em; text-transform: uppercase }
 .briefing h2 { margin: 0 0 0.25rem; font-size: 1.5rem; font-weight: 500 }
-.briefing p { margin: 0; color: var(--dim); font-size: 0.92rem; line-height: 1.4 }
-.briefing button { margin-top: 0.5rem; background: var(--plate) }
+.briefing > p { margin: 0; color: var(--dim); font-size: 0.92rem; line-height: 1.4 }
+.briefing button { margin-top: 0.5rem; padding-inline: 0.5rem; background: var(--plate) }
+
+/* The line that answers a copy is most of the gap above the deck. */
+@media (width > 60rem) {
+  .briefing:has(.answer) ~ .bench { padding-top: 0.2rem }
+}
 
 /* The closing card has this button too. It keeps its room here, so that the sea doesn't jump. */
 .briefing .won { visibility: hidden }
@@ -98,8 +104,8 @@ canvas { position: absolute; inset: 0; width: 100%; height: 100% }
       / minmax(0, 1fr) minmax(0, 1fr);
   }
 
-  .briefing { display: grid; grid-template-columns: 1fr auto; align-items: center; padding: 0.3rem 0.8rem 0 }
-  .briefing h2 { margin: 0; font-size: 1.1rem }
-  .briefing p { grid-column: 1 / -1; font-size: 0.8rem; line-height: 1.25 }
-  .briefing button { grid-area: 1 / 2; margin: 0 }
+  .briefing { align-items: center; padding: 0.3rem 0.8rem 0 }
+  .briefing > h2 { flex: 1 0 auto; width: auto; margin: 0; font-size: 1.1rem }
+  .briefing > p { order: 1; font-size: 0.8rem; line-height: 1.25 }
+  .briefing button { margin: 0; font-size: 0.8rem }
 }

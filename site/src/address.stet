@@ -2,6 +2,9 @@
 import browser
 import ./rules/link { read_seed }
 
+// The whole address, up to its query.
+pub var page = window.location.origin + window.location.pathname
+
 // What the page was opened with as its `sea`, until the boat sails.
 var asked_for = here().search_params.get("sea")
 pub live linked_seed = read_seed(@asked_for else "")

@@ -13,6 +13,7 @@ import ./look_back_view { LookBackView }
 import ./rules/nights { nights }
 import ./rules/station { Station }
 import ./sea_view { SeaView }
+import ./share { BrowserCopier, Copier, Share }
 import ./sound
 import ./speaker { BrowserSpeaker, Speaker }
 import ./trace_view { TraceView }
@@ -22,7 +23,12 @@ claim before game.save(win) {
   any Station.win returned found { found == win }
 }
 
-claim never uses Storage.set except [game.save, game.find_new_sea, game.keep_linked_sea, sound.toggle]
+claim never uses Storage.set except [
+  game.save,
+  game.find_new_sea,
+  game.keep_linked_sea,
+  sound.toggle,
+]
 
 // A new sea is only made when its button asks for one, or when none is kept.
 claim never uses game.find_new_sea except [NewSeaButton, game.find_first_sea]
@@ -33,6 +39,7 @@ claim never uses Speaker.play except [sound.play]
 claim never uses Speaker.wake except [sound.wake]
 
 with Speaker = BrowserSpeaker {}
+with Copier = BrowserCopier {}
 
 var shows_help = false
 var listener = shortcuts.Listener()
@@ -96,7 +103,8 @@ view Page() {
         </small>
         <h2>{game.voyage.chart.title}</h2>
         <p>{game.voyage.chart.briefing}</p>
-        if game.night is none {
+        if game.sea_number is some(seed) {
+          <Share seed={seed} key={seed}/>
           <NewSeaButton class="small" class.won={game.voyage.outcome() == :all_fed}/>
         }
       </section>

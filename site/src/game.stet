@@ -31,6 +31,7 @@ var station = match address.linked_seed {
 }
 
 pub live night = @station.night
+pub live sea_number = @station.seed
 pub live voyage = @station.voyage
 pub live dives = @station.dives
 pub live dive_log = @station.dive_log

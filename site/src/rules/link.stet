@@ -6,6 +6,14 @@ pub const sea_count = 1_000_000_000
 // A sea's number. The boat only goes to a sea that has one, so a link can name any that it's in.
 pub type Seed = Int where 0 <= it < sea_count
 
+pub fn link_to(page: Str, seed: Seed) -> Text {
+  claim result.starts_with("{page}?sea=") and read_seed(result[page.size + 5..]) == seed
+
+  "{page}?sea={seed}"
+}
+
+expect link_to("https://example.com/games/supper/", 7) == "https://example.com/games/supper/?sea=7"
+
 // What a link has as its `sea`.
 pub fn read_seed(text: Str) -> Seed? {
   claim (result is not none) == (1 <= text.size <= 9 and text.bytes.all(c => c is '0'..='9'))

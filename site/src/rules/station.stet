@@ -29,6 +29,8 @@ expect [0, 1, 2, 3].map(slips => stars_for(slips)) == [3, 2, 1, 1]
 pub type Station {
   // It's none in open water.
   pub readonly night: Size?,
+  // It's none on a numbered night.
+  pub readonly seed: Seed? = none,
   pub readonly voyage: Voyage,
   // The latest dives at this place, oldest first. The page plays back the last of them.
   pub readonly dives: List<Dive> = [],
@@ -40,6 +42,9 @@ pub type Station {
 }
   // A night is played on its own chart.
   claim if @night is some(night) { night < nights.size and @voyage.chart == nights[night] }
+  // Open water always has a seed, which makes the very sea that the boat is in.
+  claim (@seed is none) == (@night is not none)
+  claim if @seed is some(seed) { @voyage.chart == open_water.chart(seed) }
   // The dive that's shown is the one under way, or else the one that the page reports on.
   claim if @voyage.under_way is some(dive) { @dives.last() == dive }
   claim if @voyage.under_way is none and @voyage.finished.last() is some(dive) {
@@ -61,6 +66,7 @@ pub type Station {
   // price.
   claim every method {
     @night == old @night
+      and @seed == old @seed
       and @voyage.chart == old @voyage.chart
       and (@was_advised or not old @was_advised)
   }
@@ -94,10 +100,11 @@ pub fn Station.on_night(night: Size) -> Station {
 }
 
 pub fn Station.in_open_water(seed: Seed) -> Station {
-  claim result.night is none and result.voyage == Voyage(open_water.chart(seed))
+  claim result.night is none and result.seed == seed
+  claim result.voyage == Voyage(open_water.chart(seed))
   claim result.dives.is_empty() and not result.was_advised and result.dive_log.total == 0
 
-  Station { night: none, voyage: Voyage(open_water.chart(seed)) }
+  Station { night: none, seed, voyage: Voyage(open_water.chart(seed)) }
 }
 
 pub fn Station.throw(edit self, plan: Plan) {
