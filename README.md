@@ -68,7 +68,9 @@ These are proved, for every sea, pod and throw:
 - **A hint is never wrong.** Each pod in the log that fed no guest has the hint that the rule above gives, for the animals that were waiting at its throw, and no other pod has one. If it says that no throw would have fed a guest, none of the sliders' throws would. If one would, then keeping the load and following the hints a slider step at a time feeds a guest, from any of the sliders' throws. Putting a hint into words is only tested.
 - **The log has the latest 12 finished dives,** newest first and numbered in order. A dive gets its row as it lands, and a row never changes. Throwing, starting over and the skipper leave the log alone, and a new place starts with an empty one. In a logged dive, a guest waits until the tick at which it eats.
 - **The time slider and its two buttons** never throw, land, start over, ask the skipper, sail, save or play a sound. That picking a row doesn't either is only tested.
-- **A new sea is only saved when it's asked for,** by "Find a new sea", or when no kept sea could be read. Nothing else is saved but stars and the sound's switch. That saving those leaves the sea alone is only tested.
+- **A new sea is only made and saved when it's asked for,** by "Find a new sea", or when no kept sea could be read. Nothing else saves anything but the page's opening, which keeps a link's sea, a win and the sound's switch. That each of those saves just its own value is only tested.
+- **A link's number names the very sea that the boat is in.** Open water always has a number, which makes its water, boat, animals and stores, and no throw or starting over changes either. A link's number reads back as the one that it was made with. A text is read as a number just when it's one to nine plain digits, and then as the number that they spell. Putting this tab's number on the clipboard, and taking `sea` from the address, are only tested.
+- **Copying a link** never throws, lands, starts over, asks the skipper, sails, sets the load or the aim, ends looking back, takes `sea` out of the address or saves.
 - **The rings agree with the meal.** The share of a ring to fill grows evenly over that animal's own wait. None is full before a dive's last tick, and the diner's is full then. A lost pod's longest stay beside any waiting animal is shorter than that animal's wait.
 - **Unless you're looking back, the dive to show is the one under way,** or else the last of this attempt to land. The dives that are kept for the trace are at most four, and end with this attempt's latest. Starting over keeps them, apart from one that's still under way.
 - **No dive runs off the trace.** Each tick that's drawn is within the time axis. Turning it into pixels is only tested.
@@ -88,6 +90,8 @@ These are only tested:
 - That a drag only lasts while its pod can be thrown, and that starting over puts no ballast back on a pod but what the last one had. These are also checked after every event.
 - That every win of a numbered night does get saved, which is checked after every event, and is added to what's there, even with two tabs open. The proof only rules out saving at other times.
 - That a sea does get kept, that the compass returns to it, and that neither the compass nor another tab disturbs an attempt there.
+- That a link opens its sea afresh and keeps it, that the address loses `sea` with no step for Back, and what a bad link says. That no link breaks the page or changes the stars is tried on some twenty odd addresses and a sample of seas. Making a sea isn't proved to finish, though 20,000 from across the range did when they were tried by hand.
+- That the link's button and its messages cover nothing and don't move the sea, in five sizes of window, and a bad link's message in three. A fake clipboard stands in for one that refuses. A real refusal, and that one click selects the whole link, were checked by hand in Chromium.
 - That the skipper's message covers no control and isn't under his tooltip, and that the report covers neither picture and doesn't move the sea. Each is tried in five or more sizes of window, from 320 pixels wide, and so is the log, for the same things as the report.
 - That picking a row brings the sea, the time slider and the readings into sight together, and that the sea and the throw button are both in sight on a phone that's on its side.
 - That only a dive in the log is looked back at, at one of its own ticks, and never with a pod in the water, which is checked after every event. Also each way that looking back ends, what it shows, and "Load this again".
@@ -108,7 +112,10 @@ The few lines that have the browser start its audio and play a note aren't teste
 - A drag ends without a throw if a key throws its pod, the boat sails or a context menu opens.
 - If pods and ballast are both short, the skipper names the pods. What he says stays until you throw, start over or sail.
 - A stay of under a tenth of a second reads "less than 0.1 s", and so does any other time that would round to 0.0.
-- A sea is kept as its seed, so a change to how seas are made would replace it. A test pins one seed's sea.
+- A sea's number is its seed, so a change to how seas are made would replace the kept sea, and every link's. A test pins one seed's sea. A kept number that no link could name counts as unreadable.
+- A link's sea replaces the one that was kept, without asking. A bad link replaces nothing.
+- If an address has `sea` twice, the first counts, and percent escapes in it are decoded. A copied link has no `#` part. Sailing takes only `sea` out of the address, even a bad one.
+- "Link copied.", or the link to copy by hand, stays until you copy again or leave that sea.
 - The trace keeps the last four dives at a place. Its time axis stretches to fit the longest, but counts a dive that's under way only as far as it has got.
 - A row says "Sank for good" of any lost pod that passed its point of no return, even if it dissolved or drifted out of sight on the way down, since its report tells of the squeeze.
 - Looking back shows no gray lines, and its time axis is at least 8 seconds long, as ever. At a meal's last tick the guest has eaten.
@@ -118,6 +125,6 @@ The few lines that have the browser start its audio and play a note aren't teste
 
 ## The code
 
-It's all in site/src. rules/ has the physics, the feeding, the stock and the nights, with their claims, and knows nothing of the page. A dive is worked out in whole numbers at the throw, and the page plays it back. A hint is worked out a few forces at each frame, and whatever is left is done as the pod lands. It follows one course for each force, since a dive has the same shape from any splash. The parts of the state that have to agree are one record, in rules/station.stet. game.stet holds that, with the load, the aim and the clock. look_back.stet holds the row and the tick that are picked, and on_show.stet chooses between the two. paint/ draws on the canvases, speaker.stet has the browser play notes, and app.stet puts the views together.
+It's all in site/src. rules/ has the physics, the feeding, the stock and the nights, with their claims, and knows nothing of the page. A dive is worked out in whole numbers at the throw, and the page plays it back. A hint is worked out a few forces at each frame, and whatever is left is done as the pod lands. It follows one course for each force, since a dive has the same shape from any splash. The parts of the state that have to agree are one record, in rules/station.stet. game.stet holds that, with the load, the aim and the clock. look_back.stet holds the row and the tick that are picked, and on_show.stet chooses between the two. paint/ draws on the canvases, speaker.stet has the browser play notes, address.stet reads and changes the page's address, share.stet copies a link, and app.stet puts the views together.
 
 The page uses Stet's look, icons, data table, dialog, shortcuts and tooltips. It leaves out toasts, because on a phone one lies over the controls wherever it's put. It also leaves out the tabs widget for picking a night, because tabs select as the arrow keys pass over them, which would abandon the night in progress.
