@@ -55,32 +55,49 @@ A sea's number is one to nine plain digits, and may begin with zeros. With anyth
 
 ## The rules that it keeps
 
-These are proved, for every sea, pod and throw:
+These are proved, for every sea, pod and throw. What the proofs leave out comes after them.
 
-- **Weight and squeezed volume decide.** At each tick, drag aside, a pod gains speed downward just when it outweighs the water that it displaces at that depth, and upward just when it's lighter. It weighs 950 g, and 80 g more for each piece of ballast, and displaces a liter plus its air. Air shrinks by Boyle's law. A layer reaches its own density evenly over its first 80 m, and deeper water is never lighter. More ballast always gives less lift, and more air never does.
+### Dives and meals
+
+- **Weight and squeezed volume decide.** A dive goes in small steps of time, called ticks. At each, drag aside, a pod gains speed downward just when it outweighs the water that it displaces at that depth, and upward just when it's lighter. It weighs 950 g, and 80 g more for each piece of ballast, and displaces a liter plus its air. Air shrinks by Boyle's law. A layer reaches its own density evenly over its first 80 m, and deeper water is never lighter. More ballast always gives less lift, and more air never gives less.
 - **A dive is made of those ticks.** It starts at the splash, and each step is one tick of that pod in that sea. At each, the pod picks up a twentieth of what it lacks of its layer's current, and moves by its speed, to within a millimeter. The seabed never holds a pod that has lift.
 - **An uneaten pod is lost at the first tick** at which it's back at the surface, on the seabed and heavier than the water there, or out of sight, and in that order if two apply. If none has happened after 25 seconds, it dissolves then.
 - **Too deep is forever.** A pod that reaches its point of no return never rises again, and the dive records the first tick at which it got there. Every pod that ends as sunk has such a tick.
-- **The forecast is exact.** The point of no return is the first depth from which the pod sinks all the way down. The resting depths are just those where it stops being heavier than the water, and the forecast's sentence names them all. No sea in open water has a layer that weighs exactly what a pod without air does, which would let it stop anywhere.
-- **Ballast comes in whole pieces from a limited stock.** Every piece and every pod is either aboard or was thrown. A throw is refused just when there's no pod or too little ballast for it, it's out of range, a pod is still in the water or every guest is fed. A refused throw changes nothing.
+- **The forecast's depths are exact.** The point of no return is the first depth from which the pod sinks all the way down. The resting depths are just those where it stops being heavier than the water, and the forecast's sentence names them all. In open water, a pod without air is never balanced all through a layer, where it could stop anywhere. That a thrown pod gets to a resting depth isn't proved, and not all do.
 - **A pod feeds only the first animal that it stays beside for long enough.** The stay is unbroken, and inside an ellipse that reaches 90 m to each side and 40 m up and down, in whole meters. If any animal that is still hungry gets such a stay, the pod is eaten then, and a tie goes to the one that's listed first. The guest that ate it stops waiting, and no other animal does. A thief is never full.
-- **Following the skipper wins.** Once he has advised, throwing just what he advises wins that attempt, and wastes no more pods. He advises, and charges, just when the rule above says. This rests on each plan feeding its own guest: the build plays the eight nights' plans, and open water plays a sea's as it makes it, and is proved to use no sea that fails.
-- **A hint is never wrong.** Each pod in the log that fed no guest has the hint that the rule above gives, for the animals that were waiting at its throw, and no other pod has one. If it says that no throw would have fed a guest, none of the sliders' throws would. If one would, then keeping the load and following the hints a slider step at a time feeds a guest, from any of the sliders' throws. Putting a hint into words is only tested.
+- **The rings agree with the meal.** A ring fills evenly over its animal's own wait. None is full before a dive's last tick, and the ring of the animal that eats is full then. A lost pod was never beside a waiting animal for long enough.
+
+### Stores, the skipper and hints
+
+- **Ballast comes in whole pieces from a limited stock.** Every piece and every pod is either aboard or was thrown. A throw is refused just when there's no pod or too little ballast for it, it's out of range, a pod is still in the water or every guest is fed. A refused throw changes nothing.
+- **Following the skipper wins.** Once he has advised, throwing just what he advises wins that attempt, and wastes no more pods. He advises, and charges, just as "The skipper" says above. This rests on each plan feeding its own guest: the build plays the eight nights' plans, and open water plays a sea's as it makes it, and is proved to use no sea that fails.
+- **A hint is never wrong.** Each pod in the log that fed no guest has the hint that "Hints" gives above, for the animals that were waiting at its throw, and no other pod has one. If it says that no throw would have fed a guest, none of the sliders' throws would. Otherwise, keeping the load and following the hints a slider step at a time leads to a meal, as long as the same guests are hungry. That can take more pods than a night has. Putting a hint into words is only tested.
+
+### The log and the trace
+
 - **The log has the latest 12 finished dives,** newest first and numbered in order. A dive gets its row as it lands, and a row never changes. Throwing, starting over and the skipper leave the log alone, and a new place starts with an empty one. In a logged dive, a guest waits until the tick at which it eats.
 - **The time slider and its two buttons** never throw, land, start over, ask the skipper, sail, save or play a sound. That picking a row doesn't either is only tested.
-- **A new sea is only made and saved when it's asked for,** by "Find a new sea", or when no kept sea could be read. Nothing else saves anything but the page's opening, which keeps a link's sea, a win and the sound's switch. That each of those saves just its own value is only tested.
-- **A link's number names the very sea that the boat is in.** Open water always has a number, which makes its water, boat, animals and stores, and no throw or starting over changes either. A link's number reads back as the one that it was made with. A text is read as a number just when it's one to nine plain digits, and then as the number that they spell. Putting this tab's number on the clipboard, and taking `sea` from the address, are only tested.
-- **Copying a link** never throws, lands, starts over, asks the skipper, sails, sets the load or the aim, ends looking back, takes `sea` out of the address or saves.
-- **The rings agree with the meal.** The share of a ring to fill grows evenly over that animal's own wait. None is full before a dive's last tick, and the diner's is full then. A lost pod's longest stay beside any waiting animal is shorter than that animal's wait.
-- **Unless you're looking back, the dive to show is the one under way,** or else the last of this attempt to land. The dives that are kept for the trace are at most four, and end with this attempt's latest. Starting over keeps them, apart from one that's still under way.
+- **The trace keeps up to four dives, and ends with this attempt's latest,** whether that's under way or has landed. Starting over keeps them, apart from one that's still under way.
 - **No dive runs off the trace.** Each tick that's drawn is within the time axis. Turning it into pixels is only tested.
-- **The trace's cross, its label and both axes' labels have places that don't touch,** wherever the cross is, on a trace from 200 by 300 pixels to 10,000 each way. That they're drawn there is only sampled, and that the words fit was only checked by eye.
-- **Stars are only saved for a night that was won, and for that night,** once each of its guests has eaten in one attempt. They're three, less the wasted pods and the skipper's price, and at least one. None are saved for open water. Recording them changes no other night, and never replaces a better result.
+- **The cross that marks the point of no return, its label and both axes' labels have places that don't touch,** wherever the cross is, on a trace from 200 by 300 pixels to 10,000 each way. That they're drawn there is only sampled, and that the words fit was only checked by eye.
+
+### Saving, links and sound
+
+- **Only four things save anything:** winning a night, switching the sound, opening the page (to keep a link's sea) and finding a new sea.
+- **Finding a new sea happens only when you press "Find a new sea",** or when no kept sea could be read. That nothing else takes you to a different sea, such as the compass, is only tested.
+- **A win is only saved once each of that night's guests has eaten in one attempt,** and never in open water. It's worth three stars, less the wasted pods and the skipper's price, and at least one. Adding it to your best stars changes no other night, and never replaces a better result.
+- **A sea's number names the very sea that the boat is in.** Open water always has a number, which decides its water, boat, animals and stores, and no throw or starting over changes it. A link's number reads back as it was written. A text counts as a number just when it's one to nine plain digits, and is then the number that they spell. That the button copies this tab's number, and that the page opens the one in its address, are only tested.
+- **Copying a link** never throws, lands, starts over, asks the skipper, sails, sets the load or the aim, ends looking back, takes `sea` out of the address or saves.
 - **No sound is started while the sound is off,** and the audio isn't woken.
 
-The proofs about dives cover the calls that return, so they don't rule out a panic. Those about saving and sound rest on Stet's experimental model of a page. Apart from those about the trace, no proof says what a view or a canvas shows.
+### What the proofs leave out
 
-These are only tested:
+- **What gets written to the browser's storage.** The proofs say when the page saves, and how a win is added to your stars. That each save writes just its own value, and so never wipes your stars or the kept sea, is only tested.
+- **What the page shows.** Apart from those about the trace, no proof says what a view or a canvas shows.
+- **Errors.** No proof rules out the page stopping with "Something went wrong."
+- **Stet's model of a page** is experimental, and the rules about saving, sound, copying and the time slider rest on it.
+
+### Only tested
 
 - How large the push and the drag are, and so the overshoot, the rebound, and that a pod does settle where the forecast says. Whole dives in generated seas are compared, down and across, with a plain model in floating point that's told which meter the pod is in. A dive's first second is also compared with one that isn't.
 - How long each species waits, and that a second has 60 ticks.
