@@ -44,3 +44,48 @@ README.md allows each of these, but they could hurt a player.
 - Drags that leave the water, the keys, and 1,350 random steps.
 
 Sound, and browsers other than Chromium, weren't tried.
+
+## 2027-01-09, a second look, of 6bb6e84
+
+The code is the same as above. This review looked at touch, sound, small windows and long sessions. Everything was seen in the built site, in headless Chromium, and a phone means its emulation of one, with touch.
+
+### Bugs, worst first
+
+1. **Pinching the sea to zoom throws a pod, which can cost a star.**
+   - Input: on a phone of 390x800, go to night 2. Put two fingers on the middle of the water, spread them, and lift them.
+   - Right: the stores stay as they were, whether or not the page zooms. A pinch isn't a throw, and it's the natural way to get a closer look at a ring that's under 30 pixels high. The same pinch does zoom once the night is over.
+   - Seen: nothing zooms. The aim jumps to one of the fingers, and the pod is thrown, which leaves 2 pods and 7 pieces. Winning with (3, 100, 160, 25) then says "1 pod was wasted.", and saves two stars.
+
+2. **On a small phone that's on its side, scrolling down to the deck throws the pods away.**
+   - Input: on a phone of 568x280, go to night 2. Swipe up on the briefing until the sea all but fills the screen. Go on swiping up, from 250 pixels down to 130, and let each dive end.
+   - Right: the player can get to the deck without spending a pod. Upright, or from 640 pixels wide, there's plenty of page outside the sea to scroll by.
+   - Seen: the sea is 304 pixels high, so there's next to nothing else to touch. Each swipe throws a pod, and the page doesn't move. The report is below the screen, too. The third swipe ends in "Out of pods".
+
+3. **In a low laptop window, picking a row leaves the time slider out of sight.**
+   - Input: in a window of 1280x551, go to night 2, throw (2, 80, 0, 30), and pick its row.
+   - Right: README.md says that picking a row "brings the sea, the time slider and the readings into sight together".
+   - Seen: the page scrolls up to the sea, and the slider is at 565 to 589 pixels, below the window's edge. So are "Back to the deck" and "Load this again", until the page is scrolled back. At 1280x600 the slider just fits.
+
+4. **On a phone, a line's label is printed over a layer's density** (only cosmetic).
+   - Input: at 844x390 or 390x800, go to night 5, and load 2 pieces and 45 ml.
+   - Right: both labels can be read, as at 1366x768.
+   - Seen: "settles at 347 m" lies on "1,085 g/L" and the arrowheads of that layer's current. At 844x390, 10 of 81 loads that were tried on night 5 did this, and a few did on nights 3, 7 and 8.
+
+### For the owner to decide
+
+- **On a phone, the skipper takes a star without warning.** His price is only in a tooltip, which neither a tap nor a long press showed, and the help says "Feed every guest without wasting a pod for three stars." Tap "Ask the skipper" on night 1, and throw: two stars are saved. The price is first named once it's paid, and starting over doesn't return it.
+- **An upward swipe on the water throws, on any phone.** At 390x664 the sea is half the screen, and the throw button is below the screen's edge. A swipe of 150 pixels toward it, from the deep water, throws at 100%. It's a drag like any other, but it's also how one scrolls.
+- **The skipper can load a pod that the forecast condemns.** On `/?sea=98` his first says "Too light: it will float back up.", and on `/?sea=1737` his second says "Too heavy: it will never stop sinking." Both feed their guests, but a player who has just paid a star may well change them. Of seas 0 to 4,999, he has 80 such plans.
+- **A gold line can run through a ring where no throw will stop.** On night 4, 3 pieces and 45 ml say "Settles at 597 m.", within the anglerfish's ring. Even at 10%, the pod goes on past the red line. README.md does say that not all pods get to their resting depth.
+
+### Tried, and found right
+
+- Sound, measured at the output of the browser's real audio, with autoplay forbidden. A key or a finger's drag wakes it, and looking back is silent. Turning it off cuts a chime short and lasts through a reload, and another tab can turn it on again. The game also plays with no audio at all.
+- Every throw that the sliders allow on the eight nights, 14.5 million, in a separate model, to look for odd endings. What the briefings of nights 3, 6 and 8 say about resting depths is true. In that model, the skipper's plans feed their guests in seas 0 to 4,999.
+- 61 seas won in a row in one tab, after which the heap had gone from 3.4 to 4.7 MB. A frame clock that's up to a year old, and a processor slowed six times, where no frame took 0.2 s.
+- Holding Enter on the throw button, a capital T, a win behind the help, a row that drops off the log while it has the focus, printing, and Back to a page that slept through another tab's win.
+- Forced colors, a 24-pixel default font, and a dozen more windows from 280 pixels wide, none of which scrolled sideways.
+
+Two quibbles: pressing ? in the middle of a drag and then letting go throws from behind the help, and pressing R before any throw leaves the skipper's message up.
+
+Real phones, screen readers and other browsers weren't tried, and nobody listened to the sound.
