@@ -1,5 +1,5 @@
 // Steps that the page's tests share.
-import test_tabs { BrowserTab, TestColor, becomes_true, css, open_tab, wait }
+import test_tabs { BrowserTab, TestColor, becomes_true, css, open_blank_tab, open_tab, wait }
 
 // Opens the page at a night, with few enough frames that a whole dive is quick to test.
 pub fn open_night(number: Int) -> BrowserTab {
@@ -18,6 +18,18 @@ pub fn open_link(address: Str, browser: Str = "tab") -> BrowserTab {
   tab
 }
 
+// Opens a night in the same way, on a touch screen of this size.
+pub fn open_phone(night: Int, width: Int = 390, height: Int = 800) -> BrowserTab {
+  tab = open_blank_tab()
+  tab.add_touch_screen()
+  tab.resize(width, height)
+  tab.visit("/")
+  tab.set_frame_rate(5)
+  tab.click("Night {night}")
+  wait(400ms)
+  tab
+}
+
 pub fn click_compass(tab: BrowserTab) { tab.click(css(".nights [aria-label='Open water']")) }
 
 // The layers, and where each animal is from the boat.
@@ -32,6 +44,16 @@ pub fn depth_pixel(height: F64, depth: F64) -> F64 {
 pub fn sea_pixel(tab: BrowserTab, across: F64, depth: F64) -> (F64, F64) {
   box = tab.bounding_box(css("#sea"))
   (box.width * across / 1200.0, depth_pixel(box.height, depth))
+}
+
+pub fn put_finger(tab: BrowserTab, across: F64, depth: F64, finger: Int = 1) {
+  (x, y) = sea_pixel(tab, across, depth)
+  tab.finger_down(css("#sea"), x, y, finger: finger)
+}
+
+pub fn slide_finger(tab: BrowserTab, across: F64, depth: F64, finger: Int = 1) {
+  (x, y) = sea_pixel(tab, across, depth)
+  tab.finger_move(css("#sea"), x, y, finger: finger)
 }
 
 pub fn sea_color(tab: BrowserTab, across: F64, depth: F64) -> TestColor {

@@ -1,0 +1,73 @@
+// The second night's boat is 640 m across, and the tip of its arrow starts 135 m down.
+import test_tabs { BrowserTab, becomes_true, css }
+import ./helpers {
+  is_diving, is_in_sight, open_phone, put_finger, report, sea_pixel, slide_finger, stores,
+}
+
+with test_tabs
+
+const untouched: List<Text> = ["3 left", "9 left"]
+const first_aim: List<Text> = ["by the boat", "30%"]
+
+fn aim(tab: BrowserTab) -> List<Text> { tab.texts(css("#splash, #force")) }
+
+fn scrolled(tab: BrowserTab) -> F64 { -tab.bounding_box(css("html")).y }
+
+test "a pinch around the hatchetfish neither throws nor aims" {
+  tab = open_phone(2)
+  put_finger(tab, 580.0, 505.0)
+  put_finger(tab, 780.0, 505.0, finger: 2)
+  slide_finger(tab, 400.0, 505.0)
+  slide_finger(tab, 960.0, 505.0, finger: 2)
+  tab.finger_up()
+  tab.finger_up(finger: 2)
+  expect stores(tab) == untouched and aim(tab) == first_aim
+}
+
+test "a swipe up from the deep water scrolls the page, and neither throws nor aims" {
+  tab = open_phone(2)
+  (x, y) = sea_pixel(tab, 600.0, 900.0)
+  tab.finger_down(css("#sea"), x, y)
+  tab.finger_move(css("#sea"), x, y - 150.0)
+  tab.finger_up()
+  expect stores(tab) == untouched and aim(tab) == first_aim and scrolled(tab) > 100.0
+}
+
+test "on a small phone that's on its side, swiping up reaches the throw button with every pod" {
+  tab = open_phone(2, width: 568, height: 280)
+  for _ in 0..10 {
+    if is_in_sight(tab, "Throw the pod", 568, 280) { break }
+    top = scrolled(tab)
+    tab.finger_down(css("html"), 100.0, top + 250.0)
+    tab.finger_move(css("html"), 100.0, top + 130.0)
+    tab.finger_up()
+  }
+
+  expect stores(tab) == untouched and is_in_sight(tab, "Throw the pod", 568, 280)
+}
+
+test "a tap aims, a second finger ends a drag, and the handle alone throws" {
+  set_time_limit(120s)
+  first_to_lift = each(1, 2)
+  tab = open_phone(2)
+  tab.click("3 pieces")
+  tab.type("Air pocket", "100")
+  put_finger(tab, 540.0, 800.0)
+  tab.finger_up()
+  expect aim(tab) == ["100 m left", "100%"] and stores(tab) == untouched
+
+  put_finger(tab, 540.0, 450.0)
+  slide_finger(tab, 600.0, 270.0)
+  put_finger(tab, 200.0, 700.0, finger: 2)
+  tab.finger_up(finger: first_to_lift)
+  tab.finger_up(finger: 3 - first_to_lift)
+  expect aim(tab) == ["40 m left", "60%"] and stores(tab) == untouched
+
+  put_finger(tab, 600.0, 270.0)
+  slide_finger(tab, 800.0, 112.5)
+  expect aim(tab) == ["160 m right", "25%"]
+  tab.finger_up()
+  expect becomes_true(20s, () => not is_diving(tab))
+  expect report(tab) == "The hatchetfish ate it at 497 m."
+  expect tab.name_of(css(".stars")) == "3 of 3 stars"
+}
