@@ -71,3 +71,72 @@ test "a tap aims, a second finger ends a drag, and the handle alone throws" {
   expect report(tab) == "The hatchetfish ate it at 497 m."
   expect tab.name_of(css(".stars")) == "3 of 3 stars"
 }
+
+// With the force at 70%, the handle is 315 m down. The briefing is outside the sea.
+table Place     | across: F64 | depth: F64 {
+  handle        | 640.0       | 315.0
+  beside_handle | 770.0       | 315.0
+  deep_water    | 300.0       | 800.0
+  briefing      | 900.0       | -260.0
+}
+
+table Stroke | across: F64 | deeper: F64 {
+  still      | 0.0         | 0.0
+  up         | 0.0         | -180.0
+  down       | 0.0         | 120.0
+  sideways   | -150.0      | 0.0
+}
+
+// When another finger is on the screen, as the first makes its stroke.
+type Company = from_before | in_passing | to_the_end
+
+fn gesture(tab: BrowserTab, start: Place, stroke: Stroke, other: (Company, Place)?) {
+  if other is some((:from_before, place)) { put_finger(tab, place.across, place.depth, finger: 2) }
+  put_finger(tab, start.across, start.depth)
+  if other is some((:in_passing, place)) {
+    put_finger(tab, place.across, place.depth, finger: 2)
+    tab.finger_up(finger: 2)
+  }
+
+  if stroke != :still {
+    slide_finger(tab, start.across + stroke.across, start.depth + stroke.deeper)
+  }
+
+  if other is some((:to_the_end, place)) { put_finger(tab, place.across, place.depth, finger: 2) }
+  tab.finger_up()
+  if other is some((company, _)) and company != :in_passing { tab.finger_up(finger: 2) }
+}
+
+test "of all that fingers do, only a lone drag of the handle throws, and only it or a tap aims" {
+  set_time_limit(240s)
+  start = each(Place.handle, :beside_handle, :deep_water)
+  var others: List<(Company, Place)?> = [none]
+  for company in Company.all {
+    for place in [Place.handle, :deep_water, :briefing] {
+      if place != start { others.push((company, place)) }
+    }
+  }
+
+  tab = open_phone(2)
+  for other in others {
+    for stroke in Stroke.all {
+      tab.press("r")
+      tab.type("Splash", "0")
+      tab.type("Force", "70")
+      tab.scroll_by(css("#force"), 0.0, -2000.0)
+      gesture(tab, start, stroke, other)
+
+      is_handle_drag = start == :handle and stroke != :still
+      throws = is_handle_drag and other is none
+      expect stores(tab) == if throws { ["2 left", "7 left"] } else { untouched }
+
+      // A second finger ends a drag where it has got to.
+      aims = match other {
+        none => is_handle_drag or (start != :handle and stroke == :still)
+        some((company, _)) => is_handle_drag and company == :to_the_end
+      }
+
+      expect (aim(tab) != ["by the boat", "70%"]) == aims
+    }
+  }
+}
