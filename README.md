@@ -12,10 +12,16 @@ It's written in Stet, whose pages are experimental. It has only been tried in Ch
 ## How to play
 
 1. **Load a pod** with ballast and air. A gold line shows where it will settle, and a red line its point of no return, where its air is squeezed too small for any deeper water to hold it up.
-2. **Throw it,** by dragging in the water or with the sliders. It overshoots, rebounds and drifts, and the trace beside the sea draws its depth.
+2. **Throw it,** by dragging in the water with a mouse, by dragging the arrow's handle with a finger, or with the sliders. It overshoots, rebounds and drifts, and the trace beside the sea draws its depth.
 3. **Keep it in an animal's ring** until the ring fills. A Humboldt squid steals pods, and is never full.
 
 A guest that has eaten ignores pods, and a night ends only when it's won or out of pods. It's worth three stars, less one for each wasted pod and one for asking the skipper, and never fewer than one if you win. The browser keeps your best stars, but not an attempt, and the page opens on the first night that you haven't won. T throws, H hurries, R starts over and ? opens the help.
+
+### On a touch screen
+
+A finger drags and throws only from the round handle at the tip of the aim's arrow. Anywhere else on the sea, a tap aims, and fingers scroll and zoom the page without changing the aim or ending looking back, which has no handle. A second finger, anywhere on the page, ends a drag without a throw and leaves the aim where it had got to. A mouse drags from anywhere in the water.
+
+**The limit of this rule:** the page goes by where a finger lands, and can't tell what was meant. A lone swipe that begins on the handle is a drag, and throws if it ends in the water, even if it was meant to scroll. A touch that only stops a gliding page may count as a tap, which moves the aim but spends nothing.
 
 ### Hints
 
@@ -70,6 +76,7 @@ These are proved, for every sea, pod and throw. What the proofs leave out comes 
 ### Stores, the skipper and hints
 
 - **Ballast comes in whole pieces from a limited stock.** Every piece and every pod is either aboard or was thrown. A throw is refused just when there's no pod or too little ballast for it, it's out of range, a pod is still in the water or every guest is fed. A refused throw changes nothing.
+- **Only a key, the throw button or letting go on the sea throws a pod.** Which keys and which drags do is only tested.
 - **Following the skipper wins.** Once he has advised, throwing just what he advises wins that attempt, and wastes no more pods. He advises, and charges, just as "The skipper" says above. This rests on each plan feeding its own guest: the build plays the eight nights' plans, and open water plays a sea's as it makes it, and is proved to use no sea that fails.
 - **A hint is never wrong.** Each pod in the log that fed no guest has the hint that "Hints" gives above, for the animals that were waiting at its throw, and no other pod has one. If it says that no throw would have fed a guest, none of the sliders' throws would. Otherwise, keeping the load and following the hints a slider step at a time leads to a meal, as long as the same guests are hungry. That can take more pods than a night has. Putting a hint into words is only tested.
 
@@ -104,6 +111,7 @@ These are proved, for every sea, pod and throw. What the proofs leave out comes 
 - That each night starts with enough aboard for the skipper, as do the seas of open water that the tests draw, and that none of the eight nights balances a pod all through a layer.
 - That the page plays a dive at the right pace, and lands it just at its last tick, which is checked after every event of every page test.
 - That each sound's notes reach the speaker, that each click, release or key press wakes it unless the sound is off, and that turning the sound off, in any tab, cuts short what's playing.
+- That a finger spends a pod only by the throw button or a lone drag of the handle, and that nothing else but a tap changes the aim, in about 90 gestures of one or two fingers. Also the handle's size and place. Touch was emulated, and no real phone or pen was tried.
 - That a drag only lasts while its pod can be thrown, and that starting over puts no ballast back on a pod but what the last one had. These are also checked after every event.
 - That every win of a numbered night does get saved, which is checked after every event, and is added to what's there, even with two tabs open. The proof only rules out saving at other times.
 - That a sea does get kept, that the compass returns to it, and that neither the compass nor another tab disturbs an attempt there.
@@ -126,6 +134,7 @@ The few lines that have the browser start its audio and play a note aren't teste
 - A pod has to stay for 1.5 seconds beside a gulper eel or a Humboldt squid, 2 beside a lanternfish or an anglerfish, 2.5 beside a hatchetfish, a barreleye or the oarfish, and 3 beside a vampire squid.
 - A pod that's very nearly balanced moves so slowly that it can dissolve well short of its gold line.
 - A pod gets no more ballast than is left. Starting over keeps the aim and the load that was last thrown, unless you've changed them since.
+- A tap on the handle aims, like any other. A pen counts as a mouse, but where the browser scrolls with a pen, it can only throw from the handle.
 - A drag ends without a throw if a key throws its pod, the boat sails or a context menu opens.
 - If pods and ballast are both short, the skipper names the pods. What he says stays until you throw, start over or sail.
 - A stay of under a tenth of a second reads "less than 0.1 s", and so does any other time that would round to 0.0.
@@ -136,7 +145,7 @@ The few lines that have the browser start its audio and play a note aren't teste
 - The trace keeps the last four dives at a place. Its time axis stretches to fit the longest, but counts a dive that's under way only as far as it has got.
 - A row says "Sank for good" of any lost pod that passed its point of no return, even if it dissolved or drifted out of sight on the way down, since its report tells of the squeeze.
 - Looking back shows no gray lines, and its time axis is at least 8 seconds long, as ever. At a meal's last tick the guest has eaten.
-- The skipper's advice and a press in the water set the aim, so they end looking back. A throw or advice that's refused doesn't. Picking a row ends a drag, and moves the focus to the time slider.
+- The skipper's advice, and a mouse's press or a tap in the water, set the aim, so they end looking back. A throw or advice that's refused doesn't. Picking a row ends a drag, and moves the focus to the time slider.
 - A wide window that's under 720 pixels high scrolls to show all of the log, so that the pictures don't get too small.
 - Every night is open from the start.
 

@@ -1,5 +1,5 @@
 import test_tabs { BrowserTab, css, wait }
-import ./helpers { open_night, sea_pixel, stores }
+import ./helpers { open_night, open_phone, put_finger, sea_pixel, slide_finger, stores }
 
 with test_tabs
 
@@ -84,10 +84,10 @@ test "a context menu ends a drag, so the next release keeps the pod" {
 
 // A test's mouse can't click while its button is held, so a finger does the dragging.
 test "a context menu ends a drag wherever it's opened, and the next drag throws" {
-  tab = open_night(1)
-  (x, y) = sea_pixel(tab, 300.0, 180.0)
-  tab.finger_down(css("#sea"), x, y - 60.0)
-  tab.finger_move(css("#sea"), x, y)
+  tab = open_phone(1, width: 1280)
+  put_finger(tab, 400.0, 135.0)
+  slide_finger(tab, 300.0, 180.0)
+  expect tab.is_visible("Let go to throw, or drag out of the water to hold on.")
   tab.right_click(each(css("#sea"), css("#trace"), css("h1"), "Hurry"))
   tab.finger_up()
   expect stores(tab) == untouched
@@ -156,19 +156,23 @@ test "letting go throws just if the pod that was aimed is still on deck" {
 }
 
 test "a second finger doesn't throw, and nor does a touch that's interrupted" {
-  tab = open_night(1)
-  (x, y) = sea_pixel(tab, 300.0, 180.0)
-  tab.finger_down(css("#sea"), x, y - 60.0)
-  tab.finger_move(css("#sea"), x, y)
-  tab.finger_down(css("#sea"), x + 200.0, y + 100.0, finger: 2)
-  tab.finger_move(css("#sea"), x + 220.0, y + 120.0, finger: 2)
+  tab = open_phone(1, width: 1280)
+  put_finger(tab, 400.0, 135.0)
+  slide_finger(tab, 300.0, 180.0)
+  put_finger(tab, 600.0, 400.0, finger: 2)
+  slide_finger(tab, 630.0, 440.0, finger: 2)
   tab.finger_up(finger: 2)
   expect tab.texts(css("#splash, #force")) == ["100 m left", "40%"]
+  tab.finger_up()
+  expect stores(tab) == untouched
+
+  put_finger(tab, 300.0, 180.0)
+  slide_finger(tab, 400.0, 135.0)
   tab.cancel_touch()
   expect stores(tab) == untouched
 
-  tab.finger_down(css("#sea"), x, y - 60.0)
-  tab.finger_move(css("#sea"), x, y)
+  put_finger(tab, 400.0, 135.0)
+  slide_finger(tab, 300.0, 180.0)
   tab.finger_up()
   expect stores(tab) == ["2 left", "5 left"]
 }

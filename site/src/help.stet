@@ -26,8 +26,9 @@ pub view Help(on.close) {
         </li>
         <li>
           <b>"Throw it. "</b>
-          "Drag in the water, or use the sliders. It overshoots, rebounds and drifts with each "
-          "layer's current."
+          "Drag in the water with a mouse, or use the sliders. On a touch screen, drag the round "
+          "handle at the arrow's tip. The pod overshoots, rebounds and drifts with each layer's "
+          "current."
         </li>
         <li>
           <b>"Mind the squeeze. "</b>

@@ -46,14 +46,21 @@ pub fn sea_pixel(tab: BrowserTab, across: F64, depth: F64) -> (F64, F64) {
   (box.width * across / 1200.0, depth_pixel(box.height, depth))
 }
 
-pub fn put_finger(tab: BrowserTab, across: F64, depth: F64, finger: Int = 1) {
+// A finger lands on whatever is there, which may be the handle, or the page around the sea.
+fn page_pixel(tab: BrowserTab, across: F64, depth: F64) -> (F64, F64) {
+  (sea, page) = (tab.bounding_box(css("#sea")), tab.bounding_box(css("main")))
   (x, y) = sea_pixel(tab, across, depth)
-  tab.finger_down(css("#sea"), x, y, finger: finger)
+  (sea.x - page.x + x, sea.y - page.y + y)
+}
+
+pub fn put_finger(tab: BrowserTab, across: F64, depth: F64, finger: Int = 1) {
+  (x, y) = page_pixel(tab, across, depth)
+  tab.finger_down(css("main"), x, y, finger: finger)
 }
 
 pub fn slide_finger(tab: BrowserTab, across: F64, depth: F64, finger: Int = 1) {
-  (x, y) = sea_pixel(tab, across, depth)
-  tab.finger_move(css("#sea"), x, y, finger: finger)
+  (x, y) = page_pixel(tab, across, depth)
+  tab.finger_move(css("main"), x, y, finger: finger)
 }
 
 pub fn sea_color(tab: BrowserTab, across: F64, depth: F64) -> TestColor {

@@ -1,7 +1,7 @@
 import test_tabs { BrowserTab, css, wait }
 import ./helpers {
-  deck, is_diving, is_in_sight, is_looking_back, load, log_numbers, open_night, pick_row, play,
-  report, sea_in_page, sea_pixel, stores,
+  deck, is_diving, is_in_sight, is_looking_back, load, log_numbers, open_night, open_phone,
+  pick_row, play, put_finger, report, sea_in_page, sea_pixel, slide_finger, stores,
 }
 
 with test_tabs
@@ -131,11 +131,11 @@ test "what neither throws nor sails doesn't end looking back" {
 }
 
 test "picking a row ends a drag, so that no pod is thrown with its aim hidden" {
-  tab = open_night(1)
+  tab = open_phone(1, width: 1280)
   play(tab, 0, 400, 0, 10)
-  (x, y) = sea_pixel(tab, 300.0, 180.0)
-  tab.finger_down(css("#sea"), x, y - 60.0)
-  tab.finger_move(css("#sea"), x, y)
+  put_finger(tab, 400.0, 45.0)
+  slide_finger(tab, 300.0, 180.0)
+  expect tab.is_visible("Let go to throw, or drag out of the water to hold on.")
   tab.press_in("Look back at dive 1", "enter")
   tab.finger_up()
   expect is_looking_back(tab) and stores(tab) == ["2 left", "7 left"]

@@ -17,8 +17,21 @@
 
 .report strong { color: var(--coral); font-weight: 600 }
 
-/* A finger can scroll the page from the sea, except when it would be aiming. */
-.ready { cursor: crosshair; touch-action: none }
+.ready { cursor: crosshair }
+
+/* A finger scrolls and zooms the page from anywhere on the sea but here. It stays whole at an edge. */
+#handle {
+  --radius: 23px;
+  position: absolute;
+  left: clamp(var(--radius), var(--across), 100% - var(--radius));
+  width: calc(2 * var(--radius));
+  height: calc(2 * var(--radius));
+  translate: -50% -50%;
+  border: 2px solid white;
+  border-radius: 50%;
+  background: rgb(255 255 255 / 0.16);
+  touch-action: none;
+}
 
 @media (max-width: 72rem) {
   .report { --lines: 3 }

@@ -4,6 +4,8 @@ import ./aiming
 import ./game
 import ./look_back
 import ./on_show
+import ./paint/frame { css_place }
+import ./paint/pods { arrow_meters }
 import ./paint/scene { Scene }
 import ./paint/strokes { begin_frame }
 import ./rules/chart { Plan }
@@ -27,6 +29,7 @@ fn animate(canvas: HTMLCanvasElement) {
       dives: on_show.dives,
       clock: on_show.clock,
       is_looking_back: look_back.is_on,
+      has_handle: aiming.has_touch_screen,
     })
   }
 }
@@ -39,28 +42,42 @@ fn caption() -> Text {
   }
 
   if aiming.is_dragging { return "Let go here to keep the pod." }
-  if game.voyage.finished.is_empty() { return "Drag in the water to aim, and let go to throw." }
+  if game.voyage.finished.is_empty() { return words.prompt(aiming.has_touch_screen) }
   words.report(game.dive_log.entries[0], game.voyage.chart.sea)
 }
 
 pub view SeaView() {
   <div class="sea-and-report">
-    <div class="sea">
+    <div
+      class="sea"
+      class.ready={game.can_throw}
+      on.pointerdown={aiming.press(event)}
+      on.pointermove={aiming.move(event)}
+      on.pointerup={aiming.release(event)}
+      on.pointercancel={aiming.cancel()}
+    >
       <canvas
         id="sea"
         role="img"
         aria-label={words.describe(game.voyage.chart, on_show.waiting)}
-        class.ready={game.can_throw}
-        on.pointerdown={aiming.press(event)}
-        on.pointermove={aiming.move(event)}
-        on.pointerup={aiming.release(event)}
-        on.pointercancel={aiming.cancel()}
         on.mount={await animate(element)}
       ></canvas>
+      if aiming.has_touch_screen and on_show.has_aim { <Handle/> }
     </div>
     <p class="report" role="status">
       if address.tells_of_bad_link { <strong>"That link doesn't name a sea."</strong> }
       {caption()}
     </p>
   </div>
+}
+
+// It's an element and not paint, since that's how a browser is told where a finger mustn't scroll.
+view Handle() {
+  tip = css_place(F64(game.throw.splash), arrow_meters * F64(game.throw.force))
+
+  <div
+    id="handle"
+    style.--across="{tip.left_percent}%"
+    style.top="calc({tip.top_percent}% - {tip.less_pixels}px)"
+  ></div>
 }

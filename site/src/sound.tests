@@ -1,5 +1,7 @@
 import test_tabs { css, wait }
-import ./helpers { load, open_night, pick_row, throw_and_wait }
+import ./helpers {
+  load, open_night, open_phone, pick_row, put_finger, slide_finger, throw_and_wait,
+}
 
 // Whether a note has been played since the last hush.
 type Air { is_ringing: Bool = false }
@@ -90,7 +92,7 @@ type Gesture = click | key | release | touch
 test "each click, release or key press wakes the speaker unless the sound is off, and no frame does" {
   set_time_limit(120s)
   (gesture, is_off) = (each(Gesture.click, :key, :release, :touch), each(false, true))
-  tab = open_night(1)
+  tab = if gesture == :touch { open_phone(1) } else { open_night(1) }
   if is_off { tab.click("Sound") }
   earlier = Speaker.wake.calls.size
   match gesture {
@@ -105,8 +107,8 @@ test "each click, release or key press wakes the speaker unless the sound is off
     }
     :touch => {
       // A finger that has moved makes no click.
-      tab.finger_down(css("#sea"), 200.0, 200.0)
-      tab.finger_move(css("#sea"), 200.0, 300.0)
+      put_finger(tab, 400.0, 135.0)
+      slide_finger(tab, 400.0, 400.0)
       tab.finger_up()
     }
   }

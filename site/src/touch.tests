@@ -1,7 +1,8 @@
 // The second night's boat is 640 m across, and the tip of its arrow starts 135 m down.
-import test_tabs { BrowserTab, becomes_true, css }
+import test_tabs { BrowserTab, becomes_true, css, wait }
 import ./helpers {
-  is_diving, is_in_sight, open_phone, put_finger, report, sea_pixel, slide_finger, stores,
+  is_diving, is_in_sight, is_looking_back, open_link, open_night, open_phone, pick_row, play,
+  put_finger, report, sea_color, sea_pixel, slide_finger, stores,
 }
 
 with test_tabs
@@ -12,6 +13,8 @@ const first_aim: List<Text> = ["by the boat", "30%"]
 fn aim(tab: BrowserTab) -> List<Text> { tab.texts(css("#splash, #force")) }
 
 fn scrolled(tab: BrowserTab) -> F64 { -tab.bounding_box(css("html")).y }
+
+fn scroll_to_top(tab: BrowserTab) { tab.scroll_by(css("#force"), 0.0, -2000.0) }
 
 test "a pinch around the hatchetfish neither throws nor aims" {
   tab = open_phone(2)
@@ -52,6 +55,7 @@ test "a tap aims, a second finger ends a drag, and the handle alone throws" {
   tab = open_phone(2)
   tab.click("3 pieces")
   tab.type("Air pocket", "100")
+  scroll_to_top(tab)
   put_finger(tab, 540.0, 800.0)
   tab.finger_up()
   expect aim(tab) == ["100 m left", "100%"] and stores(tab) == untouched
@@ -70,6 +74,84 @@ test "a tap aims, a second finger ends a drag, and the handle alone throws" {
   expect becomes_true(20s, () => not is_diving(tab))
   expect report(tab) == "The hatchetfish ate it at 497 m."
   expect tab.name_of(css(".stars")) == "3 of 3 stars"
+}
+
+test "the handle is at least 44 pixels across, and lies whole on the sea, over the arrow's tip" {
+  set_time_limit(120s)
+  (width, height) = each((320, 640), (390, 800), (844, 390), (1366, 768))
+
+  // The fifth night's boat is the nearest to an edge, at 250 m.
+  tab = open_phone(5, width: width, height: height)
+  for (splash, force) in [(0, 30), (200, 100), (-200, 10)] {
+    tab.type("Splash", "{splash}")
+    tab.type("Force", "{force}")
+    wait(400ms)
+    (across, depth) = (F64(250 + splash), 4.5 * F64(force))
+    (x, y) = sea_pixel(tab, across, depth)
+    (sea, handle) = (tab.bounding_box(css("#sea")), tab.bounding_box(css("#handle")))
+    expect tab.is_visible(css("#handle")) and min(handle.width, handle.height) >= 44.0
+    expect (handle.y + handle.height / 2.0 - sea.y - y).abs() < 0.5
+    expect (handle.x + handle.width / 2.0 - sea.x - max(x, handle.width / 2.0)).abs() < 0.5
+    expect sea_color(tab, across, depth - 3.0).r > 200
+  }
+}
+
+test "the prompt and the help say to drag the handle, which a mouse alone doesn't get" {
+  by_handle = "Drag the arrow's round handle to aim, and let go to throw."
+  phone = open_phone(2)
+  expect report(phone) == by_handle
+  phone.click("How to play")
+  expect phone.has_text(css(".help"), "drag the round handle at the arrow's tip")
+
+  desktop = open_link("/", browser: "desktop")
+  expect report(desktop) == "Drag in the water to aim, and let go to throw."
+  expect not desktop.is_visible(css("#handle"))
+  desktop.tap(css("h1"))
+  expect report(desktop) == by_handle and desktop.is_visible(css("#handle"))
+}
+
+test "a touch of the handle only aims, and letting it go above the water keeps the pod" {
+  tab = open_phone(2)
+  put_finger(tab, 680.0, 135.0)
+  tab.finger_up()
+  expect aim(tab) == ["40 m right", "30%"] and stores(tab) == untouched
+  put_finger(tab, 680.0, 135.0)
+  slide_finger(tab, 680.0, -60.0)
+  expect report(tab) == "Let go here to keep the pod."
+  tab.finger_up()
+  expect stores(tab) == untouched
+}
+
+test "looking back has no handle, outlasts a swipe and a pinch, and ends with a tap" {
+  tab = open_phone(2)
+  play(tab, 0, 400, 0, 70)
+  pick_row(tab, 1)
+  expect not tab.is_visible(css("#handle"))
+  put_finger(tab, 640.0, 315.0)
+  slide_finger(tab, 640.0, 450.0)
+  tab.finger_up()
+  put_finger(tab, 500.0, 500.0)
+  put_finger(tab, 700.0, 500.0, finger: 2)
+  slide_finger(tab, 900.0, 500.0, finger: 2)
+  tab.finger_up(finger: 2)
+  tab.finger_up()
+  expect is_looking_back(tab) and aim(tab) == ["by the boat", "70%"]
+  put_finger(tab, 540.0, 800.0)
+  tab.finger_up()
+  expect not is_looking_back(tab) and tab.is_visible(css("#handle"))
+  expect aim(tab) == ["100 m left", "100%"] and stores(tab) == ["2 left", "9 left"]
+}
+
+test "a mouse drags and throws from the deep water or the handle, even on a touch screen" {
+  (has_touch_screen, depth) = each((false, 800.0), (true, 800.0), (true, 135.0))
+  tab = if has_touch_screen { open_phone(2) } else { open_night(2) }
+  tab.resize(1366, 768)
+  (x, y) = sea_pixel(tab, 640.0, depth)
+  tab.point_at(css(".sea"), x, y)
+  tab.pointer_down()
+  tab.point_at(css(".sea"), x + 60.0, y)
+  tab.pointer_up()
+  expect stores(tab) == ["2 left", "7 left"] and aim(tab)[0] == "90 m right"
 }
 
 // With the force at 70%, the handle is 315 m down. The briefing is outside the sea.
@@ -123,7 +205,7 @@ test "of all that fingers do, only a lone drag of the handle throws, and only it
       tab.press("r")
       tab.type("Splash", "0")
       tab.type("Force", "70")
-      tab.scroll_by(css("#force"), 0.0, -2000.0)
+      scroll_to_top(tab)
       gesture(tab, start, stroke, other)
 
       is_handle_drag = start == :handle and stroke != :still

@@ -33,6 +33,14 @@ pub fn offset(meters: Int) -> Text {
   if meters == 0 { "by the boat" } else { "{meters.abs()} m {side(meters)}" }
 }
 
+pub fn prompt(has_touch_screen: Bool) -> Str {
+  if has_touch_screen {
+    "Drag the arrow's round handle to aim, and let go to throw."
+  } else {
+    "Drag in the water to aim, and let go to throw."
+  }
+}
+
 pub fn where_it_rests(forecast: Forecast) -> Text {
   claim every depth in forecast.resting_depths { result.contains("{depth} m") }
 

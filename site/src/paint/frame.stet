@@ -29,6 +29,18 @@ pub fn Frame.spot(self, point: Point) -> Spot {
   Spot { x: @x(F64(point.x) / F64(per_meter)), y: @y(F64(point.y) / F64(per_meter)) }
 }
 
+// The same place as `x` and `y` give, for an element that lies on a canvas of any size.
+pub data CssPlace { left_percent: F64, top_percent: F64, less_pixels: F64 }
+
+pub fn css_place(meters: F64, depth: F64) -> CssPlace {
+  share = depth / F64(seabed)
+  CssPlace {
+    left_percent: 100.0 * meters / F64(sea_width),
+    top_percent: 100.0 * (sky_share + (1.0 - sky_share) * share),
+    less_pixels: floor_height * share,
+  }
+}
+
 // How large to draw the boat, the pods and the animals, which are never stretched.
 pub fn Frame.scale(self) -> F64 { min(@width / 700.0, @height / 740.0).clamp(0.6, 1.5) }
 

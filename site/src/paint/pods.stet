@@ -42,7 +42,7 @@ fn toss(frame: Frame, boat: Int, throw: Throw, share: F64) -> Spot {
   }
 }
 
-pub fn paint_aim(pen: Pen, frame: Frame, boat: Int, pod: Pod, throw: Throw) {
+pub fn paint_aim(pen: Pen, frame: Frame, boat: Int, pod: Pod, throw: Throw, has_handle: Bool) {
   for dot in 1..=14 {
     spot = toss(frame, boat, throw, F64(dot) / 14.0)
     disc(pen, spot.x, spot.y, 1.6, "rgb(255 255 255 / 0.8)")
@@ -51,7 +51,15 @@ pub fn paint_aim(pen: Pen, frame: Frame, boat: Int, pod: Pod, throw: Throw) {
   tip = Spot { x: frame.x(F64(throw.splash)), y: frame.y(arrow_meters * F64(throw.force)) }
   arrow = "M{tip.x} {frame.surface()} V{tip.y} m-7 -9 l7 9 l7 -9"
   stroke(pen, arrow, "rgb(255 255 255 / 0.85)", width: 2.5)
-  label(pen, "{throw.force}%", Spot { x: tip.x + 12.0, y: tip.y - 8.0 }, "#ffffff")
+
+  // The force keeps clear of a handle, on its left if there's no room on the right.
+  (gap, align): (F64, CanvasTextAlign) = match has_handle {
+    false => (12.0, :left)
+    true if tip.x + 66.0 < frame.width => (28.0, :left)
+    true => (-28.0, :right)
+  }
+
+  label(pen, "{throw.force}%", Spot { x: tip.x + gap, y: tip.y - 8.0 }, "#ffffff", align: align)
   paint_pod(pen, frame, pod, 0, toss(frame, boat, throw, 0.0))
 }
 

@@ -22,6 +22,8 @@ pub data Scene {
   dives: [Dive],
   clock: F64,
   is_looking_back: Bool,
+  // Whether the aim's arrow has a handle lying on its tip.
+  has_handle: Bool = false,
 }
 
 pub fn Scene.playback(self) -> Playback? { Playback { dive: try @dives.last(), clock: @clock } }
@@ -50,5 +52,5 @@ pub fn paint(pen: Pen, frame: Frame, scene: Scene) {
   sky.paint_boat(pen, frame, boat)
   sky.paint_waves(pen, frame)
   if playback is some(shown) { pods.paint_dive(pen, frame, boat, shown) }
-  if scene.plan is some(plan) { pods.paint_aim(pen, frame, boat, plan.pod, plan.throw) }
+  if scene.plan is some(plan) { pods.paint_aim(pen, frame, boat, plan.pod, plan.throw, scene.has_handle) }
 }
