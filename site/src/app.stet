@@ -34,6 +34,9 @@ claim never uses Storage.set except [
 claim never uses game.find_new_sea except [NewSeaButton, game.find_first_sea]
 claim before game.find_first_sea() { game.read_kept_seed returned none }
 
+// Nor does a link replace a kept sea. It only saves its own when none is kept.
+claim before game.keep_linked_sea(_) { game.read_kept_seed returned none }
+
 // A pod is only thrown by the keyboard, by its button, or by letting go of a drag.
 claim never uses Station.throw except [press_key, bench.ThrowButtons, aiming.release]
 

@@ -89,6 +89,11 @@ pub fn sail_to_open_water() {
 
 // A tab that has been asleep may not have heard of another's new sea.
 fn read_kept_seed() -> Seed? {
+  claim match @kept_seed.value {
+    some(number) if 0 <= number < sea_count => result == number
+    else => result is none
+  }
+
   @kept_seed.read_again()
   Seed.of(try @kept_seed.value)
 }
@@ -102,9 +107,12 @@ pub fn find_new_sea() {
   arrive(Station.in_open_water(seed))
 }
 
-task keep_linked_sea {
-  if address.linked_seed is some(seed) { @kept_seed.set(seed) }
+task follow_link {
+  if address.linked_seed is some(seed) { keep_linked_sea(seed) }
 }
+
+// This too has a name of its own for the sake of a claim in app.stet.
+fn keep_linked_sea(seed: Seed) { @kept_seed.set(seed) }
 
 fn arrive(station: Station) {
   @station = station
