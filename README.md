@@ -49,13 +49,13 @@ Between dives, the page warns if there are too few pods, or else if there's too 
 
 ### Open water
 
-The browser keeps the latest sea that any tab made or opened from a link. The compass and night 8's closing button go to it, and make one only if none is kept or it can't be read. In open water the compass does nothing. Only a link or "Find a new sea" replaces it. That button is offered there whether or not the sea is won, and winning doesn't give it the focus. Another tab's new sea never disturbs an attempt.
+The browser keeps the latest sea that any tab made. The compass and night 8's closing button go to it, and make one only if none is kept or it can't be read. In open water the compass does nothing, except during a visit. Only "Find a new sea" replaces a kept sea that can be read. That button is offered in open water whether or not the sea is won, and winning doesn't give it the focus. Another tab's new sea never disturbs an attempt.
 
 ### Links to a sea
 
 Open water always offers "Copy a link to this sea", and the eight nights never do. It copies the page's whole address, with `?sea=` and the number of the sea that this tab is in as its only query, and says "Link copied." If the browser won't copy, the link is shown to copy by hand. Copying disturbs nothing.
 
-Opening or reloading a link starts that sea afresh, with full stores and an empty log, and keeps it for the compass. Sailing anywhere else, or finding a new sea, takes `sea` out of the address, and adds no step for Back.
+Opening or reloading a link starts that sea afresh, with full stores and an empty log. Its sea is kept only if no readable one is. If a different one is kept as the link opens, you're visiting: the compass takes you to the kept sea, afresh, and "Find a new sea" replaces the kept sea as ever. Sailing anywhere else, or finding a new sea, ends a visit and takes `sea` out of the address, with no step added for Back.
 
 A sea's number is one to nine plain digits, and may begin with zeros. With anything else as `sea`, the page opens as usual, and says "That link doesn't name a sea." until you throw or sail. The rest of the query is ignored. No link changes any stars.
 
@@ -90,8 +90,9 @@ These are proved, for every sea, pod and throw. What the proofs leave out comes 
 
 ### Saving, links and sound
 
-- **Only four things save anything:** winning a night, switching the sound, opening the page (to keep a link's sea) and finding a new sea.
-- **Finding a new sea happens only when you press "Find a new sea",** or when no kept sea could be read. That nothing else takes you to a different sea, such as the compass, is only tested.
+- **Only four things save anything:** winning a night, switching the sound, keeping a link's sea and finding a new sea.
+- **A link's sea is saved only when no kept sea could be read.**
+- **Finding a new sea happens only when you press "Find a new sea",** or when no kept sea could be read. That nothing else takes you to a different sea, but for the compass during a visit, is only tested.
 - **A win is only saved once each of that night's guests has eaten in one attempt,** and never in open water. It's worth three stars, less the wasted pods and the skipper's price, and at least one. Adding it to your best stars changes no other night, and never replaces a better result.
 - **A sea's number names the very sea that the boat is in.** Open water always has a number, which decides its water, boat, animals and stores, and no throw or starting over changes it. A link's number reads back as it was written. A text counts as a number just when it's one to nine plain digits, and is then the number that they spell. That the button copies this tab's number, and that the page opens the one in its address, are only tested.
 - **Copying a link** never throws, lands, starts over, asks the skipper, sails, sets the load or the aim, ends looking back, takes `sea` out of the address or saves.
@@ -115,7 +116,7 @@ These are proved, for every sea, pod and throw. What the proofs leave out comes 
 - That a drag only lasts while its pod can be thrown, and that starting over puts no ballast back on a pod but what the last one had. These are also checked after every event.
 - That every win of a numbered night does get saved, which is checked after every event, and is added to what's there, even with two tabs open. The proof only rules out saving at other times.
 - That a sea does get kept, that the compass returns to it, and that neither the compass nor another tab disturbs an attempt there.
-- That a link opens its sea afresh and keeps it, that the address loses `sea` with no step for Back, and what a bad link says. That no link breaks the page or changes the stars is tried on some twenty odd addresses and a sample of seas. Making a sea isn't proved to finish, though 20,000 from across the range did when they were tried by hand.
+- That a link opens its sea afresh and does keep it if none is kept, that the kept sea is read afresh first, what the compass does during a visit, that the address loses `sea` with no step for Back, and what a bad link says. That no link breaks the page or changes the stars is tried on some twenty odd addresses and a sample of seas. Making a sea isn't proved to finish, though 20,000 from across the range did when they were tried by hand.
 - That the link's button and its messages cover nothing and don't move the sea, in five sizes of window, and a bad link's message in three. A fake clipboard stands in for one that refuses. A real refusal, and that one click selects the whole link, were checked by hand in Chromium.
 - That the skipper's message covers no control and isn't under his tooltip, and that the report covers neither picture and doesn't move the sea. Each is tried in five or more sizes of window, from 320 pixels wide, and so is the log, for the same things as the report.
 - That picking a row brings the sea, the time slider and the readings into sight together, and that the sea and the throw button are both in sight on a phone that's on its side.
@@ -139,7 +140,7 @@ The few lines that have the browser start its audio and play a note aren't teste
 - If pods and ballast are both short, the skipper names the pods. What he says stays until you throw, start over or sail.
 - A stay of under a tenth of a second reads "less than 0.1 s", and so does any other time that would round to 0.0.
 - A sea's number is its seed, so a change to how seas are made would replace the kept sea, and every link's. A test pins one seed's sea. A kept number that no link could name counts as unreadable.
-- A link's sea replaces the one that was kept, without asking. A bad link replaces nothing.
+- Whether you're visiting is settled as the link opens, whatever another tab keeps later. The compass then goes to the sea that's kept when it's pressed. A bad link keeps nothing.
 - If an address has `sea` twice, the first counts, and percent escapes in it are decoded. A copied link has no `#` part. Sailing takes only `sea` out of the address, even a bad one.
 - "Link copied.", or the link to copy by hand, stays until you copy again or leave that sea.
 - The trace keeps the last four dives at a place. Its time axis stretches to fit the longest, but counts a dive that's under way only as far as it has got.

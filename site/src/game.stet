@@ -22,8 +22,11 @@ const hint_steps_per_frame = 5
 live saved = storage.slot("logbook", Logbook())
 pub live log = @saved.value
 
-// The latest sea that any tab made, or opened from a link. A seed always makes the same sea.
+// The latest sea that any tab made, or else the first from a link. A seed always makes the same sea.
 live kept_seed = storage.slot<Int?>("sea", none)
+
+// Whether the boat is still in a link's sea, which wasn't the kept one as the link opened.
+var is_visiting = false
 
 var station = match address.linked_seed {
   some(seed) => Station.in_open_water(seed)
@@ -82,7 +85,7 @@ pub fn sail_to(night: Size) {
 }
 
 pub fn sail_to_open_water() {
-  if @night is none { return }
+  if @night is none and not @is_visiting { return }
   seed = read_kept_seed() else return find_first_sea()
   arrive(Station.in_open_water(seed))
 }
@@ -108,7 +111,9 @@ pub fn find_new_sea() {
 }
 
 task follow_link {
-  if address.linked_seed is some(seed) { keep_linked_sea(seed) }
+  seed = address.linked_seed else return
+  kept = read_kept_seed() else return keep_linked_sea(seed)
+  @is_visiting = kept != seed
 }
 
 // This too has a name of its own for the sake of a claim in app.stet.
@@ -116,6 +121,7 @@ fn keep_linked_sea(seed: Seed) { @kept_seed.set(seed) }
 
 fn arrive(station: Station) {
   @station = station
+  @is_visiting = false
   address.forget_sea()
   set_deck(first_pod, Throw { splash: @voyage.chart.boat, force: first_force })
 }
