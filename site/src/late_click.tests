@@ -1,6 +1,6 @@
 // A click that was meant for the deck may arrive just after the closing card has taken its place.
 import test_tabs { BrowserTab, css, wait }
-import ./helpers { log_numbers, open_link, open_night, play, sea, stores }
+import ./helpers { log_numbers, open_link, open_night, play, sea, stores, throw_and_wait }
 
 with test_tabs
 
@@ -43,4 +43,57 @@ test "each closing card ignores an early click or tap, but not a later one or a 
   expect tab.is_visible("Supper is served")
   tab.press("enter")
   expect tab.texts(css("h2")) == ["Weigh it down"]
+}
+
+type Close = night_won | last_night_won | night_lost | sea_won | sea_lost
+
+fn play_until(close: Close) -> BrowserTab {
+  tab = match close {
+    :night_won | :night_lost => open_night(1)
+    :last_night_won => open_night(8)
+    :sea_won | :sea_lost => open_link("/?sea=7")
+  }
+
+  while not tab.is_visible(css(".ending")) {
+    if close is :night_lost | :sea_lost {
+      play(tab, 0, 400, 0, 10)
+    } else {
+      tab.click("Ask the skipper")
+      throw_and_wait(tab)
+    }
+  }
+
+  tab
+}
+
+// All that the page shows, what has the focus, the address and what's kept.
+fn everything(tab: BrowserTab) -> (Text, List<Text>, Text, Text?) {
+  (tab.screen(), tab.texts(css(":focus")), tab.address(), tab.stored(:local, "sea"))
+}
+
+test "however a night ends, no press that begins on the card in its first second does anything" {
+  set_time_limit(120s)
+  (close, ends_with_finger) = (Close.all[each(0..Close.all.size)], each(false, true))
+  tab = play_until(close)
+  as_it_ended = everything(tab)
+  button = css(".ending button")
+  for pause in [0ms, 500ms, 400ms] {
+    wait(pause)
+    for part in [button, css(".ending h3"), css(".ending .fact")] {
+      tab.click(part)
+      tab.double_click(part)
+      tab.tap(part)
+      expect everything(tab) == as_it_ended
+    }
+  }
+
+  // This press is still held when the second is up.
+  tab.point_at(button, 20.0, 20.0)
+  if ends_with_finger { tab.finger_down(button, 20.0, 20.0) } else { tab.pointer_down() }
+  wait(200ms)
+  if ends_with_finger { tab.finger_up() } else { tab.pointer_up() }
+  expect everything(tab) == as_it_ended
+
+  if ends_with_finger { tab.tap(button) } else { tab.click(button) }
+  expect not tab.is_visible(css(".ending"))
 }
