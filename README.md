@@ -17,6 +17,8 @@ It's written in Stet, whose pages are experimental. It has only been tried in Ch
 
 A guest that has eaten ignores pods, and a night ends only when it's won or out of pods. It's worth three stars, less one for each wasted pod and one for asking the skipper, and never fewer than one if you win. The browser keeps your best stars, but not an attempt, and the page opens on the first night that you haven't won. T throws, H hurries, R starts over and ? opens the help.
 
+For one second after a night ends, a click or a tap on its closing card does nothing, and doesn't move the focus. That goes for a press that begins in that second and ends later, too. Keys work at once.
+
 ### On a touch screen
 
 A finger drags and throws only from the round handle at the tip of the aim's arrow. Anywhere else on the sea, a tap aims, and fingers scroll and zoom the page without changing the aim or ending looking back, which has no handle. A second finger, anywhere on the page, ends a drag without a throw and leaves the aim where it had got to. A mouse drags from anywhere in the water.
@@ -113,6 +115,7 @@ These are proved, for every sea, pod and throw. What the proofs leave out comes 
 - That the page plays a dive at the right pace, and lands it just at its last tick, which is checked after every event of every page test.
 - That each sound's notes reach the speaker, that each click, release or key press wakes it unless the sound is off, and that turning the sound off, in any tab, cuts short what's playing.
 - That a finger spends a pod only by the throw button or a lone drag of the handle, and that nothing else but a tap changes the aim, in about 90 gestures of one or two fingers. Also the handle's size and place. Touch was emulated, and no real phone or pen was tried.
+- That each closing card ignores clicks and taps for its first second, and takes them afterward.
 - That a drag only lasts while its pod can be thrown, and that starting over puts no ballast back on a pod but what the last one had. These are also checked after every event.
 - That every win of a numbered night does get saved, which is checked after every event, and is added to what's there, even with two tabs open. The proof only rules out saving at other times.
 - That a sea does get kept, that the compass returns to it, and that neither the compass nor another tab disturbs an attempt there.

@@ -1,5 +1,5 @@
 import test_tabs { BrowserTab, css, open_blank_tab, wait }
-import ./helpers { load, open_night, play, stores, throw_and_wait }
+import ./helpers { click_on_card, load, open_night, play, stores, throw_and_wait }
 
 with test_tabs
 
@@ -36,7 +36,7 @@ test "a wasted pod costs a star, and a worse result doesn't replace a better" {
   feed_the_lanternfish(tab)
   expect tab.count(css(".earned")) == 1 and tab.is_visible("2 pods were wasted.")
   expect stars_in_picker(tab) == ["1 ★★", "2"]
-  tab.click("Next night")
+  click_on_card(tab, "Next night")
   expect tab.texts(css("h2")) == ["Weigh it down"]
 }
 
@@ -60,7 +60,7 @@ test "running out of pods ends the night with no stars, and trying again restock
   waste_a_pod(tab)
   expect tab.is_visible("The lanternfish and the anglerfish went hungry.")
   expect tab.stored(:local, "logbook") is none
-  tab.click("Try again")
+  click_on_card(tab, "Try again")
   expect stores(tab) == ["3 left", "8 left"] and tab.value("Air pocket") == "400"
 }
 
@@ -95,7 +95,7 @@ test "two tabs that play at the same time keep each other's best stars" {
   second.click("Throw the pod")
   wait(8s)
   expect (first.count(css(".earned")), second.count(css(".earned"))) == (3, 2)
-  second.click("Next night")
+  click_on_card(second, "Next night")
   second.click("Ask the skipper")
   throw_and_wait(second)
   expect stars_in_picker(first) == ["1 ★★★", "2 ★★"]
@@ -154,7 +154,7 @@ test "open water follows the oarfish, and leaves the logbook alone" {
   logbook = tab.stored(:local, "logbook")
   expect logbook == `{"best":[0,0,0,0,0,0,0,2]}`
   expect not tab.is_visible("Find a new sea")
-  tab.click(css(".ending button", text: "Open water"))
+  click_on_card(tab, "Open water")
   expect tab.texts(css("h2")) == ["Uncharted water"]
   first_sea = tab.name_of(css("#sea"))
   for _ in 0..3 {
@@ -163,7 +163,7 @@ test "open water follows the oarfish, and leaves the logbook alone" {
   }
 
   expect tab.is_visible("Supper is served") and tab.stored(:local, "logbook") == logbook
-  tab.click("Find a new sea")
+  click_on_card(tab, "Find a new sea")
   expect tab.name_of(css("#sea")) != first_sea and stores(tab)[0] == "5 left"
 }
 
@@ -174,7 +174,7 @@ test "the skipper's price stays through starting over, but not into another nigh
   tab.click("Start over")
   throw_and_wait(tab)
   expect tab.count(css(".earned")) == 2
-  tab.click("Next night")
+  click_on_card(tab, "Next night")
   load(tab, 3, 100, 160, 25)
   throw_and_wait(tab)
   expect tab.count(css(".earned")) == 3
@@ -198,6 +198,6 @@ test "the seventh night leads to the oarfish" {
     throw_and_wait(tab)
   }
 
-  tab.click("Next night")
+  click_on_card(tab, "Next night")
   expect tab.texts(css("h2")) == ["Supper for the oarfish"]
 }

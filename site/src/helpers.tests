@@ -93,6 +93,12 @@ pub fn play(tab: BrowserTab, pieces: Int, air: Int, splash: Int, force: Int) {
   throw_and_wait(tab)
 }
 
+// The closing card ignores clicks for its first second.
+pub fn click_on_card(tab: BrowserTab, button: Str) {
+  wait(1s)
+  tab.click(css(".ending button", text: button))
+}
+
 pub fn is_diving(tab: BrowserTab) -> Bool { tab.count(css("#throw[aria-disabled=true]")) == 1 }
 
 pub fn stores(tab: BrowserTab) -> List<Text> { tab.texts(css(".stores .left")) }

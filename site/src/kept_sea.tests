@@ -1,5 +1,7 @@
 import test_tabs { css, open_blank_tab }
-import ./helpers { click_compass, log_numbers, open_night, play, sea, stores, throw_and_wait }
+import ./helpers {
+  click_compass, click_on_card, log_numbers, open_night, play, sea, stores, throw_and_wait,
+}
 
 with test_tabs
 
@@ -79,7 +81,7 @@ test "the oarfish's closing button goes to the sea that's kept, whatever else wa
   tab.click("Night 8")
   tab.click("Sound")
   play(tab, 3, 100, 160, 90)
-  tab.click(css(".ending button", text: "Open water"))
+  click_on_card(tab, "Open water")
   expect sea(tab) == kept
 }
 

@@ -1,5 +1,5 @@
 import test_tabs { BrowserTab, css, wait }
-import ./helpers { load, log_numbers, open_night, play, sea_in_page, throw_and_wait }
+import ./helpers { click_on_card, load, log_numbers, open_night, play, sea_in_page, throw_and_wait }
 
 with test_tabs
 
@@ -24,7 +24,7 @@ test "the log has the latest twelve dives that finished, until the boat sails" {
   set_time_limit(120s)
   tab = open_night(1)
   for _ in 0..13 {
-    if tab.is_visible("Try again") { tab.click("Try again") }
+    if tab.is_visible("Try again") { click_on_card(tab, "Try again") }
     play(tab, 0, 80, 0, 30)
   }
 
@@ -66,7 +66,7 @@ test "in any window, the log covers neither picture, and its rows move nothing" 
   at_first = sea_in_page(tab)
   play(tab, 2, 65, -200, 30)
   for _ in 0..5 {
-    if tab.is_visible("Try again") { tab.click("Try again") }
+    if tab.is_visible("Try again") { click_on_card(tab, "Try again") }
     play(tab, 0, 400, 200, 100)
   }
 

@@ -1,8 +1,8 @@
 // What the two pictures show while a logged dive is looked back at.
 import test_tabs { BrowserTab, TestColor, css, wait }
 import ./helpers {
-  is_looking_back, is_red, load, open_night, pick_row, play, reddest_along, sea_color, stores,
-  trace_color,
+  click_on_card, is_looking_back, is_red, load, open_night, pick_row, play, reddest_along,
+  sea_color, stores, trace_color,
 }
 import ./rules/nights { nights }
 import ./rules/plunge { Throw }
@@ -45,7 +45,7 @@ test "a dive that has left the trace is shown whole, with its own lines, on an a
   tab = open_night(3)
   play(tab, 2, 140, 0, 73)
   for _ in 0..4 {
-    if tab.is_visible("Try again") { tab.click("Try again") }
+    if tab.is_visible("Try again") { click_on_card(tab, "Try again") }
     play(tab, 0, 80, 0, 30)
   }
 

@@ -1,7 +1,8 @@
 // The expected depths and times come from a separate model of the sea, in floating point.
 import test_tabs { BrowserTab, css, wait }
 import ./helpers {
-  is_red, load, open_night, play, reddest_along, sea_color, throw_and_wait, trace_color,
+  click_on_card, is_red, load, open_night, play, reddest_along, sea_color, throw_and_wait,
+  trace_color,
 }
 
 with test_tabs
@@ -112,7 +113,7 @@ test "the last four dives stay on the trace, even through running out of pods" {
   for settler in 0..3 { settle(tab, settler) }
   expect tab.is_visible("Your last few dives stay on the trace, so you can improve on them.")
   expect traced(tab) == [true, true, true, false, false]
-  tab.click("Try again")
+  click_on_card(tab, "Try again")
   expect traced(tab) == [true, true, true, false, false]
   settle(tab, 3)
   expect traced(tab) == [true, true, true, true, false]
