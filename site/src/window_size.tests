@@ -1,5 +1,8 @@
 import test_tabs { BrowserTab, TestColor, becomes_true, css, open_blank_tab, wait }
-import ./helpers { is_diving, log_numbers, report, sea_color, trace_color }
+import ./helpers {
+  is_diving, load, log_numbers, open_phone, pick_row, play, put_finger, report, sea_color,
+  slide_finger, stores, trace_color,
+}
 
 with test_tabs
 
@@ -39,4 +42,47 @@ test "a dive outlasts a tiny window, and is then drawn as if there had been none
   expect report(tab) == "The lanternfish ate it at 292 m." and log_numbers(tab) == "1"
   expect tab.name_of(css(".stars")) == "3 of 3 stars"
   expect samples(tab) == samples(win_the_first_night(false, [], "roomy"))
+}
+
+type Doing = aiming | dragging | diving | looking_back | reading_the_card | reading_the_help
+
+// The widths are on both sides of each change of layout. At 640 to 960, the sea loses its last room
+// between heights of 135 and 100.
+const widths = [1, 100, 639, 640, 960, 961, 4000]
+const heights = [1, 60, 100, 115, 135, 481]
+
+test "whatever the player is doing, no size of window stops the game or loses the attempt" {
+  set_time_limit(240s)
+  doing = Doing.all[each(0..Doing.all.size)]
+  tab = open_phone(4)
+  play(tab, 2, 60, -40, 30)
+  match doing {
+    :aiming => load(tab, 5, 0, 0, 100)
+    :dragging => {
+      tab.scroll_by(css("#force"), 0.0, -2000.0)
+      put_finger(tab, 560.0, 135.0)
+      slide_finger(tab, 600.0, 300.0)
+    }
+    :diving => {
+      load(tab, 3, 45, 0, 10)
+      tab.click("Hurry")
+      tab.click("Throw the pod")
+    }
+    :looking_back => pick_row(tab, 1)
+    :reading_the_card => play(tab, 3, 100, -160, 20)
+    :reading_the_help => tab.click("How to play")
+  }
+
+  aboard = stores(tab)
+  for height in heights {
+    for width in widths {
+      tab.resize(width, height)
+      wait(200ms)
+    }
+  }
+
+  tab.resize(390, 800)
+  expect becomes_true(30s, () => not is_diving(tab))
+  expect not tab.has_text(css("body"), "Something went wrong.") and stores(tab) == aboard
+  expect log_numbers(tab) == if doing is :diving | :reading_the_card { "2 1" } else { "1" }
 }

@@ -16,6 +16,11 @@ fn home(frame: Frame, animal: Animal) -> Spot {
 }
 
 fn radii(frame: Frame) -> Spot {
+  // A browser refuses a ring that's inside out, which would stop the game.
+  claim if 0.0 <= frame.width <= 1e9 and 0.0 <= frame.height <= 1e9 {
+    result.x >= 0.0 and result.y >= 0.0
+  }
+
   Spot { x: frame.x(F64(reach_across)), y: frame.y(F64(reach_down)) - frame.surface() }
 }
 
