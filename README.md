@@ -82,13 +82,14 @@ These are proved, for every sea, pod and throw. What the proofs leave out comes 
 - **Following the skipper wins.** Once he has advised, throwing just what he advises wins that attempt, and wastes no more pods. He advises, and charges, just as "The skipper" says above. This rests on each plan feeding its own guest: the build plays the eight nights' plans, and open water plays a sea's as it makes it, and is proved to use no sea that fails.
 - **A hint is never wrong.** Each pod in the log that fed no guest has the hint that "Hints" gives above, for the animals that were waiting at its throw, and no other pod has one. If it says that no throw would have fed a guest, none of the sliders' throws would. Otherwise, keeping the load and following the hints a slider step at a time leads to a meal, as long as the same guests are hungry. That can take more pods than a night has. Putting a hint into words is only tested.
 
-### The log and the trace
+### The log and the pictures
 
 - **The log has the latest 12 finished dives,** newest first and numbered in order. A dive gets its row as it lands, and a row never changes. Throwing, starting over and the skipper leave the log alone, and a new place starts with an empty one. In a logged dive, a guest waits until the tick at which it eats.
 - **The time slider and its two buttons** never throw, land, start over, ask the skipper, sail, save or play a sound. That picking a row doesn't either is only tested.
 - **The trace keeps up to four dives, and ends with this attempt's latest,** whether that's under way or has landed. Starting over keeps them, apart from one that's still under way.
 - **No dive runs off the trace.** Each tick that's drawn is within the time axis. Turning it into pixels is only tested.
 - **The cross that marks the point of no return, its label and both axes' labels have places that don't touch,** wherever the cross is, on a trace from 200 by 300 pixels to 10,000 each way. That they're drawn there is only sampled, and that the words fit was only checked by eye.
+- **No ring is drawn inside out,** on a canvas of any size up to a billion pixels each way. A browser would stop the game for that. That nothing else about a window's size stops it is only tested.
 
 ### Saving, links and sound
 
@@ -103,7 +104,7 @@ These are proved, for every sea, pod and throw. What the proofs leave out comes 
 ### What the proofs leave out
 
 - **What gets written to the browser's storage.** The proofs say when the page saves, and how a win is added to your stars. That each save writes just its own value, and so never wipes your stars or the kept sea, is only tested.
-- **What the page shows.** Apart from those about the trace, no proof says what a view or a canvas shows.
+- **What the page shows.** Apart from those about the trace and the rings, no proof says what a view or a canvas shows.
 - **Errors.** No proof rules out the page stopping with "Something went wrong."
 - **Stet's model of a page** is experimental, and the rules about saving, sound, copying and the time slider rest on it.
 
@@ -116,6 +117,7 @@ These are proved, for every sea, pod and throw. What the proofs leave out comes 
 - That each sound's notes reach the speaker, that each click, release or key press wakes it unless the sound is off, and that turning the sound off, in any tab, cuts short what's playing.
 - That a finger spends a pod only by the throw button or a lone drag of the handle, and that nothing else but a tap changes the aim, in about 90 gestures of one or two fingers. Also the handle's size and place. Touch was emulated, and no real phone or pen was tried.
 - That each closing card ignores clicks and taps for its first second, and takes them afterward.
+- That no size of window stops the game or loses the attempt, in 42 sizes from 1 by 1, and that it's drawn properly once there's room again. A tiny window isn't playable.
 - That a drag only lasts while its pod can be thrown, and that starting over puts no ballast back on a pod but what the last one had. These are also checked after every event.
 - That every win of a numbered night does get saved, which is checked after every event, and is added to what's there, even with two tabs open. The proof only rules out saving at other times.
 - That a sea does get kept, that the compass returns to it, and that neither the compass nor another tab disturbs an attempt there.

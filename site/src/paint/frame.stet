@@ -5,7 +5,7 @@ import ../rules/sea { sea_width, seabed }
 // It's a share of the canvas's height.
 const sky_share = 0.15
 
-// However small the canvas, this many pixels lie below the seabed, for a sunk pod and for labels.
+// This many pixels lie below the seabed, for a sunk pod and for labels.
 const floor_height = 24.0
 
 // The size is in CSS pixels. `seconds` drives the waves, the fins and other scenery.
@@ -23,13 +23,14 @@ pub fn Frame.depth_at(self, y: F64) -> F64 { (y - @surface()) * F64(seabed) / @w
 
 pub fn Frame.surface(self) -> F64 { @height * sky_share }
 
-fn Frame.water_height(self) -> F64 { @height - @surface() - floor_height }
+// A canvas that has no room for water gets a pixel of it, so that deeper is never higher.
+fn Frame.water_height(self) -> F64 { max(@height - @surface() - floor_height, 1.0) }
 
 pub fn Frame.spot(self, point: Point) -> Spot {
   Spot { x: @x(F64(point.x) / F64(per_meter)), y: @y(F64(point.y) / F64(per_meter)) }
 }
 
-// The same place as `x` and `y` give, for an element that lies on a canvas of any size.
+// The same place as `x` and `y` give, for an element that lies on the canvas.
 pub data CssPlace { left_percent: F64, top_percent: F64, less_pixels: F64 }
 
 pub fn css_place(meters: F64, depth: F64) -> CssPlace {
