@@ -1,5 +1,5 @@
 import test_tabs { BoundingBox, BrowserTab, css, role, wait }
-import ./helpers { is_diving, open_night, play, stores, throw_and_wait }
+import ./helpers { is_diving, open_night, open_phone, play, report, stores, throw_and_wait }
 
 with test_tabs
 
@@ -83,6 +83,23 @@ test "once he's paid, more advice is said to be free until the boat sails" {
   expect tab.is_visible(free)
   tab.click("Night 2")
   expect tab.attribute("Ask the skipper", "data-tip") == "{tip} It costs a star."
+}
+
+fn names_his_price(tab: BrowserTab) -> Bool { tab.has_text(css(".extras"), "costs a star") }
+
+test "on a phone, the deck and the help name the skipper's price before he's asked" {
+  tab = open_phone(1)
+  expect names_his_price(tab)
+  tab.tap("How to play")
+  expect tab.has_text(css(".help"), "Asking the skipper costs a star")
+  tab.tap("Back to the boat")
+  tab.type("Force", "90")
+  tab.tap("Ask the skipper")
+  expect load_and_aim(tab) == ["1,110 g in all", "80 ml", "by the boat", "30%"]
+  expect not names_his_price(tab)
+  throw_and_wait(tab)
+  expect report(tab) == "The lanternfish ate it at 292 m."
+  expect tab.name_of(css(".stars")) == "2 of 3 stars"
 }
 
 fn message_box(tab: BrowserTab, message: Str) -> BoundingBox {
