@@ -102,6 +102,48 @@ test "on a phone, the deck and the help name the skipper's price before he's ask
   expect tab.name_of(css(".stars")) == "2 of 3 stars"
 }
 
+type Step = ask | waste_a_pod | start_over | sail
+
+test "whatever has happened, his button names his price just until it's paid" {
+  set_time_limit(240s)
+  tab = open_phone(4)
+  var night = 4, is_paid = false
+  for step in Step.all.flat_map(one => Step.all.flat_map(next => [one, next])) {
+    match step {
+      :ask => {
+        tab.tap("Ask the skipper")
+        if not tab.has_text(css("#skipper"), "can't help") { is_paid = true }
+      }
+      :waste_a_pod => play(tab, 0, 400, 0, 10)
+      :start_over => tab.press("r")
+      :sail => {
+        night = if night == 4 { 7 } else { 4 }
+        tab.click("Night {night}")
+        is_paid = false
+      }
+    }
+
+    if tab.is_visible("Out of pods") { tab.press("r") }
+    expect names_his_price(tab) == not is_paid
+  }
+}
+
+test "his price is within his button, clear of its name, and takes no room from anything" {
+  set_time_limit(120s)
+  (width, height) = each((1366, 768), (390, 800), (844, 390), (320, 640))
+  tab = if width == 1366 { open_night(1) } else { open_phone(1) }
+  tab.resize(width, height)
+  (button, price) = (tab.bounding_box("Ask the skipper"), tab.bounding_box(css("#price")))
+  expect button.x <= price.x and price.x + price.width <= button.x + button.width
+  expect button.y <= price.y and price.y + price.height <= button.y + button.height
+  expect not price.overlaps(tab.bounding_box(css(".extras span")))
+
+  controls = css(".bench :is(button, input)")
+  sizes = tab.bounding_boxes(controls).map(box => (box.x, box.width, box.height))
+  tab.click("Ask the skipper")
+  expect tab.bounding_boxes(controls).map(box => (box.x, box.width, box.height)) == sizes
+}
+
 fn message_box(tab: BrowserTab, message: Str) -> BoundingBox {
   tab.bounding_boxes(css("*", text: message))[0]
 }
