@@ -45,7 +45,7 @@ While a pod can be thrown, "Load this again" puts that dive's load and aim on de
 
 ### The skipper
 
-He has a written plan for each guest. He advises just when a pod can be thrown, there's a pod for each hungry guest, and there's ballast for all of those guests' plans. He then loads and aims the first hungry guest's. Otherwise he changes and charges nothing, and says what's short. His price is paid once, and lasts through starting over, until you sail elsewhere.
+He has a written plan for each guest. He advises just when a pod can be thrown, there's a pod for each hungry guest, and there's ballast for all of those guests' plans. He then loads and aims the first hungry guest's. Otherwise he changes and charges nothing, and says what's short. His price is paid once, and lasts through starting over, until you sail elsewhere. Until it's paid, his button says that he costs a star.
 
 Between dives, the page warns if there are too few pods, or else if there's too little ballast for his plans. **That warning counts only his plans.** Lighter pods may still win, so you can go on throwing, and nothing tells you whether they will.
 
@@ -123,6 +123,7 @@ These are proved, for every sea, pod and throw. What the proofs leave out comes 
 - That a sea does get kept, that the compass returns to it, and that neither the compass nor another tab disturbs an attempt there.
 - That a link opens its sea afresh and does keep it if none is kept, that the kept sea is read afresh first, what the compass does during a visit, that the address loses `sea` with no step for Back, and what a bad link says. That no link breaks the page or changes the stars is tried on some twenty odd addresses and a sample of seas. Making a sea isn't proved to finish, though 20,000 from across the range did when they were tried by hand.
 - That the link's button and its messages cover nothing and don't move the sea, in five sizes of window, and a bad link's message in three. A fake clipboard stands in for one that refuses. A real refusal, and that one click selects the whole link, were checked by hand in Chromium.
+- That the skipper's button names his price just until it's paid, and that this covers and moves nothing, in four sizes of window.
 - That the skipper's message covers no control and isn't under his tooltip, and that the report covers neither picture and doesn't move the sea. Each is tried in five or more sizes of window, from 320 pixels wide, and so is the log, for the same things as the report.
 - That picking a row brings the sea, the time slider and the readings into sight together, and that the sea and the throw button are both in sight on a phone that's on its side.
 - That only a dive in the log is looked back at, at one of its own ticks, and never with a pod in the water, which is checked after every event. Also each way that looking back ends, what it shows, and "Load this again".

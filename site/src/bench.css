@@ -47,7 +47,11 @@
 .notice, #skipper { margin: 0; font-size: 0.9rem; line-height: 1.3; text-align: center }
 #skipper { scroll-margin-bottom: 0.5rem; text-wrap: balance }
 .extras { display: flex; justify-content: center; gap: 0.3rem }
-.extras button { color: var(--dim) }
+.extras button { padding-block: 0; color: var(--dim) }
+
+/* The skipper's name and price fit in a button of the usual height, so that nothing moves. */
+.extras button div { display: grid; line-height: 1.1 }
+#price { color: var(--gold); font-size: 0.8rem }
 
 @media (max-height: 45rem) {
   .bench { gap: 0.45rem; padding-block: 0.5rem 0.3rem }

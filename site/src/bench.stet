@@ -169,13 +169,18 @@ view Extras() {
     if voyage.outcome() is none {
       <button
         class="ghost"
+        aria-label="Ask the skipper"
+        aria-description={if game.was_advised { none } else { words.skipper_price }}
         data-tip={words.skipper_tip(game.was_advised)}
         data-tip-side={if @message.is_empty() { "bottom" } else { "top" }}
         disabled={not game.can_throw}
         on.click={ask_the_skipper()}
       >
         <Icon name={icons.life_buoy}/>
-        "Ask the skipper"
+        <div>
+          <span>"Ask the skipper"</span>
+          if not game.was_advised { <small id="price">{words.skipper_price}</small> }
+        </div>
       </button>
     }
   </div>

@@ -47,7 +47,8 @@ pub view Help(on.close) {
         </li>
       </ol>
       <p>
-        "Pods and ballast don't come back. Feed every guest without wasting a pod for three stars."
+        "Pods and ballast don't come back. Feed every guest without wasting a pod for three stars. "
+        "Asking the skipper costs a star, and more of his advice is then free until you sail."
       </p>
       <shortcuts.Sheet commands={@commands}/>
       <button class="primary" on.click={on.close()}>"Back to the boat"</button>

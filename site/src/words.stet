@@ -166,6 +166,8 @@ pub fn advice(was_paid: Bool) -> Text {
   }
 }
 
+pub const skipper_price = "costs a star"
+
 pub fn skipper_tip(was_paid: Bool) -> Text {
   price = if was_paid { "More advice is free." } else { "It costs a star." }
   "The skipper loads and aims a pod for you. {price}"
