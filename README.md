@@ -78,7 +78,7 @@ These are proved, for every sea, pod and throw. What the proofs leave out comes 
 ### Stores, the skipper and hints
 
 - **Ballast comes in whole pieces from a limited stock.** Every piece and every pod is either aboard or was thrown. A throw is refused just when there's no pod or too little ballast for it, it's out of range, a pod is still in the water or every guest is fed. A refused throw changes nothing.
-- **Only a key, the throw button or letting go on the sea throws a pod.** Which keys and which drags do is only tested.
+- **Nothing throws a pod but a key, a button in the throw button's row, or letting go on the sea.** Which keys, buttons and drags do is only tested.
 - **Following the skipper wins.** Once he has advised, throwing just what he advises wins that attempt, and wastes no more pods. He advises, and charges, just as "The skipper" says above. This rests on each plan feeding its own guest: the build plays the eight nights' plans, and open water plays a sea's as it makes it, and is proved to use no sea that fails.
 - **A hint is never wrong.** Each pod in the log that fed no guest has the hint that "Hints" gives above, for the animals that were waiting at its throw, and no other pod has one. If it says that no throw would have fed a guest, none of the sliders' throws would. Otherwise, keeping the load and following the hints a slider step at a time leads to a meal, as long as the same guests are hungry. That can take more pods than a night has. Putting a hint into words is only tested.
 
@@ -89,7 +89,7 @@ These are proved, for every sea, pod and throw. What the proofs leave out comes 
 - **The trace keeps up to four dives, and ends with this attempt's latest,** whether that's under way or has landed. Starting over keeps them, apart from one that's still under way.
 - **No dive runs off the trace.** Each tick that's drawn is within the time axis. Turning it into pixels is only tested.
 - **The cross that marks the point of no return, its label and both axes' labels have places that don't touch,** wherever the cross is, on a trace from 200 by 300 pixels to 10,000 each way. That they're drawn there is only sampled, and that the words fit was only checked by eye.
-- **No ring is drawn inside out,** on a canvas of any size up to a billion pixels each way. A browser would stop the game for that. That nothing else about a window's size stops it is only tested.
+- **A ring's width and height are never negative,** on any canvas up to a billion pixels each way. A browser would refuse to draw that, and stop the game. That no size of window stops it in some other way is only tested.
 
 ### Saving, links and sound
 
@@ -115,9 +115,9 @@ These are proved, for every sea, pod and throw. What the proofs leave out comes 
 - That each night starts with enough aboard for the skipper, as do the seas of open water that the tests draw, and that none of the eight nights balances a pod all through a layer.
 - That the page plays a dive at the right pace, and lands it just at its last tick, which is checked after every event of every page test.
 - That each sound's notes reach the speaker, that each click, release or key press wakes it unless the sound is off, and that turning the sound off, in any tab, cuts short what's playing.
-- That a finger spends a pod only by the throw button or a lone drag of the handle, and that nothing else but a tap changes the aim, in about 90 gestures of one or two fingers. Also the handle's size and place. Touch was emulated, and no real phone or pen was tried.
+- That a finger spends a pod only by the throw button or a lone drag of the handle, and that nothing else but a tap changes the aim, in about 90 gestures of one or two fingers. Also the handle's size and place, but not that the force's label keeps clear of it. Touch was emulated, and no real phone or pen was tried.
 - That each closing card ignores clicks and taps for its first second, and takes them afterward.
-- That no size of window stops the game or loses the attempt, in 42 sizes from 1 by 1, and that it's drawn properly once there's room again. A tiny window isn't playable.
+- That no size of window stops the game or loses the attempt, in 42 sizes from 1 by 1 pixel, and that it's drawn properly once there's room again. A tiny window isn't playable.
 - That a drag only lasts while its pod can be thrown, and that starting over puts no ballast back on a pod but what the last one had. These are also checked after every event.
 - That every win of a numbered night does get saved, which is checked after every event, and is added to what's there, even with two tabs open. The proof only rules out saving at other times.
 - That a sea does get kept, that the compass returns to it, and that neither the compass nor another tab disturbs an attempt there.
@@ -158,6 +158,6 @@ The few lines that have the browser start its audio and play a note aren't teste
 
 ## The code
 
-It's all in site/src. rules/ has the physics, the feeding, the stock and the nights, with their claims, and knows nothing of the page. A dive is worked out in whole numbers at the throw, and the page plays it back. A hint is worked out a few forces at each frame, and whatever is left is done as the pod lands. It follows one course for each force, since a dive has the same shape from any splash. The parts of the state that have to agree are one record, in rules/station.stet. game.stet holds that, with the load, the aim and the clock. look_back.stet holds the row and the tick that are picked, and on_show.stet chooses between the two. paint/ draws on the canvases, speaker.stet has the browser play notes, address.stet reads and changes the page's address, share.stet copies a link, and app.stet puts the views together.
+It's all in site/src. rules/ has the physics, the feeding, the stock and the nights, with their claims, and knows nothing of the page. A dive is worked out in whole numbers at the throw, and the page plays it back. A hint is worked out a few forces at each frame, and whatever is left is done as the pod lands. It follows one course for each force, since a dive has the same shape from any splash. The parts of the state that have to agree are one record, in rules/station.stet. game.stet holds that, with the load, the aim and the clock. look_back.stet holds the row and the tick that are picked, and on_show.stet chooses between the two. paint/ draws on the canvases, speaker.stet has the browser play notes, aiming.stet tells drags from taps, address.stet reads and changes the page's address, share.stet copies a link, and app.stet puts the views together.
 
 The page uses Stet's look, icons, data table, dialog, shortcuts and tooltips. It leaves out toasts, because on a phone one lies over the controls wherever it's put. It also leaves out the tabs widget for picking a night, because tabs select as the arrow keys pass over them, which would abandon the night in progress.

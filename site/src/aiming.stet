@@ -74,8 +74,8 @@ fn aim_at(event: PointerEvent) {
 
 pub fn release(event: PointerEvent) {
   if @grip?.pointer != event.id { return }
-  if @will_throw { game.throw_pod() } else if event.touch and not @is_dragging { aim_at(event) }
-
+  if event.touch and not @is_dragging { aim_at(event) }
+  if @will_throw { game.throw_pod() }
   cancel()
 }
 

@@ -37,7 +37,7 @@ claim before game.find_first_sea() { game.read_kept_seed returned none }
 // Nor does a link replace a kept sea. It only saves its own when none is kept.
 claim before game.keep_linked_sea(_) { game.read_kept_seed returned none }
 
-// A pod is only thrown by the keyboard, by its button, or by letting go of a drag.
+// A pod is only thrown by the keyboard, from the deck's buttons, or by letting go on the sea.
 claim never uses Station.throw except [press_key, bench.ThrowButtons, aiming.release]
 
 // The speaker is only played or woken by way of these, which do nothing while the sound is off.

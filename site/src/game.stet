@@ -22,7 +22,8 @@ const hint_steps_per_frame = 5
 live saved = storage.slot("logbook", Logbook())
 pub live log = @saved.value
 
-// The latest sea that any tab made, or else the first from a link. A seed always makes the same sea.
+// The latest sea that any tab made, or else the first from a link. A seed always makes the same
+// sea.
 live kept_seed = storage.slot<Int?>("sea", none)
 
 // Whether the boat is still in a link's sea, which wasn't the kept one as the link opened.

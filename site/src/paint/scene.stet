@@ -52,5 +52,7 @@ pub fn paint(pen: Pen, frame: Frame, scene: Scene) {
   sky.paint_boat(pen, frame, boat)
   sky.paint_waves(pen, frame)
   if playback is some(shown) { pods.paint_dive(pen, frame, boat, shown) }
-  if scene.plan is some(plan) { pods.paint_aim(pen, frame, boat, plan.pod, plan.throw, scene.has_handle) }
+  if scene.plan is some(plan) {
+    pods.paint_aim(pen, frame, boat, plan.pod, plan.throw, scene.has_handle)
+  }
 }
