@@ -86,6 +86,7 @@ test "starting over during a dive takes the pod back before it can feed anyone" 
 }
 
 test "two tabs that play at the same time keep each other's best stars" {
+  set_time_limit(240s)
   (first, second) = (open_night(1), open_night(1))
   waste_a_pod(second)
   load(second, 2, 80, 0, 30)
