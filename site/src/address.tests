@@ -1,7 +1,7 @@
 import test_tabs { BrowserTab, css, open_blank_tab, wait }
 import ./helpers {
-  click_compass, is_in_sight, is_looking_back, log_numbers, open_link, open_night, pick_row, play,
-  report, sea, sea_in_page, stores, throw_and_wait,
+  click_compass, go_to, is_in_sight, is_looking_back, log_numbers, open_link, open_night, pick_row,
+  play, play_as_advised, report, sea, sea_in_page, stores, title, win_sea_seven,
 }
 
 with test_tabs
@@ -14,22 +14,11 @@ const sea_seven =
 
 const bad_link = "That link doesn't name a sea."
 
-fn title(tab: BrowserTab) -> Text { tab.texts(css("h2")).join("") }
-
 fn is_fresh_on_sea_seven(tab: BrowserTab) -> Bool {
   title(tab) == "Uncharted water"
     and sea(tab) == sea_seven
     and stores(tab) == ["5 left", "15 left"]
     and log_numbers(tab) == ""
-}
-
-fn win_sea_seven(tab: BrowserTab) {
-  play(tab, 4, 250, 140, 34)
-  expect report(tab) == "The gulper eel ate it at 678 m."
-  play(tab, 4, 300, 40, 37)
-  expect report(tab).starts_with("The hatchetfish ate it")
-  play(tab, 2, 65, -160, 91)
-  expect report(tab).starts_with("The lanternfish ate it") and tab.is_visible("Supper is served")
 }
 
 test "a link opens its sea, which has hints and a log like any other" {
@@ -46,8 +35,7 @@ test "a link opens its sea, which has hints and a log like any other" {
 
 test "the skipper helps on a linked sea, and a reload starts it afresh" {
   tab = open_link("/?sea=7")
-  tab.click("Ask the skipper")
-  throw_and_wait(tab)
+  play_as_advised(tab)
   expect report(tab).starts_with("The gulper eel ate it")
   tab.reload()
   expect is_fresh_on_sea_seven(tab)
@@ -81,8 +69,7 @@ test "from a visit, the compass goes to the kept sea, afresh" {
   set_time_limit(120s)
   tab = open_link("/?sea=0")
   mine = sea(tab)
-  tab.visit("/?sea=7")
-  tab.set_frame_rate(5)
+  go_to(tab, "/?sea=7")
   expect is_fresh_on_sea_seven(tab)
   tab.click("Copy a link to this sea")
   expect (tab.copied() else "").ends_with("/?sea=7")
@@ -160,8 +147,7 @@ test "with storage full, the compass comes back to a linked sea unless another i
 test "winning a linked sea changes no stars" {
   tab = open_night(1)
   play(tab, 2, 80, 0, 30)
-  tab.visit("/?sea=7")
-  tab.set_frame_rate(5)
+  go_to(tab, "/?sea=7")
   win_sea_seven(tab)
   expect tab.texts(css(".nights button"))[..8] == ["1 ★★★", "2", "3", "4", "5", "6", "7", "8"]
   expect tab.stored(:local, "logbook") == `{"best":[3]}`

@@ -1,5 +1,5 @@
 import test_tabs { BrowserTab, css, wait }
-import ./helpers { open_night, open_phone, put_finger, sea_pixel, slide_finger, stores }
+import ./helpers { aim, open_night, open_phone, put_finger, sea_pixel, slide_finger, stores }
 
 with test_tabs
 
@@ -25,10 +25,10 @@ fn start_drag() -> BrowserTab {
 
 test "a drag aims, and letting go throws" {
   tab = start_drag()
-  expect tab.texts(css("#splash, #force")) == ["100 m left", "40%"]
+  expect aim(tab) == ["100 m left", "40%"]
   expect tab.is_visible("Let go to throw, or drag out of the water to hold on.")
   point(tab, 1100.0, 800.0)
-  expect tab.texts(css("#splash, #force")) == ["200 m right", "100%"]
+  expect aim(tab) == ["200 m right", "100%"]
   expect stores(tab) == untouched
   tab.pointer_up()
   expect stores(tab) == ["2 left", "5 left"]
@@ -40,7 +40,7 @@ test "a click only aims, and the aim stays when the pointer moves on" {
   tab.pointer_down()
   tab.pointer_up()
   point(tab, 300.0, 100.0)
-  expect tab.texts(css("#splash, #force")) == ["50 m right", "60%"] and stores(tab) == untouched
+  expect aim(tab) == ["50 m right", "60%"] and stores(tab) == untouched
 }
 
 test "letting go above the water keeps the pod" {
@@ -63,7 +63,7 @@ test "the right button doesn't aim" {
   tab = open_night(1)
   point(tab, 450.0, 270.0)
   tab.right_click(css("#sea"))
-  expect tab.texts(css("#splash, #force")) == ["by the boat", "30%"]
+  expect aim(tab) == ["by the boat", "30%"]
 }
 
 test "leaving the window in the middle of a drag keeps the pod" {
@@ -162,7 +162,7 @@ test "a second finger doesn't throw, and nor does a touch that's interrupted" {
   put_finger(tab, 600.0, 400.0, finger: 2)
   slide_finger(tab, 630.0, 440.0, finger: 2)
   tab.finger_up(finger: 2)
-  expect tab.texts(css("#splash, #force")) == ["100 m left", "40%"]
+  expect aim(tab) == ["100 m left", "40%"]
   tab.finger_up()
   expect stores(tab) == untouched
 

@@ -1,24 +1,24 @@
 import test_tabs { css, wait }
-import ./helpers { is_diving, is_in_sight, open_night, sea_color, stores }
+import ./helpers { is_diving, is_in_sight, open_night, sea, sea_color, stores, title }
 
 with test_tabs
 
 test "picking a night shows its briefing and its layers" {
   tab = open_night(1)
-  expect tab.texts(css("h2")) == ["First supper"]
+  expect title(tab) == "First supper"
 
   // At 250 m, the first night's sea is still in its top layer, and the second's is in its next.
   lighter = sea_color(tab, 900.0, 250.0)
   tab.click("Night 2")
   wait(400ms)
-  expect tab.texts(css("h2")) == ["Weigh it down"]
+  expect title(tab) == "Weigh it down"
   expect sea_color(tab, 900.0, 250.0).g < lighter.g - 10
 }
 
 test "an animal is drawn, and described, where it waits" {
   tab = open_night(2)
   expect sea_color(tab, 675.0, 512.0).r > 150 and sea_color(tab, 475.0, 512.0).r < 100
-  expect tab.name_of(css("#sea"))
+  expect sea(tab)
     == "The sea. From 0 m it flows right at 14 m/s. "
       + "From 200 m it flows left at 10 m/s. From 460 m it flows left at 26 m/s. "
       + "The hatchetfish waits at 505 m, 40 m right."

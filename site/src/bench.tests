@@ -1,5 +1,7 @@
 import test_tabs { BrowserTab, css, wait }
-import ./helpers { is_diving, load, open_night, reddest_along, sea_pixel, stores, throw_and_wait }
+import ./helpers {
+  aim, is_diving, load, open_night, play, reddest_along, sea_pixel, stores, throw_and_wait,
+}
 
 with test_tabs
 
@@ -47,7 +49,7 @@ test "a throw spends one pod and its ballast, even if the button is pressed twic
   tab = open_night(2)
   expect stores(tab) == ["3 left", "9 left"]
   load(tab, 4, 100, -120, 65)
-  expect tab.texts(css("#splash, #force")) == ["120 m left", "65%"]
+  expect aim(tab) == ["120 m left", "65%"]
   tab.double_click("Throw the pod")
   expect stores(tab) == ["2 left", "5 left"]
   expect tab.count(css(".pods .spent")) == 1 and tab.count(css(".iron .spent")) == 4
@@ -55,8 +57,7 @@ test "a throw spends one pod and its ballast, even if the button is pressed twic
 
 test "a pod can't be given more ballast than is left" {
   tab = open_night(1)
-  load(tab, 5, 0, 0, 100)
-  throw_and_wait(tab)
+  play(tab, 5, 0, 0, 100)
   expect tab.is_checked("2 pieces") and tab.is_disabled("3 pieces")
   expect tab.texts(css("#weight")) == ["1,110 g in all"]
   throw_and_wait(tab)

@@ -1,43 +1,40 @@
 import test_tabs { BrowserTab, css, open_blank_tab, wait }
-import ./helpers { click_on_card, load, open_night, play, stores, throw_and_wait }
+import ./helpers {
+  click_on_card, load, load_and_aim, open_night, play, play_as_advised, report, sea, stars, stores,
+  throw_and_wait, title,
+}
 
 with test_tabs
 
-fn waste_a_pod(tab: BrowserTab) {
-  load(tab, 0, 400, 0, 10)
-  throw_and_wait(tab)
-}
+fn waste_a_pod(tab: BrowserTab) { play(tab, 0, 400, 0, 10) }
 
-fn feed_the_lanternfish(tab: BrowserTab) {
-  load(tab, 2, 80, 0, 30)
-  throw_and_wait(tab)
-}
+fn feed_the_lanternfish(tab: BrowserTab) { play(tab, 2, 80, 0, 30) }
 
 fn stars_in_picker(tab: BrowserTab) -> List<Text> { tab.texts(css(".nights button"))[..2] }
 
 test "the first night is won with the pod on deck, and a reload picks up at the second" {
   tab = open_night(1)
   throw_and_wait(tab)
-  expect tab.texts(css(".report")) == ["The lanternfish ate it at 292 m."]
-  expect tab.name_of(css(".stars")) == "3 of 3 stars" and tab.is_visible("Not a pod was wasted.")
+  expect report(tab) == "The lanternfish ate it at 292 m."
+  expect stars(tab) == 3 and tab.is_visible("Not a pod was wasted.")
   expect tab.is_focused("Next night")
   tab.reload()
-  expect tab.texts(css("h2")) == ["Weigh it down"] and stars_in_picker(tab) == ["1 ★★★", "2"]
+  expect title(tab) == "Weigh it down" and stars_in_picker(tab) == ["1 ★★★", "2"]
 }
 
 test "a wasted pod costs a star, and a worse result doesn't replace a better" {
   tab = open_night(1)
   waste_a_pod(tab)
   feed_the_lanternfish(tab)
-  expect tab.count(css(".earned")) == 2 and tab.is_visible("1 pod was wasted.")
+  expect stars(tab) == 2 and tab.is_visible("1 pod was wasted.")
   tab.click("Start over")
   waste_a_pod(tab)
   waste_a_pod(tab)
   feed_the_lanternfish(tab)
-  expect tab.count(css(".earned")) == 1 and tab.is_visible("2 pods were wasted.")
+  expect stars(tab) == 1 and tab.is_visible("2 pods were wasted.")
   expect stars_in_picker(tab) == ["1 ★★", "2"]
   click_on_card(tab, "Next night")
-  expect tab.texts(css("h2")) == ["Weigh it down"]
+  expect title(tab) == "Weigh it down"
 }
 
 test "a win of one star is saved, and a reload picks up after it" {
@@ -45,9 +42,9 @@ test "a win of one star is saved, and a reload picks up after it" {
   play(tab, 0, 80, 0, 30)
   play(tab, 0, 80, 0, 30)
   play(tab, 2, 80, 0, 30)
-  expect tab.name_of(css(".stars")) == "1 of 3 stars"
+  expect stars(tab) == 1
   tab.reload()
-  expect tab.texts(css("h2")) == ["Weigh it down"] and stars_in_picker(tab) == ["1 ★", "2"]
+  expect title(tab) == "Weigh it down" and stars_in_picker(tab) == ["1 ★", "2"]
 }
 
 test "running out of pods ends the night with no stars, and trying again restocks the boat" {
@@ -66,13 +63,12 @@ test "running out of pods ends the night with no stars, and trying again restock
 
 test "starting over keeps the load that won, and not a heavier one from before" {
   tab = open_night(1)
-  load(tab, 5, 0, 0, 100)
-  throw_and_wait(tab)
+  play(tab, 5, 0, 0, 100)
   feed_the_lanternfish(tab)
   tab.click("Start over")
   expect tab.texts(css("#weight, #air")) == ["1,110 g in all", "80 ml"]
   throw_and_wait(tab)
-  expect tab.count(css(".earned")) == 3
+  expect stars(tab) == 3
 }
 
 test "starting over during a dive takes the pod back before it can feed anyone" {
@@ -95,10 +91,9 @@ test "two tabs that play at the same time keep each other's best stars" {
   wait(1s)
   second.click("Throw the pod")
   wait(8s)
-  expect (first.count(css(".earned")), second.count(css(".earned"))) == (3, 2)
+  expect (stars(first), stars(second)) == (3, 2)
   click_on_card(second, "Next night")
-  second.click("Ask the skipper")
-  throw_and_wait(second)
+  play_as_advised(second)
   expect stars_in_picker(first) == ["1 ★★★", "2 ★★"]
     and stars_in_picker(second) == ["1 ★★★", "2 ★★"]
 }
@@ -123,7 +118,7 @@ test "a logbook that makes no sense starts the cruise from the beginning" {
   tab = open_blank_tab()
   tab.store(:local, "logbook", `{"best":[9,-1]}`)
   tab.visit("/")
-  expect tab.texts(css("h2")) == ["First supper"] and stars_in_picker(tab) == ["1", "2"]
+  expect title(tab) == "First supper" and stars_in_picker(tab) == ["1", "2"]
 }
 
 test "the skipper's advice feeds each guest in turn, and costs one star in all" {
@@ -134,14 +129,13 @@ test "the skipper's advice feeds each guest in turn, and costs one star in all" 
   tab.click("Ask the skipper")
   expect tab.is_checked("3 pieces")
   throw_and_wait(tab)
-  expect tab.count(css(".earned")) == 2
+  expect stars(tab) == 2
   expect tab.is_visible("Not a pod was wasted, with the skipper's help.")
 }
 
 test "the skipper can't help without ballast" {
   tab = open_night(3)
-  load(tab, 5, 0, 0, 100)
-  throw_and_wait(tab)
+  play(tab, 5, 0, 0, 100)
   throw_and_wait(tab)
   tab.click("Ask the skipper")
   expect tab.is_visible("The skipper can't help: too little ballast.")
@@ -150,55 +144,44 @@ test "the skipper can't help without ballast" {
 
 test "open water follows the oarfish, and leaves the logbook alone" {
   tab = open_night(8)
-  tab.click("Ask the skipper")
-  throw_and_wait(tab)
+  play_as_advised(tab)
   logbook = tab.stored(:local, "logbook")
   expect logbook == `{"best":[0,0,0,0,0,0,0,2]}`
   expect not tab.is_visible("Find a new sea")
   click_on_card(tab, "Open water")
-  expect tab.texts(css("h2")) == ["Uncharted water"]
-  first_sea = tab.name_of(css("#sea"))
-  for _ in 0..3 {
-    tab.click("Ask the skipper")
-    throw_and_wait(tab)
-  }
+  expect title(tab) == "Uncharted water"
+  first_sea = sea(tab)
+  for _ in 0..3 { play_as_advised(tab) }
 
   expect tab.is_visible("Supper is served") and tab.stored(:local, "logbook") == logbook
   click_on_card(tab, "Find a new sea")
-  expect tab.name_of(css("#sea")) != first_sea and stores(tab)[0] == "5 left"
+  expect sea(tab) != first_sea and stores(tab)[0] == "5 left"
 }
 
 test "the skipper's price stays through starting over, but not into another night" {
   tab = open_night(1)
-  tab.click("Ask the skipper")
-  throw_and_wait(tab)
+  play_as_advised(tab)
   tab.click("Start over")
   throw_and_wait(tab)
-  expect tab.count(css(".earned")) == 2
+  expect stars(tab) == 2
   click_on_card(tab, "Next night")
-  load(tab, 3, 100, 160, 25)
-  throw_and_wait(tab)
-  expect tab.count(css(".earned")) == 3
+  play(tab, 3, 100, 160, 25)
+  expect stars(tab) == 3
 }
 
 test "the skipper's load doesn't outlast its price" {
   tab = open_night(2)
   tab.click("Ask the skipper")
-  expect tab.texts(css("#weight, #air, #splash, #force"))
-    == ["1,190 g in all", "100 ml", "160 m right", "25%"]
+  expect load_and_aim(tab) == ["1,190 g in all", "100 ml", "160 m right", "25%"]
   tab.click("Night 1")
   tab.click("Night 2")
-  expect tab.texts(css("#weight, #air, #splash, #force"))
-    == ["1,110 g in all", "80 ml", "by the boat", "30%"]
+  expect load_and_aim(tab) == ["1,110 g in all", "80 ml", "by the boat", "30%"]
 }
 
 test "the seventh night leads to the oarfish" {
   tab = open_night(7)
-  for _ in 0..3 {
-    tab.click("Ask the skipper")
-    throw_and_wait(tab)
-  }
+  for _ in 0..3 { play_as_advised(tab) }
 
   click_on_card(tab, "Next night")
-  expect tab.texts(css("h2")) == ["Supper for the oarfish"]
+  expect title(tab) == "Supper for the oarfish"
 }

@@ -1,34 +1,35 @@
 // Steps that the page's tests share.
-import test_tabs { BrowserTab, TestColor, becomes_true, css, open_blank_tab, open_tab, wait }
+import test_tabs { BrowserTab, TestColor, becomes_true, css, open_blank_tab, wait }
 
-// Opens the page at a night, with few enough frames that a whole dive is quick to test.
-pub fn open_night(number: Int) -> BrowserTab {
-  tab = open_tab("/")
+// Loads the page, with few enough frames that a whole dive is quick to test.
+pub fn go_to(tab: BrowserTab, address: Str) {
+  tab.visit(address)
   tab.set_frame_rate(5)
-  tab.click("Night {number}")
+}
+
+// Goes to the address, picks the night if one is given, and waits for the pictures.
+fn opened(tab: BrowserTab, address: Str, night: Int?) -> BrowserTab {
+  go_to(tab, address)
+  if night is some(number) { tab.click("Night {number}") }
   wait(400ms)
   tab
 }
 
-// Opens an address in the same way. Tabs share what's saved only if they're in the same browser.
+pub fn open_night(night: Int) -> BrowserTab { opened(open_blank_tab(), "/", night) }
+
+// Tabs share what's saved only if they're in the same browser.
 pub fn open_link(address: Str, browser: Str = "tab") -> BrowserTab {
-  tab = open_tab(address, browser: browser)
-  tab.set_frame_rate(5)
-  wait(400ms)
-  tab
+  opened(open_blank_tab(browser: browser), address, none)
 }
 
-// Opens a night in the same way, on a touch screen of this size.
 pub fn open_phone(night: Int, width: Int = 390, height: Int = 800) -> BrowserTab {
   tab = open_blank_tab()
   tab.add_touch_screen()
   tab.resize(width, height)
-  tab.visit("/")
-  tab.set_frame_rate(5)
-  tab.click("Night {night}")
-  wait(400ms)
-  tab
+  opened(tab, "/", night)
 }
+
+pub fn title(tab: BrowserTab) -> Text { tab.texts(css("h2")).join(" ") }
 
 pub fn click_compass(tab: BrowserTab) { tab.click(css(".nights [aria-label='Open water']")) }
 
@@ -93,6 +94,27 @@ pub fn play(tab: BrowserTab, pieces: Int, air: Int, splash: Int, force: Int) {
   throw_and_wait(tab)
 }
 
+pub fn play_as_advised(tab: BrowserTab) {
+  tab.click("Ask the skipper")
+  throw_and_wait(tab)
+}
+
+pub fn win_sea_seven(tab: BrowserTab) {
+  play(tab, 4, 250, 140, 34)
+  expect report(tab) == "The gulper eel ate it at 678 m."
+  play(tab, 4, 300, 40, 37)
+  expect report(tab).starts_with("The hatchetfish ate it")
+  play(tab, 2, 65, -160, 91)
+  expect report(tab).starts_with("The lanternfish ate it") and tab.is_visible("Supper is served")
+}
+
+// The stars on the closing card, which has to say as many as it lights.
+pub fn stars(tab: BrowserTab) -> Int {
+  lit = tab.count(css(".earned"))
+  expect tab.name_of(css(".stars")) == "{lit} of 3 stars"
+  lit
+}
+
 // The closing card ignores clicks for its first second.
 pub fn click_on_card(tab: BrowserTab, button: Str) {
   wait(1s)
@@ -117,7 +139,11 @@ pub fn pick_row(tab: BrowserTab, number: Int) {
 
 pub fn is_looking_back(tab: BrowserTab) -> Bool { tab.is_visible("Back to the deck") }
 
-pub fn deck(tab: BrowserTab) -> List<Text> { tab.texts(css("#weight, #air, #splash, #force")) }
+pub fn aim(tab: BrowserTab) -> List<Text> { tab.texts(css("#splash, #force")) }
+
+pub fn load_and_aim(tab: BrowserTab) -> List<Text> { tab.texts(css("#weight, #air")) + aim(tab) }
+
+pub fn readings(tab: BrowserTab) -> List<Text> { tab.texts(css(".readings dd")) }
 
 // `span` is how many seconds the time axis covers, between margins of 46 and 14 pixels.
 pub fn trace_color(tab: BrowserTab, seconds: F64, depth: F64, span: F64) -> TestColor {

@@ -1,5 +1,5 @@
-import test_tabs { BrowserTab, css, wait }
-import ./helpers { is_diving, load, open_night, play, report }
+import test_tabs { BrowserTab, wait }
+import ./helpers { click_compass, is_diving, load, open_night, play, report, stars }
 
 with test_tabs
 
@@ -16,7 +16,7 @@ test "on the third night, each miss gets a hint, and the meal gets none" {
   expect report(tab).ends_with(". Try a splash further left.")
   play(tab, 2, 140, -60, 73)
   expect report(tab).starts_with("The barreleye ate it at ") and report(tab).ends_with(" m.")
-  expect tab.name_of(css(".stars")) == "1 of 3 stars"
+  expect stars(tab) == 1
 }
 
 fn hint_after_theft(tab: BrowserTab) -> Text {
@@ -53,13 +53,13 @@ test "a hint costs no star, and isn't shown before the dive ends" {
 
   expect report(tab).ends_with(". No throw of this load would have fed a guest.")
   play(tab, 2, 80, 0, 30)
-  expect tab.name_of(css(".stars")) == "2 of 3 stars"
+  expect stars(tab) == 2
 }
 
 test "there are hints in open water" {
   tab = open_night(1)
   tab.store(:local, "sea", "7")
-  tab.click(css(".nights [aria-label='Open water']"))
+  click_compass(tab)
   tab.click("Ask the skipper")
   tab.type("Splash", if tab.value("Splash").starts_with("-") { "200" } else { "-200" })
   tab.click("Hurry")

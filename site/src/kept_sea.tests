@@ -1,6 +1,6 @@
 import test_tabs { css, open_blank_tab }
 import ./helpers {
-  click_compass, click_on_card, log_numbers, open_night, play, sea, stores, throw_and_wait,
+  click_compass, click_on_card, log_numbers, open_night, play, play_as_advised, sea, stores, title,
 }
 
 with test_tabs
@@ -18,7 +18,7 @@ test "the compass leaves an attempt alone, and goes back to the same sea after a
 
   tab.click("Night 2")
   tab.reload()
-  expect tab.texts(css("h2")) == ["First supper"]
+  expect title(tab) == "First supper"
   click_compass(tab)
   expect sea(tab) == first and stores(tab) == full and tab.is_visible(empty_trace)
 
@@ -54,7 +54,7 @@ test "whatever else the player does, open water is the same sea" {
       }
     }
 
-    expect (sea(tab) == first) == (tab.texts(css("h2")) == ["Uncharted water"])
+    expect (sea(tab) == first) == (title(tab) == "Uncharted water")
   }
 }
 
@@ -118,9 +118,9 @@ test "a kept sea that can't be read gives way to a new one, and the stars stay" 
   tab.visit("/")
   click_compass(tab)
   made = sea(tab)
-  expect tab.texts(css("h2")) == ["Uncharted water"]
+  expect title(tab) == "Uncharted water"
   tab.reload()
-  expect tab.texts(css("h2")) == ["The squeeze"]
+  expect title(tab) == "The squeeze"
   click_compass(tab)
   expect sea(tab) == made and tab.stored(:local, "logbook") == `{"best":[3,1]}`
 }
@@ -140,10 +140,7 @@ test "a sea that's won still offers a new one, just once, and doesn't jump on a 
   tab.resize(390, 800)
   click_compass(tab)
   below_title = tab.bounding_box(css("#sea")).y - tab.bounding_box(css("h1")).y
-  for _ in 0..3 {
-    tab.click("Ask the skipper")
-    throw_and_wait(tab)
-  }
+  for _ in 0..3 { play_as_advised(tab) }
 
   expect tab.is_visible("Supper is served") and tab.texts("Find a new sea").size == 1
   expect tab.bounding_box(css("#sea")).y - tab.bounding_box(css("h1")).y == below_title
@@ -153,10 +150,7 @@ test "a stray Enter after winning open water loses neither the sea nor its log" 
   tab = open_night(1)
   click_compass(tab)
   kept = tab.stored(:local, "sea")
-  for _ in 0..3 {
-    tab.click("Ask the skipper")
-    throw_and_wait(tab)
-  }
+  for _ in 0..3 { play_as_advised(tab) }
 
   expect tab.is_focused(css(".ending h3"))
   tab.press("enter")

@@ -1,6 +1,8 @@
 // A click that was meant for the deck may arrive just after the closing card has taken its place.
 import test_tabs { BrowserTab, css, wait }
-import ./helpers { log_numbers, open_link, open_night, play, sea, stores, throw_and_wait }
+import ./helpers {
+  log_numbers, open_link, open_night, play, play_as_advised, sea, stores, title, win_sea_seven,
+}
 
 with test_tabs
 
@@ -8,13 +10,12 @@ test "a late click on Hurry keeps the sea that was just won" {
   set_time_limit(120s)
   tab = open_link("/?sea=7")
   tab.resize(1280, 720)
-  play(tab, 4, 250, 140, 34)
-  play(tab, 4, 300, 40, 37)
   (hurry, seven) = (tab.bounding_box("Hurry"), sea(tab))
-  play(tab, 2, 65, -160, 91)
+  win_sea_seven(tab)
   wait(200ms)
   button = tab.bounding_box("Find a new sea")
   (x, y) = (hurry.x + hurry.width / 2.0, hurry.y + hurry.height / 2.0)
+  expect button.x < x < button.x + button.width and button.y < y < button.y + button.height
   tab.point_at("Find a new sea", x - button.x, y - button.y)
   tab.pointer_down()
   tab.pointer_up()
@@ -42,7 +43,7 @@ test "each closing card ignores an early click or tap, but not a later one or a 
   wait(300ms)
   expect tab.is_visible("Supper is served")
   tab.press("enter")
-  expect tab.texts(css("h2")) == ["Weigh it down"]
+  expect title(tab) == "Weigh it down"
 }
 
 type Close = night_won | last_night_won | night_lost | sea_won | sea_lost
@@ -55,12 +56,7 @@ fn play_until(close: Close) -> BrowserTab {
   }
 
   while not tab.is_visible(css(".ending")) {
-    if close is :night_lost | :sea_lost {
-      play(tab, 0, 400, 0, 10)
-    } else {
-      tab.click("Ask the skipper")
-      throw_and_wait(tab)
-    }
+    if close is :night_lost | :sea_lost { play(tab, 0, 400, 0, 10) } else { play_as_advised(tab) }
   }
 
   tab

@@ -1,5 +1,8 @@
 import test_tabs { BrowserTab, css, wait }
-import ./helpers { click_on_card, load, log_numbers, open_night, play, sea_in_page, throw_and_wait }
+import ./helpers {
+  click_compass, click_on_card, load, log_numbers, open_night, play, sea_in_page, stars,
+  throw_and_wait,
+}
 
 with test_tabs
 
@@ -38,7 +41,7 @@ test "the log has the latest twelve dives that finished, until the boat sails" {
   wait(5s)
   expect rows(tab) == thirteen
   throw_and_wait(tab)
-  expect tab.name_of(css(".stars")) == "3 of 3 stars"
+  expect stars(tab) == 3
   expect log_numbers(tab) == "14 13 12 11 10 9 8 7 6 5 4 3"
   tab.click("Night 2")
   tab.click("Night 1")
@@ -47,10 +50,9 @@ test "the log has the latest twelve dives that finished, until the boat sails" {
 
 test "a reload empties the log, and so does a new sea, but not the compass in open water" {
   tab = open_night(1)
-  compass = css(".nights [aria-label='Open water']")
-  tab.click(compass)
+  click_compass(tab)
   play(tab, 0, 400, 0, 10)
-  tab.click(compass)
+  click_compass(tab)
   expect log_numbers(tab) == "1"
   if each(false, true) { tab.reload() } else { tab.click("Find a new sea") }
   expect tab.is_visible(empty)

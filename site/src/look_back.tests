@@ -1,12 +1,10 @@
-import test_tabs { BrowserTab, css, wait }
+import test_tabs { css, wait }
 import ./helpers {
-  deck, is_diving, is_in_sight, is_looking_back, load, log_numbers, open_night, open_phone,
-  pick_row, play, put_finger, report, sea_in_page, sea_pixel, slide_finger, stores,
+  is_diving, is_in_sight, is_looking_back, load, load_and_aim, log_numbers, open_night, open_phone,
+  pick_row, play, put_finger, readings, report, sea, sea_in_page, slide_finger, stars, stores,
 }
 
 with test_tabs
-
-fn readings(tab: BrowserTab) -> List<Text> { tab.texts(css(".readings dd")) }
 
 test "the time slider starts at a dive's end, and the readings follow it" {
   tab = open_night(7)
@@ -58,12 +56,12 @@ test "a logged dive reads as it did, whoever has eaten since" {
   hopeless = report(tab)
   expect stolen.ends_with(" Try a splash further left.")
   expect hopeless.ends_with(" No throw of this load would have fed a guest.")
-  expect not tab.name_of(css("#sea")).contains("barreleye")
+  expect not sea(tab).contains("barreleye")
   pick_row(tab, 1)
-  expect report(tab) == stolen and tab.name_of(css("#sea")).contains("The barreleye waits")
+  expect report(tab) == stolen and sea(tab).contains("The barreleye waits")
   tab.click("Start over")
   pick_row(tab, 3)
-  expect report(tab) == hopeless and not tab.name_of(css("#sea")).contains("barreleye")
+  expect report(tab) == hopeless and not sea(tab).contains("barreleye")
 }
 
 test "a near miss is still told once that guest has eaten" {
@@ -93,10 +91,10 @@ test "each way out ends looking back, and picking a row leaves the deck alone" {
   tab = open_night(2)
   play(tab, 0, 400, 0, 10)
   for exit in Exit.all {
-    (on_deck, aboard) = (deck(tab), stores(tab))
+    (on_deck, aboard) = (load_and_aim(tab), stores(tab))
     pick_row(tab, 1)
     tab.type("Time", "3")
-    expect is_looking_back(tab) and deck(tab) == on_deck and stores(tab) == aboard
+    expect is_looking_back(tab) and load_and_aim(tab) == on_deck and stores(tab) == aboard
     match exit {
       :escape => tab.press_in("Hurry", "escape")
       :back => tab.click("Back to the deck")
@@ -152,25 +150,27 @@ test "looking back at a meal feeds nobody, and costs nothing" {
   tab.press("escape")
   expect stores(tab) == ["3 left", "7 left"] and not tab.is_visible("Supper is served")
   play(tab, 2, 80, 0, 30)
-  expect tab.name_of(css(".stars")) == "3 of 3 stars"
+  expect stars(tab) == 3
 }
 
 test "a dive is loaded again only if there's ballast for it, and isn't thrown" {
   tab = open_night(7)
   for splash in [100, -180, 100] { play(tab, 3, 95, splash, 40) }
   load(tab, 1, 200, 30, 77)
-  on_deck = deck(tab)
+  on_deck = load_and_aim(tab)
   pick_row(tab, 1)
   tab.click("Load this again")
   expect tab.is_visible("That pod took 3 pieces, and you have 2.")
-  expect deck(tab) == on_deck and is_looking_back(tab) and stores(tab) == ["2 left", "2 left"]
+  expect load_and_aim(tab) == on_deck
+    and is_looking_back(tab)
+    and stores(tab) == ["2 left", "2 left"]
 
   tab.click("Start over")
-  expect deck(tab) == on_deck
+  expect load_and_aim(tab) == on_deck
   pick_row(tab, 2)
   expect tab.texts(css("#refusal")).all(text => text.is_empty())
   tab.click("Load this again")
-  expect deck(tab) == ["1,190 g in all", "95 ml", "180 m left", "40%"]
+  expect load_and_aim(tab) == ["1,190 g in all", "95 ml", "180 m left", "40%"]
   expect not is_looking_back(tab) and tab.is_focused("Look back at dive 2")
   expect stores(tab) == ["5 left", "11 left"]
 }
@@ -181,7 +181,7 @@ test "the last pieces aboard are enough to load a dive again" {
   load(tab, 0, 80, 0, 30)
   pick_row(tab, 1)
   tab.click("Load this again")
-  expect deck(tab) == ["1,270 g in all", "0 ml", "by the boat", "100%"]
+  expect load_and_aim(tab) == ["1,270 g in all", "0 ml", "by the boat", "100%"]
 }
 
 test "picking a row brings the slider, the readings and the sea into sight together" {

@@ -1,8 +1,8 @@
 // What the two pictures show while a logged dive is looked back at.
 import test_tabs { BrowserTab, TestColor, css, wait }
 import ./helpers {
-  click_on_card, is_looking_back, is_red, load, open_night, pick_row, play, reddest_along,
-  sea_color, stores, trace_color,
+  click_on_card, is_looking_back, load, open_night, pick_row, play, readings, reddest_along, sea,
+  sea_color, stars, stores, trace_color,
 }
 import ./rules/nights { nights }
 import ./rules/plunge { Throw }
@@ -61,7 +61,7 @@ test "a dive that has left the trace is shown whole, with its own lines, on an a
   // The orange head of the line is where a 25-second axis puts it, at every tick.
   for tick in [1500, 900, 300] {
     slide_to(tab, tick)
-    depth = tab.texts(css(".readings dd"))[0].replace(" m", "").to_float() else panic("a depth")
+    depth = readings(tab)[0].replace(" m", "").to_float() else panic("a depth")
     head = trace_color(tab, F64(tick) / 60.0, depth, 25.0)
     expect (head.r, head.g, head.b) == (255, 159, 67)
   }
@@ -95,14 +95,14 @@ test "the winning dive's ring fills and empties with the slider, and the night s
   expect is_looking_back(tab) and not tab.is_visible("Load this again")
   end = tab.value("Time").to_int() else panic("a tick")
   slide_to(tab, 0)
-  expect tab.name_of(css("#sea")).contains("The lanternfish waits")
+  expect sea(tab).contains("The lanternfish waits")
   expect 120 < ring_green(tab, 620.0, 290.0 + 6.0) < 220
   slide_to(tab, end - 1)
   expect ring_green(tab, 620.0, 290.0 + 6.0) > 220
   slide_to(tab, end)
-  expect not tab.name_of(css("#sea")).contains("lanternfish")
+  expect not sea(tab).contains("lanternfish")
   tab.press("escape")
-  expect tab.name_of(css(".stars")) == "2 of 3 stars"
+  expect stars(tab) == 2
   expect tab.stored(:local, "logbook") == `{"best":[2]}`
 }
 

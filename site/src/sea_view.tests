@@ -1,6 +1,6 @@
 import math { tau }
 import test_tabs { BrowserTab, TestColor, css, wait }
-import ./helpers { is_diving, load, open_night, play, sea_color, sea_pixel, throw_and_wait }
+import ./helpers { is_diving, load, open_night, play, sea_color, sea_pixel }
 import ./rules/animal { Animal }
 import ./rules/dive { Dive }
 import ./rules/nights { nights }
@@ -18,16 +18,14 @@ test "a ring is drawn at the edge of an animal's reach, and goes once it's fed" 
   tab = open_night(3)
   expect is_ring_at(tab, 810.0, 385.0, 120) and is_ring_at(tab, 720.0, 345.0, 120)
   expect not is_ring_at(tab, 820.0, 385.0, 120)
-  load(tab, 2, 140, 0, 55)
-  throw_and_wait(tab)
+  play(tab, 2, 140, 0, 55)
   wait(3s)
   expect not is_ring_at(tab, 810.0, 385.0, 120)
 }
 
 test "a guest that has eaten is still drawn where it lives" {
   tab = open_night(2)
-  load(tab, 3, 100, 160, 25)
-  throw_and_wait(tab)
+  play(tab, 3, 100, 160, 25)
   wait(3s)
   expect tab.is_visible("Supper is served") and sea_color(tab, 675.0, 512.0).r > 150
 }
@@ -95,10 +93,8 @@ test "an earlier dive leaves a faint wake in the sea" {
   water = sea_color(tab, 500.0, 229.0)
 
   // This pod settles at 229 m, and drifts left.
-  load(tab, 2, 80, 0, 30)
-  throw_and_wait(tab)
-  load(tab, 0, 400, 0, 10)
-  throw_and_wait(tab)
+  play(tab, 2, 80, 0, 30)
+  play(tab, 0, 400, 0, 10)
   expect 25 < sea_color(tab, 500.0, 229.0).r - water.r < 60
 }
 

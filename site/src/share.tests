@@ -1,7 +1,7 @@
 import test_tabs { BrowserTab, becomes_true, css, wait }
 import ./helpers {
-  click_compass, deck, is_diving, is_in_sight, is_looking_back, load, log_numbers, open_link,
-  open_night, pick_row, play, report, sea, sea_in_page, stores,
+  click_compass, is_diving, is_in_sight, is_looking_back, load, load_and_aim, log_numbers,
+  open_link, open_night, pick_row, play, report, sea, stores, win_sea_seven,
 }
 
 with test_tabs
@@ -55,19 +55,17 @@ test "copying leaves the deck, looking back and what's saved alone" {
   play(tab, 0, 400, 30, 10)
   pick_row(tab, 1)
   tab.store(:local, "sea", "8")
-  before = (deck(tab), report(tab), tab.value("Time"))
+  before = (load_and_aim(tab), report(tab), tab.value("Time"))
   expect copy_link(tab) == "/?sea=7" and is_looking_back(tab)
-  expect (deck(tab), report(tab), tab.value("Time")) == before and tab.stored(:local, "sea") == "8"
+  expect (load_and_aim(tab), report(tab), tab.value("Time")) == before
+    and tab.stored(:local, "sea") == "8"
 }
 
 test "a link is still offered once the night is won or lost" {
   set_time_limit(120s)
   tab = open_link("/?sea=7")
   if each(true, false) {
-    play(tab, 4, 250, 140, 34)
-    play(tab, 4, 300, 40, 37)
-    play(tab, 2, 65, -160, 91)
-    expect tab.is_visible("Supper is served")
+    win_sea_seven(tab)
   } else {
     for _ in 0..5 { play(tab, 0, 400, 0, 10) }
     expect tab.is_visible("Out of pods")

@@ -1,12 +1,13 @@
 import test_tabs { BoundingBox, BrowserTab, css, role, wait }
-import ./helpers { is_diving, open_night, open_phone, play, report, stores, throw_and_wait }
+import ./helpers {
+  is_diving, load_and_aim, open_night, open_phone, play, play_as_advised, report, stars, stores,
+  throw_and_wait,
+}
 
 with test_tabs
 
 const priced = "The skipper has loaded and aimed a pod, for the price of a star."
 const free = "The skipper has loaded and aimed a pod. More advice is free."
-
-fn load_and_aim(tab: BrowserTab) -> List<Text> { tab.texts(css("#weight, #air, #splash, #force")) }
 
 fn warnings(tab: BrowserTab) -> List<Text> { tab.texts(css(".notice")) }
 
@@ -24,7 +25,7 @@ test "with too little ballast for his plans the skipper charges nothing, and lig
   play(tab, 2, 0, -200, 10)
   expect warnings(tab).is_empty()
   play(tab, 3, 0, -200, 10)
-  expect tab.count(css(".earned")) == 2 and tab.texts(css("#score")) == ["1 pod was wasted."]
+  expect stars(tab) == 2 and tab.texts(css("#score")) == ["1 pod was wasted."]
 }
 
 test "with too few pods the skipper charges nothing" {
@@ -37,7 +38,7 @@ test "with too few pods the skipper charges nothing" {
   tab.click("Start over")
   play(tab, 2, 60, -40, 30)
   play(tab, 3, 100, -160, 20)
-  expect tab.count(css(".earned")) == 3
+  expect stars(tab) == 3
 }
 
 test "the warning is only shown between dives, and is about pods if they're short too" {
@@ -68,15 +69,14 @@ test "with just enough ballast the skipper feeds everyone, and names his price o
     throw_and_wait(tab)
   }
 
-  expect tab.name_of(css(".stars")) == "1 of 3 stars"
+  expect stars(tab) == 1
 }
 
 test "once he's paid, more advice is said to be free until the boat sails" {
   tab = open_night(1)
   tip = "The skipper loads and aims a pod for you."
   expect tab.attribute("Ask the skipper", "data-tip") == "{tip} It costs a star."
-  tab.click("Ask the skipper")
-  throw_and_wait(tab)
+  play_as_advised(tab)
   tab.click("Start over")
   expect tab.attribute("Ask the skipper", "data-tip") == "{tip} More advice is free."
   tab.click("Ask the skipper")
@@ -99,7 +99,7 @@ test "on a phone, the deck and the help name the skipper's price before he's ask
   expect not names_his_price(tab)
   throw_and_wait(tab)
   expect report(tab) == "The lanternfish ate it at 292 m."
-  expect tab.name_of(css(".stars")) == "2 of 3 stars"
+  expect stars(tab) == 2
 }
 
 type Step = ask | waste_a_pod | start_over | sail

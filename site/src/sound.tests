@@ -27,8 +27,7 @@ test "a dive's sounds reach the speaker, each once" {
   (night, air, force, cue) =
     each((1, 80, 30, Cue.meal), (3, 140, 85, :squeeze), (5, 65, 30, :theft))
   tab = open_night(night)
-  load(tab, 2, air, 0, force)
-  throw_and_wait(tab)
+  helpers.play(tab, 2, air, 0, force)
   wait(3s)
   expect heard() == notes(:splash) + notes(cue)
 }
@@ -46,8 +45,7 @@ test "nothing is played while the sound is off, or saved up for when it's back o
 test "looking back is silent, through the splash, the squeeze and a meal" {
   (night, pieces, air, force) = each((7, 4, 85, 100), (1, 2, 80, 30))
   tab = open_night(night)
-  load(tab, pieces, air, 0, force)
-  throw_and_wait(tab)
+  helpers.play(tab, pieces, air, 0, force)
   earlier = heard()
   pick_row(tab, 1)
   for tick in ["0", "1", "202", "203", tab.value("Time")] {

@@ -1,16 +1,14 @@
 // The second night's boat is 640 m across, and the tip of its arrow starts 135 m down.
 import test_tabs { BrowserTab, becomes_true, css, wait }
 import ./helpers {
-  is_diving, is_in_sight, is_looking_back, open_link, open_night, open_phone, pick_row, play,
-  put_finger, report, sea_color, sea_pixel, slide_finger, stores,
+  aim, is_diving, is_in_sight, is_looking_back, open_link, open_night, open_phone, pick_row, play,
+  put_finger, report, sea_color, sea_pixel, slide_finger, stars, stores,
 }
 
 with test_tabs
 
 const untouched: List<Text> = ["3 left", "9 left"]
 const first_aim: List<Text> = ["by the boat", "30%"]
-
-fn aim(tab: BrowserTab) -> List<Text> { tab.texts(css("#splash, #force")) }
 
 fn scrolled(tab: BrowserTab) -> F64 { -tab.bounding_box(css("html")).y }
 
@@ -73,7 +71,7 @@ test "a tap aims, a second finger ends a drag, and the handle alone throws" {
   tab.finger_up()
   expect becomes_true(20s, () => not is_diving(tab))
   expect report(tab) == "The hatchetfish ate it at 497 m."
-  expect tab.name_of(css(".stars")) == "3 of 3 stars"
+  expect stars(tab) == 3
 }
 
 test "the handle is at least 44 pixels across, and lies whole on the sea, over the arrow's tip" {

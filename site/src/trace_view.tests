@@ -1,13 +1,11 @@
 // The expected depths and times come from a separate model of the sea, in floating point.
-import test_tabs { BrowserTab, css, wait }
+import test_tabs { BrowserTab, wait }
 import ./helpers {
-  click_on_card, is_red, load, open_night, play, reddest_along, sea_color, throw_and_wait,
+  click_on_card, is_red, load, open_night, play, readings, reddest_along, report, sea_color,
   trace_color,
 }
 
 with test_tabs
-
-fn readings(tab: BrowserTab) -> List<Text> { tab.texts(css(".readings dd")) }
 
 test "before any dive, the readings are for the pod on deck" {
   tab = open_night(3)
@@ -18,12 +16,11 @@ test "before any dive, the readings are for the pod on deck" {
 
 test "too hard a plunge is traced to the seabed, and marked where it was lost" {
   tab = open_night(3)
-  load(tab, 2, 140, 0, 85)
-  throw_and_wait(tab)
+  play(tab, 2, 140, 0, 85)
   wait(1s)
   expect not tab.is_visible("Throw a pod, and its depth is traced here.")
-  expect tab.texts(css(".report"))
-    == ["Its air was squeezed past recovery at 555 m, 2.2 s after the splash. Try a softer throw."]
+  expect report(tab)
+    == "Its air was squeezed past recovery at 555 m, 2.2 s after the splash. Try a softer throw."
 
   // The air is 140 ml × 300 / 1,300, and the pod displaces 1.0323 liters at 1,058 g.
   expect readings(tab) == ["1,000 m", "32.3 ml", "1,110.0 g", "1,092.2 g"]
@@ -45,7 +42,7 @@ test "the trace doesn't run ahead of the pod, or change with the next pod's load
   tab.click("Throw the pod")
   wait(1600ms)
   expect not is_red(trace_color(tab, 4.0, 626.0, 8.0))
-  expect tab.texts(css(".report")).all(text => text.is_empty())
+  expect report(tab).is_empty()
   load(tab, 0, 400, 0, 10)
   wait(4s)
   expect is_red(trace_color(tab, 4.0, 626.0, 8.0)) and readings(tab)[2] == "1,110.0 g"
@@ -96,10 +93,7 @@ test "the trace has a line at each of the depths that suit the pod" {
 // On the second night, two pieces with each of these amounts of air settle there, and dissolve.
 const settlers: List<(Int, F64)> = [(90, 221.0), (75, 233.0), (60, 246.0), (45, 258.0), (30, 270.0)]
 
-fn settle(tab: BrowserTab, settler: Int) {
-  load(tab, 2, settlers[settler].0, 0, 40)
-  throw_and_wait(tab)
-}
+fn settle(tab: BrowserTab, settler: Int) { play(tab, 2, settlers[settler].0, 0, 40) }
 
 // Which of the settlers have a line on the trace, near the end of their 25 seconds.
 fn traced(tab: BrowserTab) -> List<Bool> {
@@ -124,10 +118,8 @@ test "the last four dives stay on the trace, even through running out of pods" {
 test "a long dive stays whole on the trace after a short one" {
   // The first pod is 950 m down at 11.8 s of its 12.55.
   tab = open_night(3)
-  load(tab, 2, 140, 0, 85)
-  throw_and_wait(tab)
-  load(tab, 0, 400, 0, 10)
-  throw_and_wait(tab)
+  play(tab, 2, 140, 0, 85)
+  play(tab, 0, 400, 0, 10)
   wait(400ms)
   expect [11.0, 11.8].map(seconds => trace_color(tab, seconds, 950.0, 12.55).a > 30)
     == [false, true]
@@ -135,10 +127,8 @@ test "a long dive stays whole on the trace after a short one" {
 
 test "too soft a plunge floats back" {
   tab = open_night(3)
-  load(tab, 2, 140, 0, 25)
-  throw_and_wait(tab)
-  expect tab.texts(css(".report"))
-    == ["It floated back up from 96 m, and a gull took it. Try a harder throw."]
+  play(tab, 2, 140, 0, 25)
+  expect report(tab) == "It floated back up from 96 m, and a gull took it. Try a harder throw."
 }
 
 test "a cross near the seabed is drawn where there are no words" {

@@ -1,7 +1,7 @@
 import test_tabs { BrowserTab, TestColor, becomes_true, css, open_blank_tab, wait }
 import ./helpers {
-  is_diving, load, log_numbers, open_phone, pick_row, play, put_finger, report, sea_color,
-  slide_finger, stores, trace_color,
+  go_to, is_diving, load, log_numbers, open_phone, pick_row, play, put_finger, report, sea_color,
+  slide_finger, stars, stores, trace_color,
 }
 
 with test_tabs
@@ -18,8 +18,7 @@ fn win_the_first_night(opens_low: Bool, sizes: [(Int, Int)], browser: Str) -> Br
   tab = open_blank_tab(browser: browser)
   tab.set_reduced_motion(true)
   if opens_low { tab.resize(800, 130) }
-  tab.visit("/")
-  tab.set_frame_rate(5)
+  go_to(tab, "/")
   wait(400ms)
   tab.resize(1366, 768)
   tab.click("Throw the pod")
@@ -40,7 +39,7 @@ test "a dive outlasts a tiny window, and is then drawn as if there had been none
   tab = win_the_first_night(each(false, true), [(800, 130), (800, 60), (100, 100)], "shrunk")
   expect not tab.has_text(css("body"), "Something went wrong.")
   expect report(tab) == "The lanternfish ate it at 292 m." and log_numbers(tab) == "1"
-  expect tab.name_of(css(".stars")) == "3 of 3 stars"
+  expect stars(tab) == 3
   expect samples(tab) == samples(win_the_first_night(false, [], "roomy"))
 }
 

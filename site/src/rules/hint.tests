@@ -1,12 +1,8 @@
-import ./chart { Chart }
 import ./dive { Dive }
 import ./nights { nights }
 import ./open_water
 import ./pod { Pod }
-
-fn setup_on(chart: Chart, ballast: Int, air: Int) -> Setup {
-  Setup { sea: chart.sea, boat: chart.boat, waiting: chart.animals, pod: Pod { ballast, air } }
-}
+import ./samples { setup_on }
 
 // `offset` is in meters to the right of the boat. It's none for a throw that feeds a guest.
 fn hint_for(setup: Setup, offset: Int, force: Int) -> Hint? {
@@ -17,31 +13,31 @@ fn hint_for(setup: Setup, offset: Int, force: Int) -> Hint? {
 }
 
 test "on the third night, the hints close in on the barreleye" {
-  setup = setup_on(nights[2], 2, 140)
+  setup = setup_on(nights[2], Pod { ballast: 2, air: 140 })
   expect hint_for(setup, 0, 38) == :harder and hint_for(setup, 0, 74) == :softer
   expect hint_for(setup, 0, 73) == :further_left and hint_for(setup, -60, 73) is none
 }
 
 test "a throw that the thief would steal doesn't count, and the furthest splash does" {
-  setup = setup_on(nights[4], 2, 65)
+  setup = setup_on(nights[4], Pod { ballast: 2, air: 65 })
   expect hint_for(setup, 0, 30) == :harder and hint_for(setup, 0, 55) == :harder
   expect hint_for(setup, 190, 56) == :further_right and hint_for(setup, 200, 56) is none
 }
 
 test "a tie between splashes goes left" {
-  setup = setup_on(nights[6], 2, 60)
+  setup = setup_on(nights[6], Pod { ballast: 2, air: 60 })
   expect hint_for(setup, -100, 82) is none and hint_for(setup, -40, 82) is none
   expect hint_for(setup, -70, 82) == :further_left and hint_for(setup, -60, 82) == :further_right
 }
 
 test "a tie between forces goes softer" {
   // This load can feed a guest at 21% and at 31%, but at no force between them.
-  setup = setup_on(nights[3], 2, 105)
+  setup = setup_on(nights[3], Pod { ballast: 2, air: 105 })
   expect hint_for(setup, 0, 26) == :softer and hint_for(setup, 0, 27) == :harder
 }
 
 test "a guest that has eaten doesn't count" {
-  setup = setup_on(nights[6], 3, 95)
+  setup = setup_on(nights[6], Pod { ballast: 3, air: 95 })
   expect hint_for(setup, 100, 40) == :further_left
   waiting = setup.waiting.filter(animal => animal.species != :barreleye)
   expect hint_for(Setup { ..setup, waiting }, 100, 40) == :no_throw
@@ -77,8 +73,7 @@ fn plain_hint(feeding: [(Int, Int)], offset: Int, force: Int) -> Hint? {
 test "the hints are those that playing every throw gives, and following them feeds a guest" {
   set_time_limit(240s)
   chart = each(nights[each(2, 4, 5, 6, 7)], open_water.chart(7))
-  pod = chart.advice[0].pod
-  setup = setup_on(chart, pod.ballast, pod.air)
+  setup = setup_on(chart, chart.advice[0].pod)
   feeding = feeding_throws(setup)
   for step in 0..=10 {
     (offset, force) = (-200 + step * 7 % 11 * 40, 10 + 9 * step)

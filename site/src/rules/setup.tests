@@ -1,11 +1,7 @@
-import ./chart { Chart }
 import ./nights { nights }
 import ./open_water
+import ./samples { setup_on }
 import ./sea { Layer }
-
-fn setup_on(chart: Chart, pod: Pod) -> Setup {
-  Setup { sea: chart.sea, boat: chart.boat, waiting: chart.animals, pod }
-}
 
 // Plays every splash that the slider has, from left to right.
 fn by_playing(setup: Setup, throw: Throw) -> Int? {
