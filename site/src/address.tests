@@ -1,25 +1,14 @@
-import test_tabs { BrowserTab, css, open_blank_tab, wait }
+// Which addresses name a sea, and what becomes of them. The sea that's kept is in kept_sea.tests.
+import test_tabs { css, open_blank_tab, wait }
 import ./helpers {
-  click_compass, go_to, is_in_sight, is_looking_back, log_numbers, open_link, open_night, pick_row,
-  play, play_as_advised, report, sea, sea_in_page, stores, title, win_sea_seven,
+  click_compass, go_to, is_fresh_on_sea_seven, is_in_sight, is_looking_back, log_numbers, open_link,
+  open_night, pick_row, play, play_as_advised, report, sea, sea_in_page, sea_seven, stores, title,
+  win_sea_seven,
 }
 
 with test_tabs
 
-const sea_seven =
-  "The sea. From 0 m it flows right at 30 m/s. From 250 m it flows right at 11 m/s. "
-    + "From 410 m it flows left at 23 m/s. From 640 m it flows left at 21 m/s. "
-    + "The gulper eel waits at 667 m, 10 m left. The hatchetfish waits at 443 m, 7 m left. "
-    + "The lanternfish waits at 294 m, 125 m left. The Humboldt squid waits at 667 m, 230 m right."
-
 const bad_link = "That link doesn't name a sea."
-
-fn is_fresh_on_sea_seven(tab: BrowserTab) -> Bool {
-  title(tab) == "Uncharted water"
-    and sea(tab) == sea_seven
-    and stores(tab) == ["5 left", "15 left"]
-    and log_numbers(tab) == ""
-}
 
 test "a link opens its sea, which has hints and a log like any other" {
   tab = open_link("/?sea=7")
@@ -51,97 +40,6 @@ test "the least and the greatest numbers name seas" {
 test "leading zeros and the rest of the address make no difference" {
   query = each("from=mail&sea=007", "sea=000000007&x=%E0%A4%", "sea=7&sea=8", "sea=%37#sea=8")
   expect is_fresh_on_sea_seven(open_link("/?{query}"))
-}
-
-test "a link leaves the kept sea and another tab's attempt alone" {
-  other = open_night(1)
-  click_compass(other)
-  other.click("Throw the pod")
-  (first, spent) = (sea(other), stores(other))
-  expect is_fresh_on_sea_seven(open_link("/?sea=7"))
-  expect sea(other) == first and stores(other) == spent
-  other.click("Night 2")
-  click_compass(other)
-  expect sea(other) == first
-}
-
-test "from a visit, the compass goes to the kept sea, afresh" {
-  set_time_limit(120s)
-  tab = open_link("/?sea=0")
-  mine = sea(tab)
-  go_to(tab, "/?sea=7")
-  expect is_fresh_on_sea_seven(tab)
-  tab.click("Copy a link to this sea")
-  expect (tab.copied() else "").ends_with("/?sea=7")
-  play(tab, 4, 250, 140, 34)
-  click_compass(tab)
-  expect sea(tab) == mine and stores(tab) == ["5 left", "14 left"]
-  expect log_numbers(tab) == "" and tab.address() == "/"
-
-  // The visit is over, so the compass does nothing more.
-  tab.click("Throw the pod")
-  click_compass(tab)
-  expect stores(tab) == ["4 left", "12 left"]
-
-  tab.visit("/?sea=7")
-  tab.click("Night 2")
-  tab.reload()
-  click_compass(tab)
-  expect sea(tab) == mine
-
-  tab.visit("/?sea=0")
-  tab.click("Throw the pod")
-  click_compass(tab)
-  expect stores(tab) == ["4 left", "12 left"] and tab.address() == "/?sea=0"
-}
-
-test "an old link becomes a visit only when it's reloaded, and leaves the newer sea kept" {
-  (tab, other) = (open_link("/?sea=7"), open_link("/"))
-  click_compass(other)
-  expect is_fresh_on_sea_seven(other)
-  other.click("Find a new sea")
-  click_compass(tab)
-  expect is_fresh_on_sea_seven(tab) and tab.address() == "/?sea=7"
-  tab.reload()
-  expect is_fresh_on_sea_seven(tab)
-  click_compass(tab)
-  expect sea(tab) == sea(other) and sea(tab) != sea_seven
-}
-
-test "finding a new sea during a visit replaces the kept one, and ends the visit" {
-  tab = open_link("/?sea=0")
-  tab.visit("/?sea=7")
-  tab.click("Find a new sea")
-  found = sea(tab)
-  tab.click("Throw the pod")
-  click_compass(tab)
-  expect stores(tab)[0] == "4 left" and tab.stored(:local, "sea") != "0"
-  tab.reload()
-  click_compass(tab)
-  expect sea(tab) == found and found != sea_seven
-}
-
-test "a link's sea is kept if the kept one can't be read" {
-  tab = open_blank_tab()
-  tab.store(:local, "sea", each("", "null", "1.5", `{"seed":`, "-7", "1000000000"))
-  tab.visit("/?sea=7")
-  click_compass(tab)
-  expect tab.stored(:local, "sea") == "7" and tab.address() == "/?sea=7"
-}
-
-test "with storage full, the compass comes back to a linked sea unless another is kept" {
-  kept = each(none, some("0"))
-  tab = open_blank_tab()
-  tab.store(:local, "sea", kept)
-  tab.set_storage_full(true)
-  tab.visit("/?sea=7")
-  tab.click("Night 2")
-  click_compass(tab)
-  if kept is none {
-    expect is_fresh_on_sea_seven(tab)
-  } else {
-    expect sea(tab).contains("gulper eel waits at 769 m")
-  }
 }
 
 test "winning a linked sea changes no stars" {

@@ -1,25 +1,14 @@
+// Aiming and throwing with a mouse. What fingers do is in touch.tests.
 import test_tabs { BrowserTab, css, wait }
-import ./helpers { aim, open_night, open_phone, put_finger, sea_pixel, slide_finger, stores }
+import ./helpers { aim, drag_mouse, open_night, open_phone, point, sea_pixel, stores }
 
 with test_tabs
 
 const untouched: List<Text> = ["3 left", "7 left"]
 
-// The first night's boat is 400 m across.
-fn point(tab: BrowserTab, across: F64, depth: F64) {
-  (x, y) = sea_pixel(tab, across, depth)
-  tab.point_at(css("#sea"), x, y)
-}
-
-fn drag(tab: BrowserTab) {
-  point(tab, 400.0, 20.0)
-  tab.pointer_down()
-  point(tab, 300.0, 180.0)
-}
-
 fn start_drag() -> BrowserTab {
   tab = open_night(1)
-  drag(tab)
+  drag_mouse(tab)
   tab
 }
 
@@ -32,6 +21,18 @@ test "a drag aims, and letting go throws" {
   expect stores(tab) == untouched
   tab.pointer_up()
   expect stores(tab) == ["2 left", "5 left"]
+}
+
+test "a mouse drags and throws from the deep water or the handle, even on a touch screen" {
+  (is_touch_screen, depth) = each((false, 800.0), (true, 800.0), (true, 135.0))
+  tab = if is_touch_screen { open_phone(2) } else { open_night(2) }
+  tab.resize(1366, 768)
+  (x, y) = sea_pixel(tab, 640.0, depth)
+  tab.point_at(css(".sea"), x, y)
+  tab.pointer_down()
+  tab.point_at(css(".sea"), x + 60.0, y)
+  tab.pointer_up()
+  expect stores(tab) == ["2 left", "7 left"] and aim(tab)[0] == "90 m right"
 }
 
 test "a click only aims, and the aim stays when the pointer moves on" {
@@ -82,20 +83,6 @@ test "a context menu ends a drag, so the next release keeps the pod" {
   expect stores(tab) == untouched
 }
 
-// A test's mouse can't click while its button is held, so a finger does the dragging.
-test "a context menu ends a drag wherever it's opened, and the next drag throws" {
-  tab = open_phone(1, width: 1280)
-  put_finger(tab, 400.0, 135.0)
-  slide_finger(tab, 300.0, 180.0)
-  expect tab.is_visible("Let go to throw, or drag out of the water to hold on.")
-  tab.right_click(each(css("#sea"), css("#trace"), css("h1"), "Hurry"))
-  tab.finger_up()
-  expect stores(tab) == untouched
-  drag(tab)
-  tab.pointer_up()
-  expect stores(tab) == ["2 left", "5 left"]
-}
-
 test "Escape keeps the pod" {
   tab = start_drag()
   tab.press("escape")
@@ -118,7 +105,7 @@ test "a drag that begins during a dive doesn't throw when the dive is over" {
 test "a drag whose pod was thrown with the key doesn't throw another" {
   tab = open_night(1)
   tab.type("Air pocket", "400")
-  drag(tab)
+  drag_mouse(tab)
   tab.press("t")
   wait(4s)
   tab.pointer_up()
@@ -136,7 +123,7 @@ test "letting go throws just if the pod that was aimed is still on deck" {
   ]
   tab = open_night(1)
   tab.type("Air pocket", "400")
-  drag(tab)
+  drag_mouse(tab)
   for step in steps {
     match step {
       :throw => tab.press("t")
@@ -153,26 +140,4 @@ test "letting go throws just if the pod that was aimed is still on deck" {
   expect tab.is_visible("Let go to throw, or drag out of the water to hold on.") == is_on_deck
   tab.pointer_up()
   expect stores(tab) == if is_on_deck { ["2 left", "5 left"] } else { held }
-}
-
-test "a second finger doesn't throw, and nor does a touch that's interrupted" {
-  tab = open_phone(1, width: 1280)
-  put_finger(tab, 400.0, 135.0)
-  slide_finger(tab, 300.0, 180.0)
-  put_finger(tab, 600.0, 400.0, finger: 2)
-  slide_finger(tab, 630.0, 440.0, finger: 2)
-  tab.finger_up(finger: 2)
-  expect aim(tab) == ["100 m left", "40%"]
-  tab.finger_up()
-  expect stores(tab) == untouched
-
-  put_finger(tab, 300.0, 180.0)
-  slide_finger(tab, 400.0, 135.0)
-  tab.cancel_touch()
-  expect stores(tab) == untouched
-
-  put_finger(tab, 400.0, 135.0)
-  slide_finger(tab, 300.0, 180.0)
-  tab.finger_up()
-  expect stores(tab) == ["2 left", "5 left"]
 }

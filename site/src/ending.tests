@@ -1,6 +1,6 @@
 import test_tabs { BrowserTab, css, open_blank_tab, wait }
 import ./helpers {
-  click_on_card, load, load_and_aim, open_night, play, play_as_advised, report, sea, stars, stores,
+  click_on_card, load, open_night, play, play_as_advised, report, sea, stars, stores,
   throw_and_wait, title,
 }
 
@@ -121,27 +121,6 @@ test "a logbook that makes no sense starts the cruise from the beginning" {
   expect title(tab) == "First supper" and stars_in_picker(tab) == ["1", "2"]
 }
 
-test "the skipper's advice feeds each guest in turn, and costs one star in all" {
-  tab = open_night(4)
-  tab.click("Ask the skipper")
-  expect tab.texts(css("#air, #splash, #force")) == ["60 ml", "40 m left", "30%"]
-  throw_and_wait(tab)
-  tab.click("Ask the skipper")
-  expect tab.is_checked("3 pieces")
-  throw_and_wait(tab)
-  expect stars(tab) == 2
-  expect tab.is_visible("Not a pod was wasted, with the skipper's help.")
-}
-
-test "the skipper can't help without ballast" {
-  tab = open_night(3)
-  play(tab, 5, 0, 0, 100)
-  throw_and_wait(tab)
-  tab.click("Ask the skipper")
-  expect tab.is_visible("The skipper can't help: too little ballast.")
-  expect tab.value("Force") == "100"
-}
-
 test "open water follows the oarfish, and leaves the logbook alone" {
   tab = open_night(8)
   play_as_advised(tab)
@@ -156,26 +135,6 @@ test "open water follows the oarfish, and leaves the logbook alone" {
   expect tab.is_visible("Supper is served") and tab.stored(:local, "logbook") == logbook
   click_on_card(tab, "Find a new sea")
   expect sea(tab) != first_sea and stores(tab)[0] == "5 left"
-}
-
-test "the skipper's price stays through starting over, but not into another night" {
-  tab = open_night(1)
-  play_as_advised(tab)
-  tab.click("Start over")
-  throw_and_wait(tab)
-  expect stars(tab) == 2
-  click_on_card(tab, "Next night")
-  play(tab, 3, 100, 160, 25)
-  expect stars(tab) == 3
-}
-
-test "the skipper's load doesn't outlast its price" {
-  tab = open_night(2)
-  tab.click("Ask the skipper")
-  expect load_and_aim(tab) == ["1,190 g in all", "100 ml", "160 m right", "25%"]
-  tab.click("Night 1")
-  tab.click("Night 2")
-  expect load_and_aim(tab) == ["1,110 g in all", "80 ml", "by the boat", "30%"]
 }
 
 test "the seventh night leads to the oarfish" {

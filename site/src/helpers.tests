@@ -47,6 +47,19 @@ pub fn sea_pixel(tab: BrowserTab, across: F64, depth: F64) -> (F64, F64) {
   (box.width * across / 1200.0, depth_pixel(box.height, depth))
 }
 
+pub fn point(tab: BrowserTab, across: F64, depth: F64) {
+  (x, y) = sea_pixel(tab, across, depth)
+  tab.point_at(css("#sea"), x, y)
+}
+
+// Presses the mouse under the first night's boat, which is 400 m across, and drags it to aim 100 m
+// left at 40%. The button is still held.
+pub fn drag_mouse(tab: BrowserTab) {
+  point(tab, 400.0, 20.0)
+  tab.pointer_down()
+  point(tab, 300.0, 180.0)
+}
+
 // A finger lands on whatever is there, which may be the handle, or the page around the sea.
 fn page_pixel(tab: BrowserTab, across: F64, depth: F64) -> (F64, F64) {
   (sea, page) = (tab.bounding_box(css("#sea")), tab.bounding_box(css("main")))
@@ -97,6 +110,19 @@ pub fn play(tab: BrowserTab, pieces: Int, air: Int, splash: Int, force: Int) {
 pub fn play_as_advised(tab: BrowserTab) {
   tab.click("Ask the skipper")
   throw_and_wait(tab)
+}
+
+pub const sea_seven =
+  "The sea. From 0 m it flows right at 30 m/s. From 250 m it flows right at 11 m/s. "
+    + "From 410 m it flows left at 23 m/s. From 640 m it flows left at 21 m/s. "
+    + "The gulper eel waits at 667 m, 10 m left. The hatchetfish waits at 443 m, 7 m left. "
+    + "The lanternfish waits at 294 m, 125 m left. The Humboldt squid waits at 667 m, 230 m right."
+
+pub fn is_fresh_on_sea_seven(tab: BrowserTab) -> Bool {
+  title(tab) == "Uncharted water"
+    and sea(tab) == sea_seven
+    and stores(tab) == ["5 left", "15 left"]
+    and log_numbers(tab) == ""
 }
 
 pub fn win_sea_seven(tab: BrowserTab) {

@@ -1,6 +1,8 @@
+// Which sea the browser keeps, and where the compass goes, with and without a link.
 import test_tabs { css, open_blank_tab }
 import ./helpers {
-  click_compass, click_on_card, log_numbers, open_night, play, play_as_advised, sea, stores, title,
+  click_compass, click_on_card, go_to, is_fresh_on_sea_seven, log_numbers, open_link, open_night,
+  play, play_as_advised, sea, sea_seven, stores, title,
 }
 
 with test_tabs
@@ -133,6 +135,97 @@ test "a sea that can't be saved still lasts until the page is closed" {
   tab.click("Night 2")
   click_compass(tab)
   expect sea(tab) == made
+}
+
+test "a link leaves the kept sea and another tab's attempt alone" {
+  other = open_night(1)
+  click_compass(other)
+  other.click("Throw the pod")
+  (first, spent) = (sea(other), stores(other))
+  expect is_fresh_on_sea_seven(open_link("/?sea=7"))
+  expect sea(other) == first and stores(other) == spent
+  other.click("Night 2")
+  click_compass(other)
+  expect sea(other) == first
+}
+
+test "from a visit, the compass goes to the kept sea, afresh" {
+  set_time_limit(120s)
+  tab = open_link("/?sea=0")
+  mine = sea(tab)
+  go_to(tab, "/?sea=7")
+  expect is_fresh_on_sea_seven(tab)
+  tab.click("Copy a link to this sea")
+  expect (tab.copied() else "").ends_with("/?sea=7")
+  play(tab, 4, 250, 140, 34)
+  click_compass(tab)
+  expect sea(tab) == mine and stores(tab) == ["5 left", "14 left"]
+  expect log_numbers(tab) == "" and tab.address() == "/"
+
+  // The visit is over, so the compass does nothing more.
+  tab.click("Throw the pod")
+  click_compass(tab)
+  expect stores(tab) == ["4 left", "12 left"]
+
+  tab.visit("/?sea=7")
+  tab.click("Night 2")
+  tab.reload()
+  click_compass(tab)
+  expect sea(tab) == mine
+
+  tab.visit("/?sea=0")
+  tab.click("Throw the pod")
+  click_compass(tab)
+  expect stores(tab) == ["4 left", "12 left"] and tab.address() == "/?sea=0"
+}
+
+test "an old link becomes a visit only when it's reloaded, and leaves the newer sea kept" {
+  (tab, other) = (open_link("/?sea=7"), open_link("/"))
+  click_compass(other)
+  expect is_fresh_on_sea_seven(other)
+  other.click("Find a new sea")
+  click_compass(tab)
+  expect is_fresh_on_sea_seven(tab) and tab.address() == "/?sea=7"
+  tab.reload()
+  expect is_fresh_on_sea_seven(tab)
+  click_compass(tab)
+  expect sea(tab) == sea(other) and sea(tab) != sea_seven
+}
+
+test "finding a new sea during a visit replaces the kept one, and ends the visit" {
+  tab = open_link("/?sea=0")
+  tab.visit("/?sea=7")
+  tab.click("Find a new sea")
+  found = sea(tab)
+  tab.click("Throw the pod")
+  click_compass(tab)
+  expect stores(tab)[0] == "4 left" and tab.stored(:local, "sea") != "0"
+  tab.reload()
+  click_compass(tab)
+  expect sea(tab) == found and found != sea_seven
+}
+
+test "a link's sea is kept if the kept one can't be read" {
+  tab = open_blank_tab()
+  tab.store(:local, "sea", each("", "null", "1.5", `{"seed":`, "-7", "1000000000"))
+  tab.visit("/?sea=7")
+  click_compass(tab)
+  expect tab.stored(:local, "sea") == "7" and tab.address() == "/?sea=7"
+}
+
+test "with storage full, the compass comes back to a linked sea unless another is kept" {
+  kept = each(none, some("0"))
+  tab = open_blank_tab()
+  tab.store(:local, "sea", kept)
+  tab.set_storage_full(true)
+  tab.visit("/?sea=7")
+  tab.click("Night 2")
+  click_compass(tab)
+  if kept is none {
+    expect is_fresh_on_sea_seven(tab)
+  } else {
+    expect sea(tab).contains("gulper eel waits at 769 m")
+  }
 }
 
 test "a sea that's won still offers a new one, just once, and doesn't jump on a phone" {

@@ -1,7 +1,7 @@
 import test_tabs { BoundingBox, BrowserTab, css, role, wait }
 import ./helpers {
-  is_diving, load_and_aim, open_night, open_phone, play, play_as_advised, report, stars, stores,
-  throw_and_wait,
+  click_on_card, is_diving, load_and_aim, open_night, open_phone, play, play_as_advised, report,
+  stars, stores, throw_and_wait,
 }
 
 with test_tabs
@@ -10,6 +10,27 @@ const priced = "The skipper has loaded and aimed a pod, for the price of a star.
 const free = "The skipper has loaded and aimed a pod. More advice is free."
 
 fn warnings(tab: BrowserTab) -> List<Text> { tab.texts(css(".notice")) }
+
+test "the skipper's advice feeds each guest in turn, and costs one star in all" {
+  tab = open_night(4)
+  tab.click("Ask the skipper")
+  expect tab.texts(css("#air, #splash, #force")) == ["60 ml", "40 m left", "30%"]
+  throw_and_wait(tab)
+  tab.click("Ask the skipper")
+  expect tab.is_checked("3 pieces")
+  throw_and_wait(tab)
+  expect stars(tab) == 2
+  expect tab.is_visible("Not a pod was wasted, with the skipper's help.")
+}
+
+test "the skipper can't help without ballast" {
+  tab = open_night(3)
+  play(tab, 5, 0, 0, 100)
+  throw_and_wait(tab)
+  tab.click("Ask the skipper")
+  expect tab.is_visible("The skipper can't help: too little ballast.")
+  expect tab.value("Force") == "100"
+}
 
 test "with too little ballast for his plans the skipper charges nothing, and lighter pods can win" {
   set_time_limit(120s)
@@ -83,6 +104,26 @@ test "once he's paid, more advice is said to be free until the boat sails" {
   expect tab.is_visible(free)
   tab.click("Night 2")
   expect tab.attribute("Ask the skipper", "data-tip") == "{tip} It costs a star."
+}
+
+test "the skipper's price stays through starting over, but not into another night" {
+  tab = open_night(1)
+  play_as_advised(tab)
+  tab.click("Start over")
+  throw_and_wait(tab)
+  expect stars(tab) == 2
+  click_on_card(tab, "Next night")
+  play(tab, 3, 100, 160, 25)
+  expect stars(tab) == 3
+}
+
+test "the skipper's load doesn't outlast its price" {
+  tab = open_night(2)
+  tab.click("Ask the skipper")
+  expect load_and_aim(tab) == ["1,190 g in all", "100 ml", "160 m right", "25%"]
+  tab.click("Night 1")
+  tab.click("Night 2")
+  expect load_and_aim(tab) == ["1,110 g in all", "80 ml", "by the boat", "30%"]
 }
 
 fn names_his_price(tab: BrowserTab) -> Bool { tab.has_text(css(".extras"), "costs a star") }

@@ -1,7 +1,8 @@
-// The second night's boat is 640 m across, and the tip of its arrow starts 135 m down.
+// What fingers do on the sea. The boat is 400 m across on the first night and 640 on the second,
+// and the tip of its arrow starts 135 m down.
 import test_tabs { BrowserTab, becomes_true, css, wait }
 import ./helpers {
-  aim, is_diving, is_in_sight, is_looking_back, open_link, open_night, open_phone, pick_row, play,
+  aim, drag_mouse, is_diving, is_in_sight, is_looking_back, open_link, open_phone, pick_row, play,
   put_finger, report, sea_color, sea_pixel, slide_finger, stars, stores,
 }
 
@@ -74,6 +75,42 @@ test "a tap aims, a second finger ends a drag, and the handle alone throws" {
   expect stars(tab) == 3
 }
 
+test "a second finger doesn't throw, and nor does a touch that's interrupted" {
+  tab = open_phone(1, width: 1280)
+  put_finger(tab, 400.0, 135.0)
+  slide_finger(tab, 300.0, 180.0)
+  put_finger(tab, 600.0, 400.0, finger: 2)
+  slide_finger(tab, 630.0, 440.0, finger: 2)
+  tab.finger_up(finger: 2)
+  expect aim(tab) == ["100 m left", "40%"]
+  tab.finger_up()
+  expect stores(tab) == ["3 left", "7 left"]
+
+  put_finger(tab, 300.0, 180.0)
+  slide_finger(tab, 400.0, 135.0)
+  tab.cancel_touch()
+  expect stores(tab) == ["3 left", "7 left"]
+
+  put_finger(tab, 400.0, 135.0)
+  slide_finger(tab, 300.0, 180.0)
+  tab.finger_up()
+  expect stores(tab) == ["2 left", "5 left"]
+}
+
+// A test's mouse can't click while its button is held, so a finger does the dragging.
+test "a context menu ends a drag wherever it's opened, and the next drag throws" {
+  tab = open_phone(1, width: 1280)
+  put_finger(tab, 400.0, 135.0)
+  slide_finger(tab, 300.0, 180.0)
+  expect tab.is_visible("Let go to throw, or drag out of the water to hold on.")
+  tab.right_click(each(css("#sea"), css("#trace"), css("h1"), "Hurry"))
+  tab.finger_up()
+  expect stores(tab) == ["3 left", "7 left"]
+  drag_mouse(tab)
+  tab.pointer_up()
+  expect stores(tab) == ["2 left", "5 left"]
+}
+
 test "the handle is at least 44 pixels across, and lies whole on the sea, over the arrow's tip" {
   set_time_limit(120s)
   (width, height) = each((320, 640), (390, 800), (844, 390), (1366, 768))
@@ -138,18 +175,6 @@ test "looking back has no handle, outlasts a swipe and a pinch, and ends with a 
   tab.finger_up()
   expect not is_looking_back(tab) and tab.is_visible(css("#handle"))
   expect aim(tab) == ["100 m left", "100%"] and stores(tab) == ["2 left", "9 left"]
-}
-
-test "a mouse drags and throws from the deep water or the handle, even on a touch screen" {
-  (has_touch_screen, depth) = each((false, 800.0), (true, 800.0), (true, 135.0))
-  tab = if has_touch_screen { open_phone(2) } else { open_night(2) }
-  tab.resize(1366, 768)
-  (x, y) = sea_pixel(tab, 640.0, depth)
-  tab.point_at(css(".sea"), x, y)
-  tab.pointer_down()
-  tab.point_at(css(".sea"), x + 60.0, y)
-  tab.pointer_up()
-  expect stores(tab) == ["2 left", "7 left"] and aim(tab)[0] == "90 m right"
 }
 
 // With the force at 70%, the handle is 315 m down. The briefing is outside the sea.
