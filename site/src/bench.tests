@@ -1,6 +1,7 @@
 import test_tabs { BrowserTab, css, wait }
 import ./helpers {
-  aim, is_diving, load, open_night, play, reddest_along, sea_pixel, stores, throw_and_wait,
+  aim, is_diving, load, open_night, play, reddest_along, sea_pixel, stars, stars_in_picker, stores,
+  throw_and_wait,
 }
 
 with test_tabs
@@ -62,6 +63,26 @@ test "a pod can't be given more ballast than is left" {
   expect tab.texts(css("#weight")) == ["1,110 g in all"]
   throw_and_wait(tab)
   expect stores(tab) == ["1 left", "0 left"] and tab.is_checked("0 pieces")
+}
+
+test "starting over keeps the load that won, and not a heavier one from before" {
+  tab = open_night(1)
+  play(tab, 5, 0, 0, 100)
+  play(tab, 2, 80, 0, 30)
+  tab.click("Start over")
+  expect tab.texts(css("#weight, #air")) == ["1,110 g in all", "80 ml"]
+  throw_and_wait(tab)
+  expect stars(tab) == 3
+}
+
+test "starting over during a dive takes the pod back before it can feed anyone" {
+  tab = open_night(1)
+  tab.click("Throw the pod")
+  wait(3s)
+  tab.click("Start over")
+  wait(12s)
+  expect stores(tab) == ["3 left", "7 left"] and stars_in_picker(tab) == ["1", "2"]
+  expect tab.is_visible("Throw a pod, and its depth is traced here.")
 }
 
 test "leaving in the middle of a dive starts the next night afresh" {

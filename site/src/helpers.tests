@@ -141,6 +141,9 @@ pub fn stars(tab: BrowserTab) -> Int {
   lit
 }
 
+// The buttons of the first two nights.
+pub fn stars_in_picker(tab: BrowserTab) -> List<Text> { tab.texts(css(".nights button"))[..2] }
+
 // The closing card ignores clicks for its first second.
 pub fn click_on_card(tab: BrowserTab, button: Str) {
   wait(1s)

@@ -1,8 +1,8 @@
 // Which sea the browser keeps, and where the compass goes, with and without a link.
-import test_tabs { css, open_blank_tab }
+import test_tabs { open_blank_tab }
 import ./helpers {
-  click_compass, click_on_card, go_to, is_fresh_on_sea_seven, log_numbers, open_link, open_night,
-  play, play_as_advised, sea, sea_seven, stores, title,
+  click_compass, go_to, is_fresh_on_sea_seven, log_numbers, open_link, open_night, play, sea,
+  sea_seven, stores, title,
 }
 
 with test_tabs
@@ -74,17 +74,6 @@ test "a new sea can be asked for during a dive, or with no pods left" {
 
   tab.click("Find a new sea")
   expect sea(tab) != first and stores(tab)[0] == "5 left" and tab.is_visible(empty_trace)
-}
-
-test "the oarfish's closing button goes to the sea that's kept, whatever else was saved" {
-  tab = open_night(1)
-  click_compass(tab)
-  kept = sea(tab)
-  tab.click("Night 8")
-  tab.click("Sound")
-  play(tab, 3, 100, 160, 90)
-  click_on_card(tab, "Open water")
-  expect sea(tab) == kept
 }
 
 test "another tab's new sea doesn't disturb an attempt, and is the one that's kept" {
@@ -226,29 +215,4 @@ test "with storage full, the compass comes back to a linked sea unless another i
   } else {
     expect sea(tab).contains("gulper eel waits at 769 m")
   }
-}
-
-test "a sea that's won still offers a new one, just once, and doesn't jump on a phone" {
-  tab = open_night(1)
-  tab.resize(390, 800)
-  click_compass(tab)
-  below_title = tab.bounding_box(css("#sea")).y - tab.bounding_box(css("h1")).y
-  for _ in 0..3 { play_as_advised(tab) }
-
-  expect tab.is_visible("Supper is served") and tab.texts("Find a new sea").size == 1
-  expect tab.bounding_box(css("#sea")).y - tab.bounding_box(css("h1")).y == below_title
-}
-
-test "a stray Enter after winning open water loses neither the sea nor its log" {
-  tab = open_night(1)
-  click_compass(tab)
-  kept = tab.stored(:local, "sea")
-  for _ in 0..3 { play_as_advised(tab) }
-
-  expect tab.is_focused(css(".ending h3"))
-  tab.press("enter")
-  expect tab.is_visible("Supper is served") and log_numbers(tab) == "3 2 1"
-  expect tab.stored(:local, "sea") == kept
-  tab.press("tab")
-  expect tab.is_focused("Find a new sea")
 }

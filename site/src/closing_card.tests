@@ -1,11 +1,87 @@
-// A click that was meant for the deck may arrive just after the closing card has taken its place.
+// The card that ends a night: what it says, where its button goes, and the clicks that it ignores.
 import test_tabs { BrowserTab, css, wait }
 import ./helpers {
-  log_numbers, open_link, open_night, play, play_as_advised, sea, stores, title, win_sea_seven,
+  click_compass, click_on_card, log_numbers, open_link, open_night, play, play_as_advised, sea,
+  stores, title, win_sea_seven,
 }
 
 with test_tabs
 
+test "running out of pods ends the night with no stars, and trying again restocks the boat" {
+  tab = open_night(4)
+  warning = "Too few pods are left to feed everyone."
+  play(tab, 0, 400, 0, 10)
+  expect not tab.is_visible(warning)
+  play(tab, 0, 400, 0, 10)
+  expect tab.is_visible(warning)
+  play(tab, 0, 400, 0, 10)
+  expect tab.is_visible("The lanternfish and the anglerfish went hungry.")
+  expect tab.stored(:local, "logbook") is none
+  click_on_card(tab, "Try again")
+  expect stores(tab) == ["3 left", "8 left"] and tab.value("Air pocket") == "400"
+}
+
+test "the seventh night leads to the oarfish" {
+  tab = open_night(7)
+  for _ in 0..3 { play_as_advised(tab) }
+
+  click_on_card(tab, "Next night")
+  expect title(tab) == "Supper for the oarfish"
+}
+
+test "open water follows the oarfish, and leaves the logbook alone" {
+  tab = open_night(8)
+  play_as_advised(tab)
+  logbook = tab.stored(:local, "logbook")
+  expect logbook == `{"best":[0,0,0,0,0,0,0,2]}`
+  expect not tab.is_visible("Find a new sea")
+  click_on_card(tab, "Open water")
+  expect title(tab) == "Uncharted water"
+  first_sea = sea(tab)
+  for _ in 0..3 { play_as_advised(tab) }
+
+  expect tab.is_visible("Supper is served") and tab.stored(:local, "logbook") == logbook
+  click_on_card(tab, "Find a new sea")
+  expect sea(tab) != first_sea and stores(tab)[0] == "5 left"
+}
+
+test "the oarfish's closing button goes to the sea that's kept, whatever else was saved" {
+  tab = open_night(1)
+  click_compass(tab)
+  kept = sea(tab)
+  tab.click("Night 8")
+  tab.click("Sound")
+  play(tab, 3, 100, 160, 90)
+  click_on_card(tab, "Open water")
+  expect sea(tab) == kept
+}
+
+test "a sea that's won still offers a new one, just once, and doesn't jump on a phone" {
+  tab = open_night(1)
+  tab.resize(390, 800)
+  click_compass(tab)
+  below_title = tab.bounding_box(css("#sea")).y - tab.bounding_box(css("h1")).y
+  for _ in 0..3 { play_as_advised(tab) }
+
+  expect tab.is_visible("Supper is served") and tab.texts("Find a new sea").size == 1
+  expect tab.bounding_box(css("#sea")).y - tab.bounding_box(css("h1")).y == below_title
+}
+
+test "a stray Enter after winning open water loses neither the sea nor its log" {
+  tab = open_night(1)
+  click_compass(tab)
+  kept = tab.stored(:local, "sea")
+  for _ in 0..3 { play_as_advised(tab) }
+
+  expect tab.is_focused(css(".ending h3"))
+  tab.press("enter")
+  expect tab.is_visible("Supper is served") and log_numbers(tab) == "3 2 1"
+  expect tab.stored(:local, "sea") == kept
+  tab.press("tab")
+  expect tab.is_focused("Find a new sea")
+}
+
+// A click that was meant for the deck may arrive just after the card has taken its place.
 test "a late click on Hurry keeps the sea that was just won" {
   set_time_limit(120s)
   tab = open_link("/?sea=7")

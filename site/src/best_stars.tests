@@ -1,6 +1,7 @@
-import test_tabs { BrowserTab, css, open_blank_tab, wait }
+// What a win is worth, and how the best stars are saved.
+import test_tabs { BrowserTab, open_blank_tab, wait }
 import ./helpers {
-  click_on_card, load, open_night, play, play_as_advised, report, sea, stars, stores,
+  click_on_card, load, open_night, play, play_as_advised, report, stars, stars_in_picker, stores,
   throw_and_wait, title,
 }
 
@@ -9,8 +10,6 @@ with test_tabs
 fn waste_a_pod(tab: BrowserTab) { play(tab, 0, 400, 0, 10) }
 
 fn feed_the_lanternfish(tab: BrowserTab) { play(tab, 2, 80, 0, 30) }
-
-fn stars_in_picker(tab: BrowserTab) -> List<Text> { tab.texts(css(".nights button"))[..2] }
 
 test "the first night is won with the pod on deck, and a reload picks up at the second" {
   tab = open_night(1)
@@ -45,40 +44,6 @@ test "a win of one star is saved, and a reload picks up after it" {
   expect stars(tab) == 1
   tab.reload()
   expect title(tab) == "Weigh it down" and stars_in_picker(tab) == ["1 ★", "2"]
-}
-
-test "running out of pods ends the night with no stars, and trying again restocks the boat" {
-  tab = open_night(4)
-  warning = "Too few pods are left to feed everyone."
-  waste_a_pod(tab)
-  expect not tab.is_visible(warning)
-  waste_a_pod(tab)
-  expect tab.is_visible(warning)
-  waste_a_pod(tab)
-  expect tab.is_visible("The lanternfish and the anglerfish went hungry.")
-  expect tab.stored(:local, "logbook") is none
-  click_on_card(tab, "Try again")
-  expect stores(tab) == ["3 left", "8 left"] and tab.value("Air pocket") == "400"
-}
-
-test "starting over keeps the load that won, and not a heavier one from before" {
-  tab = open_night(1)
-  play(tab, 5, 0, 0, 100)
-  feed_the_lanternfish(tab)
-  tab.click("Start over")
-  expect tab.texts(css("#weight, #air")) == ["1,110 g in all", "80 ml"]
-  throw_and_wait(tab)
-  expect stars(tab) == 3
-}
-
-test "starting over during a dive takes the pod back before it can feed anyone" {
-  tab = open_night(1)
-  tab.click("Throw the pod")
-  wait(3s)
-  tab.click("Start over")
-  wait(12s)
-  expect stores(tab) == ["3 left", "7 left"] and stars_in_picker(tab) == ["1", "2"]
-  expect tab.is_visible("Throw a pod, and its depth is traced here.")
 }
 
 test "two tabs that play at the same time keep each other's best stars" {
@@ -119,28 +84,4 @@ test "a logbook that makes no sense starts the cruise from the beginning" {
   tab.store(:local, "logbook", `{"best":[9,-1]}`)
   tab.visit("/")
   expect title(tab) == "First supper" and stars_in_picker(tab) == ["1", "2"]
-}
-
-test "open water follows the oarfish, and leaves the logbook alone" {
-  tab = open_night(8)
-  play_as_advised(tab)
-  logbook = tab.stored(:local, "logbook")
-  expect logbook == `{"best":[0,0,0,0,0,0,0,2]}`
-  expect not tab.is_visible("Find a new sea")
-  click_on_card(tab, "Open water")
-  expect title(tab) == "Uncharted water"
-  first_sea = sea(tab)
-  for _ in 0..3 { play_as_advised(tab) }
-
-  expect tab.is_visible("Supper is served") and tab.stored(:local, "logbook") == logbook
-  click_on_card(tab, "Find a new sea")
-  expect sea(tab) != first_sea and stores(tab)[0] == "5 left"
-}
-
-test "the seventh night leads to the oarfish" {
-  tab = open_night(7)
-  for _ in 0..3 { play_as_advised(tab) }
-
-  click_on_card(tab, "Next night")
-  expect title(tab) == "Supper for the oarfish"
 }
