@@ -44,6 +44,23 @@ test "a click only aims, and the aim stays when the pointer moves on" {
   expect aim(tab) == ["50 m right", "60%"] and stores(tab) == untouched
 }
 
+test "a press that moves 11 pixels only aims, and one that moves 13 and back again throws" {
+  tab = open_night(1)
+  tab.resize(1366, 768)
+  tab.point_at(css("#sea"), 300.0, 200.0)
+  tab.pointer_down()
+  tab.point_at(css("#sea"), 300.0, 211.0)
+  tab.pointer_up()
+  expect aim(tab) == ["60 m right", "67%"] and stores(tab) == untouched
+
+  tab.point_at(css("#sea"), 300.0, 200.0)
+  tab.pointer_down()
+  tab.point_at(css("#sea"), 300.0, 213.0)
+  tab.point_at(css("#sea"), 300.0, 200.0)
+  tab.pointer_up()
+  expect aim(tab) == ["60 m right", "62%"] and stores(tab) == ["2 left", "5 left"]
+}
+
 test "letting go above the water keeps the pod" {
   tab = start_drag()
   point(tab, 300.0, -60.0)

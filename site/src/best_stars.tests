@@ -1,8 +1,8 @@
 // What a win is worth, and how the best stars are saved.
 import test_tabs { BrowserTab, open_blank_tab, wait }
 import ./helpers {
-  click_on_card, load, open_night, play, play_as_advised, report, stars, stars_in_picker, stores,
-  throw_and_wait, title,
+  click_compass, click_on_card, go_to, is_fresh_on_sea_seven, load, open_night, play,
+  play_as_advised, report, stars, stars_in_picker, stores, throw_and_wait, title,
 }
 
 with test_tabs
@@ -84,4 +84,22 @@ test "a logbook that makes no sense starts the cruise from the beginning" {
   tab.store(:local, "logbook", `{"best":[9,-1]}`)
   tab.visit("/")
   expect title(tab) == "First supper" and stars_in_picker(tab) == ["1", "2"]
+}
+
+test "saved stars, the kept sea and the sound setting all open, and a win changes just the stars" {
+  tab = open_blank_tab()
+  tab.store(:local, "logbook", `{"best":[3,2,1,3,3,3,3,0]}`)
+  tab.store(:local, "sea", "7")
+  tab.store(:local, "muted", "true")
+  go_to(tab, "/")
+  expect title(tab) == "Supper for the oarfish"
+    and tab.attribute("Sound", "aria-pressed") == "false"
+  play(tab, 3, 100, 160, 90)
+  expect report(tab) == "The oarfish ate it at 796 m."
+  expect tab.stored(:local, "logbook") == `{"best":[3,2,1,3,3,3,3,3]}`
+  expect tab.stored(:local, "sea") == "7" and tab.stored(:local, "muted") == "true"
+  tab.reload()
+  expect title(tab) == "First supper"
+  click_compass(tab)
+  expect is_fresh_on_sea_seven(tab)
 }

@@ -168,6 +168,17 @@ test "from a visit, the compass goes to the kept sea, afresh" {
   expect stores(tab) == ["4 left", "12 left"] and tab.address() == "/?sea=0"
 }
 
+test "from a visit, the compass goes to a sea that another tab has found since" {
+  tab = open_link("/?sea=0")
+  go_to(tab, "/?sea=7")
+  other = open_link("/")
+  click_compass(other)
+  other.click("Find a new sea")
+  expect is_fresh_on_sea_seven(tab) and tab.address() == "/?sea=7"
+  click_compass(tab)
+  expect sea(tab) == sea(other) and sea(tab) != sea_seven and tab.address() == "/"
+}
+
 test "an old link becomes a visit only when it's reloaded, and leaves the newer sea kept" {
   (tab, other) = (open_link("/?sea=7"), open_link("/"))
   click_compass(other)

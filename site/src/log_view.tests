@@ -1,7 +1,7 @@
 import test_tabs { BrowserTab, css, wait }
 import ./helpers {
-  click_compass, click_on_card, load, log_numbers, open_night, play, sea_in_page, stars,
-  throw_and_wait,
+  click_compass, click_on_card, load, log_numbers, open_night, pick_row, play, readings, report,
+  sea_in_page, stars, throw_and_wait,
 }
 
 with test_tabs
@@ -21,6 +21,29 @@ test "a row gives the load, the aim and what became of the pod, newest first" {
     "2 2 140 ml by the boat 74% Sank for good",
     "1 2 140 ml by the boat 38% Floated back up",
   ]
+}
+
+test "a pod that's past recovery can still feed, and is logged as a meal" {
+  tab = open_night(8)
+  load(tab, 3, 85, 100, 10)
+  expect tab.texts(css("#forecast")) == ["Settles at 647 m. No return from 686 m."]
+  throw_and_wait(tab)
+  expect report(tab) == "The oarfish ate it at 791 m." and stars(tab) == 3
+  expect rows(tab) == ["1 3 85 ml 100 m right 10% Fed the oarfish"]
+  pick_row(tab, 1)
+  expect tab.texts(css("#moment")) == ["8.48 s, tick 509"]
+}
+
+test "a doomed pod that drifts out of sight is logged as sunk" {
+  tab = open_night(4)
+  play(tab, 3, 45, 0, 10)
+  expect report(tab)
+    == "Its air was squeezed past recovery at 758 m, 4.1 s after the splash. "
+      + "It was beside the anglerfish for 0.3 s of the 2.0 s needed. "
+      + "No throw of this load would have fed a guest."
+  expect rows(tab) == ["1 3 45 ml by the boat 10% Sank for good"]
+  pick_row(tab, 1)
+  expect tab.texts(css("#moment")) == ["22.47 s, tick 1,348"] and readings(tab)[0] == "931 m"
 }
 
 test "the log has the latest twelve dives that finished, until the boat sails" {

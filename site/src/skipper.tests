@@ -1,7 +1,7 @@
 import test_tabs { BoundingBox, BrowserTab, css, role, wait }
 import ./helpers {
-  click_on_card, is_diving, load_and_aim, open_night, open_phone, play, play_as_advised, report,
-  stars, stores, throw_and_wait,
+  click_on_card, is_diving, load_and_aim, open_night, open_phone, pick_row, play, play_as_advised,
+  report, stars, stores, throw_and_wait,
 }
 
 with test_tabs
@@ -242,4 +242,21 @@ test "what the skipper said goes once it's out of date" {
   expect tab.is_visible(priced)
   tab.click(each("Throw the pod", "Night 2"))
   expect not tab.is_visible(priced)
+}
+
+test "what the skipper said outlasts loading a dive again, but not throwing it" {
+  tab = open_night(7)
+  play(tab, 4, 140, -160, 20)
+  expect report(tab) == "The vampire squid ate it at 697 m."
+  tab.click("Ask the skipper")
+  expect load_and_aim(tab) == ["1,110 g in all", "60 ml", "60 m right", "45%"]
+  pick_row(tab, 1)
+  tab.click("Load this again")
+  expect load_and_aim(tab) == ["1,270 g in all", "140 ml", "160 m left", "20%"]
+  expect tab.is_visible(priced)
+  throw_and_wait(tab)
+  expect report(tab)
+    == "It dissolved at 704 m, uneaten. No throw of this load would have fed a guest."
+  expect not tab.is_visible(priced)
+  expect warnings(tab) == ["The skipper would need 5 pieces to feed everyone, and you have 3."]
 }

@@ -2,8 +2,8 @@
 // and the tip of its arrow starts 135 m down.
 import test_tabs { BrowserTab, becomes_true, css, wait }
 import ./helpers {
-  aim, drag_mouse, is_diving, is_in_sight, is_looking_back, open_link, open_phone, pick_row, play,
-  put_finger, report, sea_color, sea_pixel, slide_finger, stars, stores,
+  aim, drag_mouse, is_diving, is_in_sight, is_looking_back, load, open_link, open_phone, pick_row,
+  play, put_finger, report, sea_color, sea_pixel, slide_finger, stars, stores,
 }
 
 with test_tabs
@@ -109,6 +109,36 @@ test "a context menu ends a drag wherever it's opened, and the next drag throws"
   drag_mouse(tab)
   tab.pointer_up()
   expect stores(tab) == ["2 left", "5 left"]
+}
+
+test "fingers don't end a mouse's drag" {
+  tab = open_phone(1, width: 1366, height: 768)
+  tab.point_at(css("#sea"), 300.0, 400.0)
+  tab.pointer_down()
+  tab.point_at(css("#sea"), 360.0, 400.0)
+  expect aim(tab) == ["150 m right", "100%"]
+  put_finger(tab, 300.0, 800.0)
+  put_finger(tab, 900.0, 800.0, finger: 2)
+  tab.finger_up()
+  tab.finger_up(finger: 2)
+  expect aim(tab) == ["150 m right", "100%"] and stores(tab) == ["3 left", "7 left"]
+  tab.pointer_up()
+  expect stores(tab) == ["2 left", "5 left"]
+}
+
+test "there's a handle, and a tap aims, only while a pod can be thrown" {
+  tab = open_phone(1)
+  load(tab, 0, 400, 0, 100)
+  tab.click("Throw the pod")
+  expect not tab.is_visible(css("#handle"))
+  scroll_to_top(tab)
+  put_finger(tab, 540.0, 200.0)
+  tab.finger_up()
+  expect is_diving(tab) and aim(tab) == ["by the boat", "100%"]
+  expect becomes_true(20s, () => not is_diving(tab))
+  expect report(tab).starts_with("It floated back up from 158 m") and tab.is_visible(css("#handle"))
+  play(tab, 2, 80, 0, 30)
+  expect stars(tab) == 2 and not tab.is_visible(css("#handle"))
 }
 
 test "the handle is at least 44 pixels across, and lies whole on the sea, over the arrow's tip" {
