@@ -4,7 +4,6 @@ import widgets/shortcuts
 import widgets/tooltips
 import ./aiming
 import ./bench { Bench }
-import ./ending { NewSeaButton }
 import ./game
 import ./help
 import ./log_view { LogView }
@@ -12,6 +11,7 @@ import ./look_back
 import ./look_back_view { LookBackView }
 import ./rules/nights { nights }
 import ./rules/station { Station }
+import ./sailing { NewSeaButton }
 import ./sea_view { SeaView }
 import ./share { BrowserCopier, Copier, Share }
 import ./sound
@@ -25,17 +25,17 @@ claim before game.save(win) {
 
 claim never uses Storage.set except [
   game.save,
-  game.find_new_sea,
-  game.keep_linked_sea,
+  sailing.find_new_sea,
+  sailing.keep_linked_sea,
   sound.toggle,
 ]
 
 // A new sea is only made when its button asks for one, or when none is kept.
-claim never uses game.find_new_sea except [NewSeaButton, game.find_first_sea]
-claim before game.find_first_sea() { game.read_kept_seed returned none }
+claim never uses sailing.find_new_sea except [NewSeaButton, sailing.find_first_sea]
+claim before sailing.find_first_sea() { sailing.read_kept_seed returned none }
 
 // Nor does a link replace a kept sea. It only saves its own when none is kept.
-claim before game.keep_linked_sea(_) { game.read_kept_seed returned none }
+claim before sailing.keep_linked_sea(_) { sailing.read_kept_seed returned none }
 
 // A pod is only thrown by the keyboard, from the deck's buttons, or by letting go on the sea.
 claim never uses Station.throw except [press_key, bench.ThrowButtons, aiming.release]
@@ -109,7 +109,7 @@ view Page() {
         </small>
         <h2>{game.voyage.chart.title}</h2>
         <p>{game.voyage.chart.briefing}</p>
-        if game.sea_number is some(seed) {
+        if game.seed is some(seed) {
           <Share seed={seed} key={seed}/>
           <NewSeaButton class="small" class.won={game.voyage.outcome() == :all_fed}/>
         }
@@ -133,7 +133,7 @@ view NightPicker() {
         aria-label="Night {night + 1}"
         aria-description="{chart.title}, {stars.with_noun("star", "stars")}"
         aria-current={if night == game.night { "step" } else { "false" }}
-        on.click={game.sail_to(night)}
+        on.click={sailing.to_night(night)}
       >
         "{night + 1}"
         <small>{"★".repeat(stars)}</small>
@@ -143,7 +143,7 @@ view NightPicker() {
       aria-label="Open water"
       data-tip="Open water"
       aria-current={if game.night is none { "step" } else { "false" }}
-      on.click={game.sail_to_open_water()}
+      on.click={sailing.to_open_water()}
     >
       <Icon name={icons.compass}/>
     </button>

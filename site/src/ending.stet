@@ -10,6 +10,7 @@ import ./rules/animal { Species }
 import ./rules/nights { nights }
 import ./rules/station { most_stars }
 import ./rules/voyage { Outcome }
+import ./sailing { NewSeaButton }
 import ./words
 
 // For this long, a click or a tap was probably meant for the control that the card has replaced.
@@ -63,19 +64,15 @@ view Success() {
     some(night) if night + 1 < nights.size => <button
       class="primary"
       autofocus
-      on.click={game.sail_to(night + 1)}
+      on.click={sailing.to_night(night + 1)}
     >
       "Next night"
     </button>
-    some(_) => <button class="primary" autofocus on.click={game.sail_to_open_water()}>
+    some(_) => <button class="primary" autofocus on.click={sailing.to_open_water()}>
       "Open water"
     </button>
     none => <NewSeaButton class="primary"/>
   }
-}
-
-pub view NewSeaButton(...button) {
-  <button on.click={game.find_new_sea()} ...>"Find a new sea"</button>
 }
 
 view Failure() {

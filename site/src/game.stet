@@ -1,15 +1,13 @@
 // The night that's being played, the pod that's being made ready, and the dive that's being shown.
 import storage
-import ./address
 import ./look_back
 import ./playback { Playback, afterglow_ticks, toss_ticks }
 import ./rules/chart { Plan }
-import ./rules/link { Seed, sea_count }
 import ./rules/logbook { Logbook }
-import ./rules/nights { nights }
 import ./rules/plunge { Force, Throw, ticks_per_second }
 import ./rules/pod { Air, Pieces, Pod }
 import ./rules/station { Station, Win }
+import ./sailing
 import ./sound
 
 const first_pod = Pod { ballast: 2, air: 80 }
@@ -22,20 +20,10 @@ const hint_steps_per_frame = 5
 live saved = storage.slot("logbook", Logbook())
 pub live log = @saved.value
 
-// The latest sea that any tab made, or else the first from a link. A seed always makes the same
-// sea.
-live kept_seed = storage.slot<Int?>("sea", none)
-
-// Whether the boat is still in a link's sea, which wasn't the kept one as the link opened.
-var is_visiting = false
-
-var station = match address.linked_seed {
-  some(seed) => Station.in_open_water(seed)
-  none => Station.on_night(@log.next_night(nights.size))
-}
+var station = sailing.first_station()
 
 pub live night = @station.night
-pub live sea_number = @station.seed
+pub live seed = @station.seed
 pub live voyage = @station.voyage
 pub live dives = @station.dives
 pub live dive_log = @station.dive_log
@@ -81,49 +69,8 @@ fn set_deck(pod: Pod, throw: Throw) {
   look_back.end()
 }
 
-pub fn sail_to(night: Size) {
-  if night != @night { arrive(Station.on_night(night)) }
-}
-
-pub fn sail_to_open_water() {
-  if @night is none and not @is_visiting { return }
-  seed = read_kept_seed() else return find_first_sea()
-  arrive(Station.in_open_water(seed))
-}
-
-// A tab that has been asleep may not have heard of another's new sea.
-fn read_kept_seed() -> Seed? {
-  claim match @kept_seed.value {
-    some(number) if 0 <= number < sea_count => result == number
-    else => result is none
-  }
-
-  @kept_seed.read_again()
-  Seed.of(try @kept_seed.value)
-}
-
-// It has a name of its own so that a claim in app.stet can say when it's allowed.
-fn find_first_sea() { find_new_sea() }
-
-pub fn find_new_sea() {
-  seed = Random.below(sea_count)
-  @kept_seed.set(seed)
-  arrive(Station.in_open_water(seed))
-}
-
-task follow_link {
-  seed = address.linked_seed else return
-  kept = read_kept_seed() else return keep_linked_sea(seed)
-  @is_visiting = kept != seed
-}
-
-// This too has a name of its own for the sake of a claim in app.stet.
-fn keep_linked_sea(seed: Seed) { @kept_seed.set(seed) }
-
-fn arrive(station: Station) {
+pub fn arrive(station: Station) {
   @station = station
-  @is_visiting = false
-  address.forget_sea()
   set_deck(first_pod, Throw { splash: @voyage.chart.boat, force: first_force })
 }
 
@@ -153,7 +100,7 @@ pub fn throw_pod() {
   @station.throw(plan) catch _ { return }
   set_deck(plan.pod, plan.throw)
   @clock = -toss_ticks
-  address.dismiss_bad_link()
+  sailing.dismiss_bad_link()
 }
 
 pub fn toggle_hurry() { @is_hurrying = not @is_hurrying }

@@ -1,5 +1,4 @@
 import browser
-import ./address
 import ./aiming
 import ./game
 import ./look_back
@@ -9,6 +8,7 @@ import ./paint/pods { arrow_meters }
 import ./paint/scene { Scene }
 import ./paint/strokes { begin_frame }
 import ./rules/chart { Plan }
+import ./sailing
 import ./words
 
 // A hidden tab gets no frames, so a longer gap than this counts as a pause.
@@ -65,7 +65,7 @@ pub view SeaView() {
       if aiming.has_touch_screen and on_show.has_aim { <Handle/> }
     </div>
     <p class="report" role="status">
-      if address.tells_of_bad_link { <strong>"That link doesn't name a sea."</strong> }
+      if sailing.tells_of_bad_link { <strong>"That link doesn't name a sea."</strong> }
       {caption()}
     </p>
   </div>

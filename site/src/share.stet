@@ -31,7 +31,7 @@ pub view Share(seed: Seed) {
   claim never uses game.arrive
   claim never uses game.set_deck
   claim never uses look_back.end
-  claim never uses address.forget_sea
+  claim never uses address.remove_sea
   claim never uses Storage.set
 
   var answer: Answer? = none
