@@ -1,5 +1,6 @@
 // Aiming with a pointer. The arrow's tip follows it, and letting go of a drag throws the pod.
 import browser
+import ./deck
 import ./game
 import ./paint/frame { Frame, Spot }
 import ./paint/pods { arrow_meters }
@@ -26,13 +27,13 @@ var grip: Grip? = none
 pub var has_touch_screen = Window.matches_media("(any-pointer: coarse)")
 
 // Nobody is ever left aiming a pod that can't be thrown.
-tested claim @grip is none or game.can_throw
+tested claim @grip is none or deck.can_throw
 
 pub live is_dragging = @grip?.is_drag else false
 pub live will_throw = @grip is some(held) and held.is_drag and held.is_in_water
 
 pub fn press(event: PointerEvent) {
-  if event.button != 0 or @grip is not none or not game.can_throw { return }
+  if event.button != 0 or @grip is not none or not deck.can_throw { return }
   hold = hold_of(event) else return
   @grip = Grip { pointer: event.id, hold, start: Spot { x: event.x, y: event.y } }
 
@@ -67,9 +68,9 @@ fn aim_at(event: PointerEvent) {
   frame = Frame { width: event.width, height: event.height }
 
   // The splash goes in steps of 10 meters, as its slider does.
-  game.set_splash(10 * (frame.meters_at(event.x) / 10.0).round().to_int_clamped(-1000, 1000))
+  deck.set_splash(10 * (frame.meters_at(event.x) / 10.0).round().to_int_clamped(-1000, 1000))
   force = frame.depth_at(event.y) / arrow_meters
-  game.set_force(force.round().to_int_clamped(least_force, most_force))
+  deck.set_force(force.round().to_int_clamped(least_force, most_force))
 }
 
 pub fn release(event: PointerEvent) {

@@ -4,6 +4,7 @@ import widgets/shortcuts
 import widgets/tooltips
 import ./aiming
 import ./bench { Bench }
+import ./best_stars
 import ./game
 import ./help
 import ./log_view { LogView }
@@ -19,12 +20,12 @@ import ./speaker { BrowserSpeaker, Speaker }
 import ./trace_view { TraceView }
 
 // Whatever the player does, the logbook is only written to with a win that the station gave.
-claim before game.save(win) {
+claim before best_stars.save(win) {
   any Station.win returned found { found == win }
 }
 
 claim never uses Storage.set except [
-  game.save,
+  best_stars.save,
   sailing.find_new_sea,
   sailing.keep_linked_sea,
   sound.toggle,
@@ -128,7 +129,7 @@ view Page() {
 view NightPicker() {
   <nav class="nights" aria-label="Nights">
     for night, chart in nights key night {
-      stars = game.log.stars(night)
+      stars = best_stars.on_night(night)
       <button
         aria-label="Night {night + 1}"
         aria-description="{chart.title}, {stars.with_noun("star", "stars")}"

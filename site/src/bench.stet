@@ -1,5 +1,6 @@
 // The controls for making a pod ready, and throwing it.
 import icons { Icon }
+import ./deck
 import ./ending { Ending }
 import ./game
 import ./rules/chart { throwing_range }
@@ -47,7 +48,7 @@ view PodControls() {
   <div class="controls">
     <div class="setting" role="radiogroup" aria-label="Ballast">
       <span>"Ballast"</span>
-      <b id="weight">"{game.pod.grams().with_commas()} g in all"</b>
+      <b id="weight">"{deck.pod.grams().with_commas()} g in all"</b>
       <div class="pieces">
         for pieces in 0..=most_pieces {
           <label>
@@ -55,9 +56,9 @@ view PodControls() {
               type="radio"
               name="ballast"
               aria-label={pieces.with_noun("piece", "pieces")}
-              checked={pieces == game.pod.ballast}
+              checked={pieces == deck.pod.ballast}
               disabled={pieces > game.voyage.ballast}
-              on.change={game.set_ballast(pieces)}
+              on.change={deck.set_ballast(pieces)}
             />
             "{pieces}"
           </label>
@@ -66,21 +67,21 @@ view PodControls() {
     </div>
     <label class="setting">
       <span>"Air pocket"</span>
-      <b id="air">"{game.pod.air} ml"</b>
+      <b id="air">"{deck.pod.air} ml"</b>
       <input
         type="range"
         aria-label="Air pocket"
         min="0"
         max={most_air}
         step="5"
-        value={game.pod.air}
-        on.input={game.set_air(value)}
+        value={deck.pod.air}
+        on.input={deck.set_air(value)}
       />
     </label>
     <p id="forecast">
-      <span class="rest">{words.where_it_rests(game.forecast)}</span>
+      <span class="rest">{words.where_it_rests(deck.forecast)}</span>
       " "
-      <span class="limit">{words.where_it_is_lost(game.forecast)}</span>
+      <span class="limit">{words.where_it_is_lost(deck.forecast)}</span>
     </p>
   </div>
 }
@@ -91,27 +92,27 @@ view ThrowControls() {
   <div class="controls">
     <label class="setting">
       <span>"Splash"</span>
-      <b id="splash">{words.offset(game.throw.splash - boat)}</b>
+      <b id="splash">{words.offset(deck.throw.splash - boat)}</b>
       <input
         type="range"
         aria-label="Splash"
         min={-throwing_range}
         max={throwing_range}
         step="10"
-        value={game.throw.splash - boat}
-        on.input={game.set_splash(boat + value)}
+        value={deck.throw.splash - boat}
+        on.input={deck.set_splash(boat + value)}
       />
     </label>
     <label class="setting">
       <span>"Force"</span>
-      <b id="force">"{game.throw.force}%"</b>
+      <b id="force">"{deck.throw.force}%"</b>
       <input
         type="range"
         aria-label="Force"
         min={least_force}
         max={most_force}
-        value={game.throw.force}
-        on.input={game.set_force(value)}
+        value={deck.throw.force}
+        on.input={deck.set_force(value)}
       />
     </label>
   </div>
@@ -158,7 +159,7 @@ view Extras() {
 
   voyage = game.voyage
 
-  if game.can_throw and voyage.shortage() is some(shortage) {
+  if deck.can_throw and voyage.shortage() is some(shortage) {
     <p class="limit notice">{words.warning(shortage, voyage)}</p>
   }
   <div class="extras">
@@ -173,7 +174,7 @@ view Extras() {
         aria-description={if game.was_advised { none } else { words.skipper_price }}
         data-tip={words.skipper_tip(game.was_advised)}
         data-tip-side={if @message.is_empty() { "bottom" } else { "top" }}
-        disabled={not game.can_throw}
+        disabled={not deck.can_throw}
         on.click={ask_the_skipper()}
       >
         <Icon name={icons.life_buoy}/>

@@ -1,5 +1,6 @@
 // The controls for looking back at a logged dive.
 import browser
+import ./deck
 import ./game
 import ./look_back
 import ./rules/chart { Plan }
@@ -37,7 +38,7 @@ view Controls(entry: Entry) {
 
   fn load_again() {
     dive = entry.dive
-    if game.load_again(Plan { pod: dive.pod, throw: dive.throw }) { return leave() }
+    if deck.load_again(Plan { pod: dive.pod, throw: dive.throw }) { return leave() }
     @message = words.too_few_pieces(dive.pod.ballast, game.voyage.ballast)
   }
 
@@ -58,7 +59,7 @@ view Controls(entry: Entry) {
     </label>
     <div class="buttons">
       <button on.click={leave()}>"Back to the deck"</button>
-      if game.can_throw { <button on.click={load_again()}>"Load this again"</button> }
+      if deck.can_throw { <button on.click={load_again()}>"Load this again"</button> }
     </div>
     <p id="refusal" role="status">{@message}</p>
   </section>

@@ -1,4 +1,5 @@
 // What the pictures and the readings show: the dive that's being looked back at, or else the game.
+import ./deck
 import ./game
 import ./look_back
 import ./rules/dive { Dive }
@@ -9,4 +10,4 @@ pub live dives: List<Dive> = if look_back.entry is some(entry) { [entry.dive] } 
 pub live clock = if look_back.is_on { F64(look_back.tick) } else { game.clock }
 pub live waiting = look_back.entry?.waiting_at(look_back.tick) else game.voyage.waiting
 pub live dive_forecast = @dives.last().map(dive => dive.pod.forecast(game.voyage.chart.sea))
-pub live has_aim = game.can_throw and not look_back.is_on
+pub live has_aim = deck.can_throw and not look_back.is_on

@@ -7,9 +7,9 @@
 // - Only "Find a new sea" replaces a kept sea.
 import storage
 import ./address
+import ./best_stars
 import ./game
 import ./rules/link { Seed, read_seed, sea_count }
-import ./rules/nights { nights }
 import ./rules/station { Station }
 
 // The latest sea that any tab made, or else the first from a link. A seed always makes the same
@@ -28,7 +28,7 @@ var is_visiting = false
 pub fn first_station() -> Station {
   match @linked_seed {
     some(seed) => Station.in_open_water(seed)
-    none => Station.on_night(game.log.next_night(nights.size))
+    none => Station.on_night(best_stars.next_night())
   }
 }
 

@@ -1,5 +1,6 @@
 import browser
 import ./aiming
+import ./deck
 import ./game
 import ./look_back
 import ./on_show
@@ -7,7 +8,6 @@ import ./paint/frame { css_place }
 import ./paint/pods { arrow_meters }
 import ./paint/scene { Scene }
 import ./paint/strokes { begin_frame }
-import ./rules/chart { Plan }
 import ./sailing
 import ./words
 
@@ -24,8 +24,8 @@ fn animate(canvas: HTMLCanvasElement) {
     scene.paint(pen, begin_frame(pen, now), Scene {
       chart: game.voyage.chart,
       waiting: on_show.waiting,
-      forecast: if on_show.has_aim { game.forecast } else { on_show.dive_forecast },
-      plan: if on_show.has_aim { Plan { pod: game.pod, throw: game.throw } } else { none },
+      forecast: if on_show.has_aim { deck.forecast } else { on_show.dive_forecast },
+      plan: if on_show.has_aim { deck.plan } else { none },
       dives: on_show.dives,
       clock: on_show.clock,
       is_looking_back: look_back.is_on,
@@ -50,7 +50,7 @@ pub view SeaView() {
   <div class="sea-and-report">
     <div
       class="sea"
-      class.ready={game.can_throw}
+      class.ready={deck.can_throw}
       on.pointerdown={aiming.press(event)}
       on.pointermove={aiming.move(event)}
       on.pointerup={aiming.release(event)}
@@ -73,7 +73,7 @@ pub view SeaView() {
 
 // It's an element and not paint, since that's how a browser is told where a finger mustn't scroll.
 view Handle() {
-  tip = css_place(F64(game.throw.splash), arrow_meters * F64(game.throw.force))
+  tip = css_place(F64(deck.throw.splash), arrow_meters * F64(deck.throw.force))
 
   <div
     id="handle"

@@ -1,5 +1,6 @@
 // The button that copies a link to this sea, and what came of it.
 import ./address
+import ./deck
 import ./game
 import ./look_back
 import ./rules/link { Seed, link_to }
@@ -29,7 +30,7 @@ pub view Share(seed: Seed) {
   claim never uses Station.start_over
   claim never uses Station.take_advice
   claim never uses game.arrive
-  claim never uses game.set_deck
+  claim never uses deck.set
   claim never uses look_back.end
   claim never uses address.remove_sea
   claim never uses Storage.set

@@ -1,5 +1,6 @@
 // The depth trace, and the figures that decide whether the pod rises or sinks.
 import browser
+import ./deck
 import ./game
 import ./look_back
 import ./on_show
@@ -42,7 +43,7 @@ pub view TraceView() {
 
 // They follow the dive on show. Before there's been one, they're for the pod on deck.
 view Readings() {
-  live pod = on_show.dives.last()?.pod else game.pod
+  live pod = on_show.dives.last()?.pod else deck.pod
   live depth =
     on_show.dives.last().map(dive => Playback { dive, clock: on_show.clock }.point().depth()) else 0
   live displaced = @pod.displaced(game.voyage.chart.sea, @depth)
