@@ -5,6 +5,7 @@ import widgets/tooltips
 import ./aiming
 import ./bench { Bench }
 import ./best_stars
+import ./dive_clock
 import ./game
 import ./help
 import ./log_view { LogView }
@@ -63,7 +64,7 @@ fn press_key(event: KeyEvent) {
   shortcut = @listener.press(event, help.commands) else return
   match shortcut {
     :throw => game.throw_pod()
-    :hurry => game.toggle_hurry()
+    :hurry => dive_clock.toggle_hurry()
     :start_over => game.start_over()
     :help => @shows_help = true
   }

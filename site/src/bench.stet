@@ -1,6 +1,7 @@
 // The controls for making a pod ready, and throwing it.
 import icons { Icon }
 import ./deck
+import ./dive_clock
 import ./ending { Ending }
 import ./game
 import ./rules/chart { throwing_range }
@@ -125,7 +126,7 @@ view ThrowButtons() {
       <Icon name={icons.arrow_down_to_line}/>
       "Throw the pod"
     </button>
-    <button aria-pressed={game.is_hurrying} on.click={game.toggle_hurry()}>
+    <button aria-pressed={dive_clock.is_hurrying} on.click={dive_clock.toggle_hurry()}>
       <Icon name={icons.fast_forward}/>
       "Hurry"
     </button>

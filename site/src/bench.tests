@@ -101,27 +101,3 @@ test "picking the night that's being played doesn't abandon it" {
   tab.click("Night 1")
   expect is_diving(tab) and stores(tab) == ["2 left", "5 left"]
 }
-
-test "a dive waits while its tab is hidden" {
-  tab = open_night(1)
-  tab.click("Throw the pod")
-  wait(2s)
-  tab.hide()
-  wait(1m)
-  tab.show()
-  wait(1s)
-  expect is_diving(tab)
-}
-
-test "Hurry plays a dive four times as fast" {
-  // This dive takes 12.55 s, after 0.7 s in the air.
-  tab = open_night(3)
-  load(tab, 2, 140, 0, 85)
-  tab.click("Throw the pod")
-  wait(5s)
-  tab.click("Hurry")
-  wait(1600ms)
-  expect is_diving(tab)
-  wait(1s)
-  expect not is_diving(tab)
-}

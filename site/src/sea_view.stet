@@ -11,16 +11,10 @@ import ./paint/strokes { begin_frame }
 import ./sailing
 import ./words
 
-// A hidden tab gets no frames, so a longer gap than this counts as a pause.
-const longest_frame_ms = 250.0
-
 fn animate(canvas: HTMLCanvasElement) {
   pen = canvas.get_context("2d") else return
-  var last_frame = await Window.next_frame()
   loop {
     now = await Window.next_frame()
-    game.advance(min(now - last_frame, longest_frame_ms) / 1000.0)
-    last_frame = now
     scene.paint(pen, begin_frame(pen, now), Scene {
       chart: game.voyage.chart,
       waiting: on_show.waiting,
