@@ -1,25 +1,29 @@
-// Aiming with a pointer. The arrow's tip follows it, and letting go of a drag throws the pod.
+// Aiming and throwing on the sea, with a mouse or a finger. Whatever else fingers do there is left
+// to the browser, which scrolls and zooms.
 import browser
 import ./deck
 import ./game
 import ./paint/frame { Frame, Spot }
 import ./paint/pods { arrow_meters }
 import ./rules/plunge { least_force, most_force }
+import ./rules/setup { splash_step }
 
 // A press that moves fewer pixels than this only aims, so that a stray click doesn't cost a pod.
 const shortest_drag = 12.0
 
-// A mouse drags from anywhere, but a finger only from the handle at the arrow's tip. Elsewhere it
-// can only tap, and the rest is left to the browser, which scrolls and zooms.
-type Hold = mouse | handle | tap
+// A drag begins once its press has moved far enough, and throws if it's then let go in the water.
+type Drag = not_begun | in_water | out_of_water
 
-data Grip {
-  pointer: Int,
-  hold: Hold,
-  start: Spot,
-  is_drag: Bool = false,
-  is_in_water: Bool = false,
-}
+type Gesture =
+  // A mouse drags from anywhere, and aims from the moment that it's pressed.
+  | mouse(Drag)
+  // A finger drags only from the handle. It aims once it moves or lifts, since until then it may be
+  // half of a pinch.
+  | handle(Drag)
+  // A finger anywhere else aims as it lifts, unless it has moved far enough to be a swipe.
+  | tap
+
+data Grip { pointer: Int, start: Spot, gesture: Gesture }
 
 var grip: Grip? = none
 
@@ -29,55 +33,72 @@ pub var has_touch_screen = Window.matches_media("(any-pointer: coarse)")
 // Nobody is ever left aiming a pod that can't be thrown.
 tested claim @grip is none or deck.can_throw
 
-pub live is_dragging = @grip?.is_drag else false
-pub live will_throw = @grip is some(held) and held.is_drag and held.is_in_water
+live drag: Drag = match @grip?.gesture {
+  some(:mouse(it) | :handle(it)) => it
+  some(:tap) | none => :not_begun
+}
+
+pub live is_dragging = @drag != :not_begun
+pub live will_throw = @drag == :in_water
 
 pub fn press(event: PointerEvent) {
   if event.button != 0 or @grip is not none or not deck.can_throw { return }
-  hold = hold_of(event) else return
-  @grip = Grip { pointer: event.id, hold, start: Spot { x: event.x, y: event.y } }
-
-  // A finger may yet turn out to be scrolling or zooming.
-  if hold == :mouse { move(event) }
+  gesture = gesture_begun_by(event) else return
+  @grip = Grip { pointer: event.id, start: Spot { x: event.x, y: event.y }, gesture }
+  if gesture is :mouse(_) { aim_at(event) }
 }
 
 // It's none for a finger that isn't the first on the screen.
-fn hold_of(event: PointerEvent) -> Hold? {
-  if not event.touch { return :mouse }
+fn gesture_begun_by(event: PointerEvent) -> Gesture? {
+  if not event.touch { return :mouse(:not_begun) }
   finger = try browser.event_of(event.handle)?.as<browser.PointerEvent>()
   if not finger.is_primary { return none }
-  if finger.target?.as<Element>()?.id == "handle" { :handle } else { :tap }
+  if finger.target?.as<Element>()?.id == "handle" { :handle(:not_begun) } else { :tap }
 }
 
 pub fn move(event: PointerEvent) {
-  held = @grip else return
-  if event.id != held.pointer { return }
+  held = grip_of(event) else return
   has_moved = (event.x - held.start.x).hypot(event.y - held.start.y) >= shortest_drag
-  if held.hold == :tap {
-    if has_moved { cancel() }
-    return
+  match held.gesture {
+    :mouse(so_far) => @grip = Grip { ..held, gesture: :mouse(follow(so_far, event, has_moved)) }
+    :handle(so_far) => @grip = Grip { ..held, gesture: :handle(follow(so_far, event, has_moved)) }
+    :tap => if has_moved { cancel() }
   }
-
-  frame = Frame { width: event.width, height: event.height }
-  is_in_water = 0.0 <= event.x <= frame.width and frame.surface() < event.y <= frame.height
-  @grip = Grip { ..held, is_drag: held.is_drag or has_moved, is_in_water }
-  aim_at(event)
 }
 
-fn aim_at(event: PointerEvent) {
-  frame = Frame { width: event.width, height: event.height }
-
-  // The splash goes in steps of 10 meters, as its slider does.
-  deck.set_splash(10 * (frame.meters_at(event.x) / 10.0).round().to_int_clamped(-1000, 1000))
-  force = frame.depth_at(event.y) / arrow_meters
-  deck.set_force(force.round().to_int_clamped(least_force, most_force))
+// Aims at the pointer, and gives what has become of its drag.
+fn follow(so_far: Drag, event: PointerEvent, has_moved: Bool) -> Drag {
+  aim_at(event)
+  if so_far == :not_begun and not has_moved { return :not_begun }
+  frame = frame_of(event)
+  is_in_water = 0.0 <= event.x <= frame.width and frame.surface() < event.y <= frame.height
+  if is_in_water { :in_water } else { :out_of_water }
 }
 
 pub fn release(event: PointerEvent) {
-  if @grip?.pointer != event.id { return }
-  if event.touch and not @is_dragging { aim_at(event) }
-  if @will_throw { game.throw_pod() }
+  held = grip_of(event) else return
   cancel()
+  match held.gesture {
+    :mouse(:in_water) | :handle(:in_water) => game.throw_pod()
+    :tap | :handle(:not_begun) => aim_at(event)
+    :mouse(:not_begun | :out_of_water) | :handle(:out_of_water) => return
+  }
+}
+
+// Only the pointer that began a gesture can move it on or finish it.
+fn grip_of(event: PointerEvent) -> Grip? {
+  if @grip?.pointer == event.id { @grip } else { none }
+}
+
+fn frame_of(event: PointerEvent) -> Frame { Frame { width: event.width, height: event.height } }
+
+// The splash goes in its slider's steps, since hints only count the sliders' throws.
+fn aim_at(event: PointerEvent) {
+  frame = frame_of(event)
+  steps = frame.meters_at(event.x) / F64(splash_step)
+  deck.set_splash(splash_step * steps.round().to_int_clamped(-1000, 1000))
+  force = frame.depth_at(event.y) / arrow_meters
+  deck.set_force(force.round().to_int_clamped(least_force, most_force))
 }
 
 pub fn cancel() { @grip = none }
@@ -86,7 +107,7 @@ pub fn cancel() { @grip = none }
 fn notice_finger(event: browser.PointerEvent) {
   if event.pointer_type != "touch" { return }
   @has_touch_screen = true
-  if not event.is_primary and @grip?.hold != :mouse { cancel() }
+  if not event.is_primary and @grip?.gesture is not some(:mouse(_)) { cancel() }
 }
 
 task watch_for_fingers {

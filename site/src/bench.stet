@@ -7,6 +7,7 @@ import ./game
 import ./rules/chart { throwing_range }
 import ./rules/plunge { least_force, most_force }
 import ./rules/pod { most_air, most_pieces }
+import ./rules/setup { splash_step }
 import ./words
 
 pub view Bench() {
@@ -99,7 +100,7 @@ view ThrowControls() {
         aria-label="Splash"
         min={-throwing_range}
         max={throwing_range}
-        step="10"
+        step={splash_step}
         value={deck.throw.splash - boat}
         on.input={deck.set_splash(boat + value)}
       />

@@ -6,7 +6,7 @@ import ./plunge { Force, Point, Throw, course, plunge_follows_its_course }
 import ./pod { Pod }
 import ./sea { Across, Sea, sea_width }
 
-// The splash's slider moves by this many meters.
+// The splash moves by this many meters, whether its slider sets it or a pointer does.
 pub const splash_step = 10
 
 // All that decides a dive, but for the throw.
