@@ -3,8 +3,8 @@
 import browser
 import ./deck
 import ./game
+import ./paint/arrow
 import ./paint/frame { Frame, Spot }
-import ./paint/pods { arrow_meters }
 import ./rules/plunge { least_force, most_force }
 import ./rules/setup { splash_step }
 
@@ -97,7 +97,7 @@ fn aim_at(event: PointerEvent) {
   frame = frame_of(event)
   steps = frame.meters_at(event.x) / F64(splash_step)
   deck.set_splash(splash_step * steps.round().to_int_clamped(-1000, 1000))
-  force = frame.depth_at(event.y) / arrow_meters
+  force = frame.depth_at(event.y) / arrow.meters_per_force
   deck.set_force(force.round().to_int_clamped(least_force, most_force))
 }
 

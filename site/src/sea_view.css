@@ -21,7 +21,6 @@
 
 /* A finger scrolls and zooms the page from anywhere on the sea but here. It stays whole at an edge. */
 #handle {
-  --radius: 23px;
   position: absolute;
   left: clamp(var(--radius), var(--across), 100% - var(--radius));
   width: calc(2 * var(--radius));

@@ -4,8 +4,8 @@ import ./deck
 import ./game
 import ./look_back
 import ./on_show
+import ./paint/arrow
 import ./paint/frame { css_place }
-import ./paint/pods { arrow_meters }
 import ./paint/scene { Scene }
 import ./paint/strokes { begin_frame }
 import ./sailing
@@ -67,10 +67,12 @@ pub view SeaView() {
 
 // It's an element and not paint, since that's how a browser is told where a finger mustn't scroll.
 view Handle() {
-  tip = css_place(F64(deck.throw.splash), arrow_meters * F64(deck.throw.force))
+  (across, depth) = arrow.tip(deck.throw)
+  tip = css_place(across, depth)
 
   <div
     id="handle"
+    style.--radius="{arrow.handle_radius}px"
     style.--across="{tip.left_percent}%"
     style.top="calc({tip.top_percent}% - {tip.less_pixels}px)"
   ></div>

@@ -34,11 +34,13 @@ pub fn Frame.spot(self, point: Point) -> Spot {
 pub data CssPlace { left_percent: F64, top_percent: F64, less_pixels: F64 }
 
 pub fn css_place(meters: F64, depth: F64) -> CssPlace {
-  share = depth / F64(seabed)
+  // Both grow evenly with the canvas, so what they gain from another 100 pixels is a percentage.
+  (small, large) = (Frame { width: 100.0, height: 100.0 }, Frame { width: 200.0, height: 200.0 })
+  top_percent = large.y(depth) - small.y(depth)
   CssPlace {
-    left_percent: 100.0 * meters / F64(sea_width),
-    top_percent: 100.0 * (sky_share + (1.0 - sky_share) * share),
-    less_pixels: floor_height * share,
+    left_percent: large.x(meters) - small.x(meters),
+    top_percent,
+    less_pixels: top_percent - small.y(depth),
   }
 }
 

@@ -5,12 +5,10 @@ import ../playback { Playback, toss_ticks }
 import ../rules/plunge { Point, Throw }
 import ../rules/pod { Pod, most_air }
 import ../rules/sea { Depth }
+import ./arrow
 import ./forecast { doomed_color }
 import ./frame { Frame, Spot, scatter }
-import ./strokes { Pen, disc, fill, glow, label, placed, stroke }
-
-// The aiming arrow is this many meters long for each point of force.
-pub const arrow_meters = 4.5
+import ./strokes { Pen, disc, fill, glow, placed, stroke }
 
 // The air pocket is a bubble on top, which shrinks with depth. The ballast hangs underneath.
 fn paint_pod(pen: Pen, frame: Frame, pod: Pod, depth: Depth, at: Spot, turn: F64 = 0.0) {
@@ -48,18 +46,7 @@ pub fn paint_aim(pen: Pen, frame: Frame, boat: Int, pod: Pod, throw: Throw, has_
     disc(pen, spot.x, spot.y, 1.6, "rgb(255 255 255 / 0.8)")
   }
 
-  tip = Spot { x: frame.x(F64(throw.splash)), y: frame.y(arrow_meters * F64(throw.force)) }
-  arrow = "M{tip.x} {frame.surface()} V{tip.y} m-7 -9 l7 9 l7 -9"
-  stroke(pen, arrow, "rgb(255 255 255 / 0.85)", width: 2.5)
-
-  // The force keeps clear of a handle, on its left if there's no room on the right.
-  (gap, align): (F64, CanvasTextAlign) = match has_handle {
-    false => (12.0, :left)
-    true if tip.x + 66.0 < frame.width => (28.0, :left)
-    true => (-28.0, :right)
-  }
-
-  label(pen, "{throw.force}%", Spot { x: tip.x + gap, y: tip.y - 8.0 }, "#ffffff", align: align)
+  arrow.paint(pen, frame, throw, has_handle)
   paint_pod(pen, frame, pod, 0, toss(frame, boat, throw, 0.0))
 }
 
