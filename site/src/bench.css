@@ -44,14 +44,8 @@
 .throw [aria-pressed] { background: var(--plate) }
 .throw [aria-pressed="true"] { box-shadow: inset 0 0 0 2px var(--gold); color: var(--gold) }
 
-.notice, #skipper { margin: 0; font-size: 0.9rem; line-height: 1.3; text-align: center }
-#skipper { scroll-margin-bottom: 0.5rem; text-wrap: balance }
 .extras { display: flex; justify-content: center; gap: 0.3rem }
 .extras button { padding-block: 0; color: var(--dim) }
-
-/* The skipper's name and price fit in a button of the usual height, so that nothing moves. */
-.extras button div { display: grid; line-height: 1.1 }
-#price { color: var(--gold); font-size: 0.8rem }
 
 @media (max-height: 45rem) {
   .bench { gap: 0.45rem; padding-block: 0.5rem 0.3rem }
@@ -65,9 +59,6 @@
   .bench > .controls { grid-column: auto; align-content: space-between; min-width: 0; gap: 0.2rem; padding: 0.5rem 0.6rem }
   .setting, #forecast { font-size: 0.85rem }
   .pieces { gap: 2px }
-
-  /* It keeps room for two lines, so that the trace doesn't jump as he speaks. */
-  #skipper { min-height: 2.6em }
 }
 
 @media (max-width: 60rem) and (min-width: 40rem) and (max-height: 30rem) {

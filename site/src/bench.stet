@@ -8,6 +8,7 @@ import ./rules/chart { throwing_range }
 import ./rules/plunge { least_force, most_force }
 import ./rules/pod { most_air, most_pieces }
 import ./rules/setup { splash_step }
+import ./skipper
 import ./words
 
 pub view Bench() {
@@ -20,7 +21,12 @@ pub view Bench() {
       <ThrowControls/>
       <ThrowButtons/>
     }
-    <Extras/>
+    <skipper.Warning/>
+    <div class="extras">
+      <StartOverButton/>
+      if game.voyage.outcome() is none { <skipper.AskButton class="ghost"/> }
+    </div>
+    <skipper.Message/>
   </section>
 }
 
@@ -134,58 +140,11 @@ view ThrowButtons() {
   </div>
 }
 
-view Extras() {
-  // What the skipper last said. It has a place of its own, since a toast would lie over the
-  // controls.
-  var message = ""
+view StartOverButton() {
+  is_fresh = game.voyage.pods == game.voyage.chart.pods
 
-  action ask_the_skipper() {
-    restart if running
-
-    was_paid = game.was_advised
-    if game.take_advice() {
-      @message = words.advice(was_paid)
-    } else if game.voyage.shortage() is some(shortage) {
-      @message = words.no_advice(shortage)
-    }
-
-    await next_draw()
-    Window.scroll_into_view("skipper")
-  }
-
-  task forget_message {
-    restart on game.voyage
-
-    @message = ""
-  }
-
-  voyage = game.voyage
-
-  if deck.can_throw and voyage.shortage() is some(shortage) {
-    <p class="limit notice">{words.warning(shortage, voyage)}</p>
-  }
-  <div class="extras">
-    <button class="ghost" disabled={voyage.pods == voyage.chart.pods} on.click={game.start_over()}>
-      <Icon name={icons.rotate_ccw}/>
-      "Start over"
-    </button>
-    if voyage.outcome() is none {
-      <button
-        class="ghost"
-        aria-label="Ask the skipper"
-        aria-description={if game.was_advised { none } else { words.skipper_price }}
-        data-tip={words.skipper_tip(game.was_advised)}
-        data-tip-side={if @message.is_empty() { "bottom" } else { "top" }}
-        disabled={not deck.can_throw}
-        on.click={ask_the_skipper()}
-      >
-        <Icon name={icons.life_buoy}/>
-        <div>
-          <span>"Ask the skipper"</span>
-          if not game.was_advised { <small id="price">{words.skipper_price}</small> }
-        </div>
-      </button>
-    }
-  </div>
-  <p id="skipper" role="status">{@message}</p>
+  <button class="ghost" disabled={is_fresh} on.click={game.start_over()}>
+    <Icon name={icons.rotate_ccw}/>
+    "Start over"
+  </button>
 }

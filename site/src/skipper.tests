@@ -212,11 +212,10 @@ test "whatever the skipper says can be read whole, and covers no control" {
   scroll_to_the_skipper(tab, height)
   tab.click("Ask the skipper")
   said = if is_short { "The skipper can't help: too little ballast." } else { priced }
-  message = message_box(tab, said)
-  expect 0.0 <= message.y and message.y + message.height <= F64(height)
-  expect 0.0 <= message.x and message.x + message.width <= F64(width)
-  expect tab.bounding_boxes(css(".game :is(button, input, canvas)"))
-    .all(it => not it.overlaps(message))
+  box = message_box(tab, said)
+  expect 0.0 <= box.y and box.y + box.height <= F64(height)
+  expect 0.0 <= box.x and box.x + box.width <= F64(width)
+  expect tab.bounding_boxes(css(".game :is(button, input, canvas)")).all(it => not it.overlaps(box))
 
   // His tooltip covers neither his message nor the way to the throw button.
   tab.hover("Start over")
