@@ -1,8 +1,8 @@
 // The controls for making a pod ready, and throwing it.
 import icons { Icon }
+import ./closing_card { ClosingCard }
 import ./deck
 import ./dive_clock
-import ./ending { Ending }
 import ./game
 import ./rules/chart { throwing_range }
 import ./rules/plunge { least_force, most_force }
@@ -15,7 +15,7 @@ pub view Bench() {
   <section class="bench" aria-label="On deck">
     <Stores/>
     if game.voyage.outcome() is some(outcome) {
-      <Ending outcome={outcome}/>
+      <ClosingCard outcome={outcome}/>
     } else {
       <PodControls/>
       <ThrowControls/>

@@ -3,6 +3,7 @@ import browser
 import icons { Icon }
 import ./field_guide
 import ./game
+import ./late_click_guard { LateClickGuard }
 import ./paint/creatures
 import ./paint/frame { Spot }
 import ./paint/strokes { begin_frame, placed }
@@ -13,37 +14,13 @@ import ./rules/voyage { Outcome }
 import ./sailing { NewSeaButton }
 import ./words
 
-// For this long, a click or a tap was probably meant for the control that the card has replaced.
-const settling_time = 1s
-
-pub view Ending(outcome: Outcome) {
-  var is_settling = true
-  var was_pressed_early = false
-  live ignores_pointer = @is_settling or @was_pressed_early
-
-  task settle {
-    await sleep(settling_time)
-    @is_settling = false
-  }
-
-  // It hears a click before any button on the card does. One that a key makes has no count.
-  fn screen_click(click: browser.PointerEvent) {
-    if @ignores_pointer and click.detail > 0 { click.stop_propagation() }
-    @was_pressed_early = false
-  }
-
-  <div
-    class="ending"
-    on.mount={element.on_click(click => screen_click(click), capture: true)}
-    on.pointerdown={@was_pressed_early = @is_settling}
-    // Nor does such a press move the focus.
-    on.mousedown={if @ignores_pointer { event.prevent_default() }}
-  >
+pub view ClosingCard(outcome: Outcome) {
+  <LateClickGuard class="ending">
     match outcome {
       :all_fed => <Success/>
       :out_of_pods => <Failure/>
     }
-  </div>
+  </LateClickGuard>
 }
 
 view Success() {
