@@ -31,11 +31,7 @@ fn animate(canvas: HTMLCanvasElement) {
 fn caption() -> Text {
   if game.is_diving { return "" }
   if look_back.entry is some(entry) { return words.report(entry, game.voyage.chart.sea) }
-  if aiming.will_throw {
-    return "Let go to throw, or drag out of the water to hold on."
-  }
-
-  if aiming.is_dragging { return "Let go here to keep the pod." }
+  if aiming.is_dragging { return words.while_dragging(aiming.will_throw) }
   if game.voyage.finished.is_empty() { return words.prompt(aiming.has_touch_screen) }
   words.report(game.dive_log.entries[0], game.voyage.chart.sea)
 }
@@ -59,7 +55,7 @@ pub view SeaView() {
       if aiming.has_touch_screen and on_show.has_aim { <Handle/> }
     </div>
     <p class="report" role="status">
-      if sailing.tells_of_bad_link { <strong>"That link doesn't name a sea."</strong> }
+      if sailing.tells_of_bad_link { <strong>{words.bad_link}</strong> }
       {caption()}
     </p>
   </div>

@@ -41,6 +41,16 @@ pub fn prompt(has_touch_screen: Bool) -> Str {
   }
 }
 
+pub fn while_dragging(will_throw: Bool) -> Str {
+  if will_throw {
+    "Let go to throw, or drag out of the water to hold on."
+  } else {
+    "Let go here to keep the pod."
+  }
+}
+
+pub const bad_link = "That link doesn't name a sea."
+
 pub fn where_it_rests(forecast: Forecast) -> Text {
   claim every depth in forecast.resting_depths { result.contains("{depth} m") }
 
