@@ -5,8 +5,8 @@ import ./field_guide
 import ./game
 import ./late_click_guard { LateClickGuard }
 import ./paint/creatures
-import ./paint/frame { Spot }
-import ./paint/strokes { begin_frame, placed }
+import ./paint/frame { Frame, Spot }
+import ./paint/strokes { Pen, animate, placed }
 import ./rules/animal { Species }
 import ./rules/nights { nights }
 import ./rules/station { most_stars }
@@ -59,28 +59,16 @@ view Failure() {
   <button class="primary" autofocus on.click={game.start_over()}>"Try again"</button>
 }
 
-fn animate(canvas: HTMLCanvasElement, species: Species) {
-  pen = canvas.get_context("2d") else return
-  loop {
-    now = await Window.next_frame()
-    frame = begin_frame(pen, now)
-
-    // The two longest animals have their heads well off center, and the oarfish lies on its side.
-    (shift, scale, turn) = match species {
-      :oarfish => (55.0, 1.25, 1.45)
-      :gulper_eel => (35.0, 1.8, 0.0)
-      else => (0.0, 1.9, 0.0)
-    }
-
-    center = Spot { x: frame.width / 2.0 + shift, y: frame.height / 2.0 }
-    placed(
-      pen,
-      center,
-      scale: scale,
-      turn: turn,
-      () => creatures.paint(pen, species, frame.seconds),
-    )
+fn paint_portrait(pen: Pen, frame: Frame, species: Species) {
+  // The two longest animals have their heads well off center, and the oarfish lies on its side.
+  (shift, scale, turn) = match species {
+    :oarfish => (55.0, 1.25, 1.45)
+    :gulper_eel => (35.0, 1.8, 0.0)
+    else => (0.0, 1.9, 0.0)
   }
+
+  center = Spot { x: frame.width / 2.0 + shift, y: frame.height / 2.0 }
+  placed(pen, center, scale: scale, turn: turn, () => creatures.paint(pen, species, frame.seconds))
 }
 
 view Portrait(species: Species) {
@@ -88,7 +76,7 @@ view Portrait(species: Species) {
     <canvas
       role="img"
       aria-label="The {species.title}"
-      on.mount={await animate(element, species)}
+      on.mount={await animate(element, (pen, frame) => paint_portrait(pen, frame, species))}
     ></canvas>
   </div>
 }

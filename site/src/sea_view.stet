@@ -5,27 +5,16 @@ import ./game
 import ./look_back
 import ./on_show
 import ./paint/arrow
-import ./paint/frame { css_place }
+import ./paint/frame { Frame, css_place }
 import ./paint/scene { Scene }
-import ./paint/strokes { begin_frame }
+import ./paint/seascape { Aim }
+import ./paint/strokes { Pen }
 import ./sailing
 import ./words
 
-fn animate(canvas: HTMLCanvasElement) {
-  pen = canvas.get_context("2d") else return
-  loop {
-    now = await Window.next_frame()
-    scene.paint(pen, begin_frame(pen, now), Scene {
-      chart: game.voyage.chart,
-      waiting: on_show.waiting,
-      forecast: if on_show.has_aim { deck.forecast } else { on_show.dive_forecast },
-      plan: if on_show.has_aim { deck.plan } else { none },
-      dives: on_show.dives,
-      clock: on_show.clock,
-      is_looking_back: look_back.is_on,
-      has_handle: aiming.has_touch_screen,
-    })
-  }
+fn paint(pen: Pen, frame: Frame, scene: Scene) {
+  aim = Aim { plan: deck.plan, forecast: deck.forecast, has_handle: aiming.has_touch_screen }
+  seascape.paint(pen, frame, scene, on_show.waiting, if on_show.has_aim { aim } else { none })
 }
 
 fn caption() -> Text {
@@ -50,7 +39,7 @@ pub view SeaView() {
         id="sea"
         role="img"
         aria-label={words.describe(game.voyage.chart, on_show.waiting)}
-        on.mount={await animate(element)}
+        on.mount={await on_show.animate(element, paint)}
       ></canvas>
       if aiming.has_touch_screen and on_show.has_aim { <Handle/> }
     </div>

@@ -4,27 +4,14 @@ import ./deck
 import ./game
 import ./look_back
 import ./on_show
+import ./paint/frame { Frame }
 import ./paint/scene { Scene }
-import ./paint/strokes { begin_frame }
+import ./paint/strokes { Pen }
 import ./paint/trace
 import ./playback { Playback }
 import ./words
 
-fn animate(canvas: HTMLCanvasElement) {
-  pen = canvas.get_context("2d") else return
-  loop {
-    _ = await Window.next_frame()
-    trace.paint(pen, begin_frame(pen, 0.0), Scene {
-      chart: game.voyage.chart,
-      waiting: on_show.waiting,
-      forecast: on_show.dive_forecast,
-      plan: none,
-      dives: on_show.dives,
-      clock: on_show.clock,
-      is_looking_back: look_back.is_on,
-    })
-  }
-}
+fn paint(pen: Pen, frame: Frame, scene: Scene) { trace.paint(pen, frame, scene, look_back.is_on) }
 
 pub view TraceView() {
   <section class="trace" class.looking-back={look_back.is_on} aria-label="Depth trace">
@@ -33,7 +20,7 @@ pub view TraceView() {
         id="trace"
         role="img"
         aria-label="The pod's depth over time"
-        on.mount={await animate(element)}
+        on.mount={await on_show.animate(element, paint)}
       ></canvas>
       if on_show.dives.is_empty() { <p>"Throw a pod, and its depth is traced here."</p> }
     </div>

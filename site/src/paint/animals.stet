@@ -8,7 +8,7 @@ import ./creatures
 import ./frame { Frame, Spot }
 import ./strokes { Pen, fill, glow, label, placed }
 
-const guest_rgb = "127 240 196"
+pub const guest_rgb = "127 240 196"
 const thief_rgb = "255 150 110"
 
 fn home(frame: Frame, animal: Animal) -> Spot {

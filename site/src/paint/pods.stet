@@ -2,6 +2,7 @@
 import browser
 import math { pi, tau }
 import ../playback { Playback, toss_ticks }
+import ../rules/chart { Plan }
 import ../rules/plunge { Point, Throw }
 import ../rules/pod { Pod, most_air }
 import ../rules/sea { Depth }
@@ -9,6 +10,8 @@ import ./arrow
 import ./forecast { doomed_color }
 import ./frame { Frame, Spot, scatter }
 import ./strokes { Pen, disc, fill, glow, placed, stroke }
+
+pub const pod_color = "#ff9f43"
 
 // The air pocket is a bubble on top, which shrinks with depth. The ballast hangs underneath.
 fn paint_pod(pen: Pen, frame: Frame, pod: Pod, depth: Depth, at: Spot, turn: F64 = 0.0) {
@@ -21,7 +24,7 @@ fn paint_pod(pen: Pen, frame: Frame, pod: Pod, depth: Depth, at: Spot, turn: F64
       fill(pen, "M-3 {8.0 + 3.6 * F64(piece)} h6 l1 2.6 h-8Z", "#b3bfd9")
     }
 
-    disc(pen, 0.0, 0.0, 7.5, "#ff9f43")
+    disc(pen, 0.0, 0.0, 7.5, pod_color)
     stroke(pen, "M-6.5 0 h13", "#fff1d6", width: 2.0)
   })
 }
@@ -40,7 +43,8 @@ fn toss(frame: Frame, boat: Int, throw: Throw, share: F64) -> Spot {
   }
 }
 
-pub fn paint_aim(pen: Pen, frame: Frame, boat: Int, pod: Pod, throw: Throw, has_handle: Bool) {
+pub fn paint_aim(pen: Pen, frame: Frame, boat: Int, plan: Plan, has_handle: Bool) {
+  Plan { pod, throw } = plan
   for dot in 1..=14 {
     spot = toss(frame, boat, throw, F64(dot) / 14.0)
     disc(pen, spot.x, spot.y, 1.6, "rgb(255 255 255 / 0.8)")

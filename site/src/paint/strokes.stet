@@ -5,9 +5,18 @@ import ./frame { Frame, Spot }
 
 pub type Pen = CanvasRenderingContext2D
 
+// Paints the canvas afresh at every frame.
+pub fn animate(canvas: HTMLCanvasElement, paint: fn(Pen, Frame)) {
+  pen = canvas.get_context("2d") else return
+  loop {
+    now = await Window.next_frame()
+    paint(pen, begin_frame(pen, now))
+  }
+}
+
 // Gives the canvas a pixel for each of the screen's, and has the pen count in CSS pixels.
 // The scenery holds still for someone who has asked for less motion.
-pub fn begin_frame(pen: Pen, now_ms: F64) -> Frame {
+fn begin_frame(pen: Pen, now_ms: F64) -> Frame {
   is_still = Window.matches_media("(prefers-reduced-motion: reduce)")
   seconds = if is_still { 0.0 } else { now_ms / 1000.0 }
   canvas = pen.canvas

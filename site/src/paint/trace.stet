@@ -6,10 +6,11 @@ import ../rules/dive { Dive }
 import ../rules/plunge { ticks_per_second }
 import ../rules/pod { Forecast }
 import ../rules/sea { Sea, seabed }
+import ./animals { guest_rgb }
 import ./forecast { doomed_color, paint_lines, rising_color, sinking_color }
 import ./frame { Frame, Spot }
-import ./pods { paint_cross, paint_flash }
-import ./scene { Scene }
+import ./pods { paint_cross, paint_flash, pod_color }
+import ./scene { Scene, earlier_dive_color }
 import ./strokes { Pen, disc, label, stroke }
 
 const left_margin = 46.0
@@ -46,17 +47,16 @@ fn Axes.spot(self, dive: Dive, tick: Int) -> Spot {
 
 // The latest dive counts only as far as it has been shown, or the axis would give its ending away.
 // One that's being looked back at counts whole, so that the axis holds still.
-fn span_of(scene: Scene) -> Int {
+fn span_of(scene: Scene, is_looking_back: Bool) -> Int {
   longest_earlier = scene.earlier_dives().map(dive => dive.last_tick()).max() else 0
   shown = scene.playback()
-  latest = if scene.is_looking_back { shown?.dive.last_tick() } else { shown?.tick() }
+  latest = if is_looking_back { shown?.dive.last_tick() } else { shown?.tick() }
   max(shortest_span, max(longest_earlier, latest else 0))
 }
 
-// The scene's forecast has to be for the pod of its latest dive.
-pub fn paint(pen: Pen, frame: Frame, scene: Scene) {
+pub fn paint(pen: Pen, frame: Frame, scene: Scene, is_looking_back: Bool) {
   playback = scene.playback()
-  axes = Axes { frame, span: span_of(scene) }
+  axes = Axes { frame, span: span_of(scene, is_looking_back) }
   paint_grid(pen, axes)
   for guest in scene.chart.guests() { paint_feeding_depths(pen, frame, guest) }
 
@@ -64,7 +64,7 @@ pub fn paint(pen: Pen, frame: Frame, scene: Scene) {
   pen.clip(Path2D("M{left_margin} 0 H{frame.width} V{frame.height} H{left_margin}Z"))
   if scene.forecast is some(forecast) { paint_lines(pen, frame, forecast) }
   for dive in scene.earlier_dives() {
-    paint_stretch(pen, axes, dive, 0, dive.last_tick(), "rgb(200 225 255 / 0.2)")
+    paint_stretch(pen, axes, dive, 0, dive.last_tick(), earlier_dive_color)
   }
 
   pen.restore()
@@ -121,7 +121,7 @@ fn time_marks(span: Int) -> List<(Int, Text)> {
 
 fn paint_feeding_depths(pen: Pen, frame: Frame, guest: Animal) {
   top = frame.y(F64(guest.depth - reach_down))
-  pen.fill_style = "rgb(127 240 196 / 0.1)"
+  pen.fill_style = "rgb({guest_rgb} / 0.1)"
   pen.fill_rect(left_margin, top, frame.width, frame.y(F64(guest.depth + reach_down)) - top)
 }
 
@@ -153,7 +153,7 @@ fn paint_depths(pen: Pen, axes: Axes, sea: Sea, playback: Playback) {
   }
 
   head = axes.spot(playback.dive, playback.tick())
-  disc(pen, head.x, head.y, 4.0, "#ff9f43")
+  disc(pen, head.x, head.y, 4.0, pod_color)
 }
 
 fn color_at(sea: Sea, dive: Dive, tick: Int) -> Literal {
