@@ -7,7 +7,7 @@ import ../rules/sea { Sea, seabed }
 import ./frame { Frame, Spot }
 import ./strokes { Pen, label, stroke }
 
-pub const resting_color = "#ffc857"
+const resting_color = "#ffc857"
 pub const doomed_color = "#ff6b66"
 pub const rising_color = "#8fe3ff"
 pub const sinking_color = "#c9a7ff"

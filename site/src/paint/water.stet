@@ -17,7 +17,7 @@ pub fn paint(pen: Pen, frame: Frame, sea: Sea) {
 }
 
 // The water darkens slowly with depth, and quickly through each band where it grows denser.
-pub fn paint_layers(pen: Pen, frame: Frame, sea: Sea) {
+fn paint_layers(pen: Pen, frame: Frame, sea: Sea) {
   shades = pen.create_linear_gradient(0, frame.surface(), 0, frame.y(F64(seabed)))
   shades.add_color_stop(0, shade(0.0))
   for index, layer in sea.layers {

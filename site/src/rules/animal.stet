@@ -24,10 +24,6 @@ pub fn Animal.is_guest(self) -> Bool { not @species.is_thief }
 
 // Whether the point is inside the ellipse that the animal can reach.
 pub fn Animal.is_beside(self, point: Point) -> Bool {
-  claim if result { (point.depth() - @depth).abs() <= reach_down }
-  claim if result { (point.x / per_meter - @x).abs() <= reach_across }
-  claim if point.x == @x * per_meter and point.depth() == @depth { result }
-
   // In whole meters, (across / 90)² + (down / 40)² is at most 1.
   spec dx = point.x / 1000 - @x
   spec dy = point.depth() - @depth
@@ -45,7 +41,8 @@ pub spec fn has_stayed(path: [Point], animal: Animal, tick: Int) -> Bool {
   0 <= arrival and tick < path.size and every at in arrival..=tick { animal.is_beside(path[at]) }
 }
 
-// The tick at which the animal would eat the pod, if it had the sea to itself.
+// The tick at which the animal would eat the pod, if it had the sea to itself. This walks a dive's
+// whole path. For hints, `first_bite_from` in setup.stet skips through a course instead.
 fn Animal.first_bite(self, path: [Point]) -> Int? {
   claim if result is some(tick) { has_stayed(path, self, tick) }
   claim every tick in 0..(result else path.size) { not has_stayed(path, self, tick) }

@@ -5,7 +5,7 @@ import ./sea { Across, Depth, Sea, sea_width, seabed }
 pub const ticks_per_second = 60
 
 // The food dissolves after this long in the water.
-pub const longest_dive = 25 * ticks_per_second
+const longest_dive = 25 * ticks_per_second
 
 // A Point is in millimeters, and speeds are in millimeters a second.
 pub const per_meter = 1000

@@ -1,14 +1,14 @@
 // A pod of food, and whether it rises or sinks at each depth.
 import ./sea { Depth, Sea, seabed }
 
-pub const shell_grams = 950
-pub const shell_milliliters = 1000
-pub const piece_grams = 80
+const shell_grams = 950
+const shell_milliliters = 1000
+const piece_grams = 80
 pub const most_pieces = 5
 pub const most_air = 400
 
 // Air shrinks by Boyle's law. A real pocket is halved at 10 meters, which leaves no room to play.
-pub const halving_depth = 300
+const halving_depth = 300
 
 pub type Pieces = Int where 0 <= it <= most_pieces
 

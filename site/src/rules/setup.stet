@@ -104,7 +104,7 @@ fn is_a_guest_first(points: [Point], splash: Across, waiting: [Animal]) -> Bool 
       }
     }
 
-    tick = first_bite(points, splash, animal) else continue
+    tick = first_bite_from(points, splash, animal) else continue
     if tick < soonest or (tick == soonest and animal.is_guest()) {
       soonest = tick
       is_guest = animal.is_guest()
@@ -133,8 +133,10 @@ spec fn has_stayed_from(points: [Point], splash: Across, animal: Animal, tick: I
     and every at in arrival..=tick { animal.is_beside(points[at].from(splash)) }
 }
 
-// It looks back from the soonest that a stay could end, so it skips most of the course.
-fn first_bite(points: [Point], splash: Across, animal: Animal) -> Int? {
+// What `Animal.first_bite` gives for a dive's path, but for a course that's moved to this splash. A
+// hint can ask it thousands of times, so it looks back from the soonest that a stay could end, and
+// skips most of the course.
+fn first_bite_from(points: [Point], splash: Across, animal: Animal) -> Int? {
   claim if result is some(tick) { has_stayed_from(points, splash, animal, tick) }
   claim every tick in 0..(result else points.size) {
     not has_stayed_from(points, splash, animal, tick)

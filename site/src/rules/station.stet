@@ -18,7 +18,6 @@ pub type Stars = Int where 0 <= it <= most_stars
 
 // Each slip costs a star, but a night that's won always earns one.
 fn stars_for(slips: Size) -> Stars {
-  claim result >= 1 and (result == most_stars) == (slips == 0)
   claim result == if slips <= 2 { 3 - slips } else { 1 }
 
   max(most_stars - slips, 1)
