@@ -1,8 +1,8 @@
 // What a win is worth, and how the best stars are saved.
-import test_tabs { BrowserTab, open_blank_tab, wait }
+import test_tabs { BrowserTab, css, open_blank_tab, wait }
 import ./helpers {
-  click_compass, click_on_card, go_to, is_fresh_on_sea_seven, load, open_night, play,
-  play_as_advised, report, stars, stars_in_picker, stores, throw_and_wait, title,
+  click_compass, click_on_card, go_to, is_fresh_on_sea_seven, load, load_and_aim, open_link,
+  open_night, play, play_as_advised, report, stars, stars_in_picker, stores, throw_and_wait, title,
 }
 
 with test_tabs
@@ -11,8 +11,11 @@ fn waste_a_pod(tab: BrowserTab) { play(tab, 0, 400, 0, 10) }
 
 fn feed_the_lanternfish(tab: BrowserTab) { play(tab, 2, 80, 0, 30) }
 
+// This is the example in README.md.
 test "the first night is won with the pod on deck, and a reload picks up at the second" {
-  tab = open_night(1)
+  tab = open_link("/")
+  expect load_and_aim(tab) == ["1,110 g in all", "80 ml", "by the boat", "30%"]
+  expect tab.is_checked("2 pieces") and tab.texts(css("#forecast")) == ["Settles at 297 m."]
   throw_and_wait(tab)
   expect report(tab) == "The lanternfish ate it at 292 m."
   expect stars(tab) == 3 and tab.is_visible("Not a pod was wasted.")
